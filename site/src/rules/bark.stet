@@ -1,0 +1,101 @@
+// The wall of bark, as a grid of small patches that can be painted. Places on it are measured from
+// its top left corner, in units of which a moth's wings span about twenty.
+import random { Rng }
+import shading { Vec2, noise, saturate, vec2 }
+import ./camouflage { Look, Pattern, max_shade }
+import ./grain
+
+pub const columns = 216
+pub const rows = 200
+pub const patch_size = 5
+pub const size: Vec2 = vec2(1080, 1000)
+
+pub type Column = Int where 0 <= it < columns
+pub type Row = Int where 0 <= it < rows
+pub data Spot { column: Column, row: Row }
+
+// The spot under a place, or the nearest one if the place is off the trunk.
+pub fn Spot.near(at: Vec2) -> Spot {
+  Spot {
+    column: (at.x / patch_size).to_int_clamped(0, columns - 1),
+    row: (at.y / patch_size).to_int_clamped(0, rows - 1),
+  }
+}
+
+pub fn Spot.anywhere(edit rng: Rng) -> Spot {
+  Spot { column: rng.below(columns), row: rng.below(rows) }
+}
+
+pub fn Spot.center(self) -> Vec2 { (vec2(F32(@column), F32(@row)) + 0.5) * patch_size }
+
+fn Spot.index(self) -> Int { @row * columns + @column }
+
+// `stripe_offset` is how far the patch lay from the middle of the brush that striped it. It lets
+// the stripes of neighboring patches join up.
+pub data Patch { look: Look, stripe_offset: F32 = 0.0 }
+
+// One straight pull of a round brush. Painting with :bark washes the paint off.
+pub data Stroke { pattern: Pattern, from: Vec2, to: Vec2, radius: F32, is_first: Bool = true }
+
+// A stroke that carries on from another leaves what's behind it alone, so stripes can curve.
+fn Stroke.covers(self, at: Vec2) -> Bool {
+  pull = @to - @from
+  progress = (at - @from).dot(pull) / max(pull.length_squared(), 0.001)
+  (@is_first or progress >= 0) and (at - @from.mix(@to, saturate(progress))).length() <= @radius
+}
+
+// Stripes run the way that the brush moved. Other paints let the tree's own grain show through.
+fn Stroke.patch_at(self, at: Vec2) -> Patch {
+  look = natural_look(@pattern, at)
+  if @pattern != :stripes { return Patch { look } }
+
+  slant = grain.slant_of(@to - @from)
+  Patch {
+    look: Look { ..look, grain: slant },
+    stripe_offset: (at - @from).dot(grain.along(slant).perpendicular()),
+  }
+}
+
+fn natural_look(pattern: Pattern, at: Vec2) -> Look {
+  mottle = noise(at * vec2(0.012, 0.006) + 31.0) * 2 - 1
+  shade = (mottle * max_shade).round().to_int_clamped(-max_shade, max_shade)
+  Look { pattern, shade, grain: grain.slant_at(at) }
+}
+
+// `strokes` counts the changes, so that a picture of the bark can tell when it's out of date.
+pub type Bark { pub readonly patches: List<Patch>, pub readonly strokes: Int = 0 }
+  where patches.size == columns * rows
+
+pub fn Bark.bare() -> Bark {
+  patches = List.filled_by(columns * rows, k => {
+    spot = Spot { column: k % columns, row: k / columns }
+    Patch { look: natural_look(:bark, spot.center()) }
+  })
+
+  Bark { patches }
+}
+
+pub fn Bark.look_at(self, spot: Spot) -> Look { @patches[spot.index()].look }
+
+pub fn Bark.paint(edit self, stroke: Stroke) {
+  first = Spot.near(stroke.from.min(stroke.to) - stroke.radius)
+  last = Spot.near(stroke.from.max(stroke.to) + stroke.radius)
+  for row in first.row..=last.row {
+    for column in first.column..=last.column {
+      spot = Spot { column, row }
+      if stroke.covers(spot.center()) { @patches[spot.index()] = stroke.patch_at(spot.center()) }
+    }
+  }
+
+  @strokes += 1
+}
+
+// Paints the whole trunk at once.
+pub fn Bark.coat(edit self, pattern: Pattern) {
+  @paint(Stroke { pattern, from: vec2(size.x, 0), to: vec2(0, size.y), radius: size.x })
+}
+
+// The share of the trunk that wears a pattern, to the nearest percent.
+pub fn Bark.percent_of(self, pattern: Pattern) -> Int {
+  (@patches.count(patch => patch.look.pattern == pattern) * 100 + @patches.size / 2) / @patches.size
+}
