@@ -1,0 +1,66 @@
+// One moth's search for a perch. Other modules can't write a Search's fields, so however a moth
+// flies, it can only come to rest on the best of the spots that it has sampled.
+import ./bark { Bark, Spot }
+import ./camouflage { Look, contrast }
+
+// A spot, and how it looked when the moth stood on it. It may have been painted over since.
+pub data Sample { spot: Spot, seen: Look }
+
+// How much these wings would show here, once they were turned to the grain.
+pub fn Sample.contrast_with(self, wings: Look) -> Int {
+  contrast(wings.lined_up_with(@seen), @seen)
+}
+
+// A moth that has no perch is flying.
+pub type Search {
+  pub readonly wings: Look,
+  pub readonly samples: List<Sample> = [],
+  pub readonly perch: Sample? = none,
+}
+  claim if @perch is some(perch) { @samples.has(perch) }
+  claim if @perch is some(perch) {
+    every other in @samples { perch.contrast_with(@wings) <= other.contrast_with(@wings) }
+  }
+  claim if @perch is some(perch) { @wings.grain == perch.seen.grain }
+
+pub fn Search.new(wings: Look) -> Search {
+  claim result.wings == wings and result.samples.is_empty() and result.perch is none
+
+  Search { wings }
+}
+
+// Each flight is a new search, so a moth can't go back to a spot without sampling it again.
+pub fn Search.take_off(edit self) {
+  claim @wings == old @wings and @samples.is_empty() and @perch is none
+
+  self = Search(@wings)
+}
+
+pub fn Search.sample(edit self, bark: Bark, spot: Spot) {
+  claim @samples == old @samples + [Sample { spot, seen: bark.look_at(spot) }]
+  claim @wings == old @wings and @perch is none
+
+  @perch = none
+  @samples.push(Sample { spot, seen: bark.look_at(spot) })
+}
+
+pub fn Search.best(self) -> Sample? {
+  claim (result is none) == @samples.is_empty()
+  claim if result is some(best) { @samples.has(best) }
+  claim if result is some(best) {
+    every other in @samples { best.contrast_with(@wings) <= other.contrast_with(@wings) }
+  }
+
+  try @samples.min_by(sample => sample.contrast_with(@wings))
+}
+
+// A moth that has sampled nothing stays in the air.
+pub fn Search.settle(edit self) {
+  claim (@perch is none) == @samples.is_empty()
+  claim @samples == old @samples
+  claim @wings.pattern == old @wings.pattern and @wings.shade == old @wings.shade
+
+  best = @best() else return
+  @wings = @wings.lined_up_with(best.seen)
+  @perch = best
+}
