@@ -1,0 +1,108 @@
+// A moth's habits: it wakes, lands on a few spots in turn, and goes back to the best of them.
+import math { tau }
+import random { Rng }
+import shading { Vec2, direction }
+import ./bark { Bark, Spot }
+import ./camouflage { Look }
+import ./flight { Flight }
+import ./search { Search }
+
+pub const samples_per_search = 5
+const sampling_seconds: F32 = 0.45
+
+// What a moth is doing while it has no perch.
+type Errand = fleeing(Vec2) | visiting(Spot) | sampling(seconds_left: F32) | returning(Spot)
+
+// `home` is where it last rested.
+pub type Moth {
+  pub readonly id: Int,
+  pub readonly search: Search,
+  pub readonly body: Flight,
+  pub readonly home: Spot,
+  errand: Errand,
+  wakes_in: F32? = none,
+}
+
+// A moth in the air, whose first sample will be of `home`.
+pub fn Moth.new(id: Int, wings: Look, at: Vec2, home: Spot) -> Moth {
+  body = Flight { at, quirk: shading.random(id) }
+  Moth { id, search: Search(wings), body, home, errand: :visiting(home) }
+}
+
+pub fn Moth.wings(self) -> Look { @search.wings }
+
+pub fn Moth.is_resting(self) -> Bool { @search.perch is not none }
+
+// A moth that's already flying is already searching, and carries on.
+pub fn Moth.wake_after(edit self, seconds: F32) {
+  if @is_resting() { @wakes_in = seconds }
+}
+
+pub fn Moth.flee(edit self, danger: Vec2, edit rng: Rng) {
+  claim not @is_resting()
+
+  away = (@body.at - danger).normalize_or_zero() * F32(rng.between(90, 200))
+  @take_off()
+  @errand = :fleeing(scatter(@body.at + away, 80, edit rng))
+}
+
+fn Moth.take_off(edit self) {
+  @search.take_off()
+  @wakes_in = none
+}
+
+pub fn Moth.step(edit self, bark: Bark, seconds: F32, edit rng: Rng) {
+  if @is_resting() { return @rest(seconds, edit rng) }
+
+  match @errand {
+    :fleeing(goal) => {
+      _ = @body.approach(goal, seconds)
+      if (goal - @body.at).length() < 40 { @errand = @next_errand(edit rng) }
+    }
+    :visiting(spot) => if @body.approach(spot.center(), seconds) {
+      @search.sample(bark, spot)
+      @errand = :sampling(sampling_seconds)
+    }
+    :sampling(left) => {
+      @body.stand(bark.look_at(Spot.near(@body.at)).grain, seconds)
+      @errand = if left > seconds { :sampling(left - seconds) } else { @next_errand(edit rng) }
+    }
+    :returning(spot) => if @body.approach(spot.center(), seconds) {
+      @search.settle()
+      @home = spot
+    }
+  }
+}
+
+fn Moth.rest(edit self, seconds: F32, edit rng: Rng) {
+  @body.stand(@search.wings.grain, seconds)
+  left = @wakes_in else return
+  @wakes_in = left - seconds
+  if left <= seconds {
+    @take_off()
+    @errand = @next_errand(edit rng)
+  }
+}
+
+// It tries three places at random, then one beside its old perch, and last one near the best so
+// far.
+fn Moth.next_errand(self, edit rng: Rng) -> Errand {
+  best = @search.best()?.spot else @home
+  match samples_per_search - @search.samples.size {
+    0 => :returning(best)
+    1 => :visiting(spot_around(best.center(), 50, edit rng))
+    2 => :visiting(spot_around(@home.center(), 18, edit rng))
+    else => :visiting(spot_around(@body.at, 380, edit rng))
+  }
+}
+
+// A place that's off the trunk is mirrored back onto it, so that moths don't pile up on its edges.
+fn spot_around(center: Vec2, reach: F32, edit rng: Rng) -> Spot {
+  at = scatter(center, reach, edit rng)
+  Spot.near(Spot.near(at).center() * 2 - at)
+}
+
+fn scatter(center: Vec2, reach: F32, edit rng: Rng) -> Vec2 {
+  (turn, area) = rng.float32_pair()
+  center + direction(turn * tau) * (area.sqrt() * reach)
+}

@@ -1,0 +1,75 @@
+import shading { vec2 }
+import ./camouflage { Pattern, contrast }
+import ./bark { Stroke }
+import ./grain
+
+const tick: F32 = 1.0 / 60.0
+
+fn banded() -> Bark {
+  var wall = Bark.bare()
+  for pattern in Pattern.all {
+    x = F32(Int(pattern)) * 180
+    wall.paint(Stroke { pattern, from: vec2(x, 0), to: vec2(x + 200, 1000), radius: 70 })
+  }
+
+  wall
+}
+
+// Watches a moth until it rests, and returns the spots where its body stood still on the way.
+fn watch(edit moth: Moth, wall: Bark, edit rng: Rng) -> List<Spot> {
+  var stops = List<Spot>()
+  for _ in 0..40 * 60 {
+    moth.step(wall, tick, edit rng)
+    is_still = moth.body.velocity == Vec2.zero() and not moth.is_resting()
+    if is_still and stops.last() != Spot.near(moth.body.at) { stops.push(Spot.near(moth.body.at)) }
+  }
+
+  stops
+}
+
+test "a moth ends up lying along the grain, on the best spot that its body stood on" {
+  wall = banded()
+  var rng = random.new(1)
+  for id in 0..120 {
+    wings = Look { pattern: Pattern.all[id % 6] }
+    var moth = Moth(id, wings, vec2(-100, 500), Spot.anywhere(edit rng))
+    stops = watch(edit moth, wall, edit rng)
+    perch = Spot.near(moth.body.at)
+    under = wall.look_at(perch)
+
+    expect moth.search.perch?.spot == perch and moth.body.height == 0
+    expect moth.search.samples.size == 5
+    expect moth.search.samples.all(sample => stops.has(sample.spot))
+    expect direction(moth.body.heading).dot(grain.along(under.grain)) < -0.999
+    for stop in stops {
+      seen = wall.look_at(stop)
+      expect contrast(moth.wings(), under) <= contrast(wings.lined_up_with(seen), seen)
+    }
+  }
+}
+
+test "a resting moth stays until its time comes" {
+  wall = Bark.bare()
+  var rng = random.new(1)
+  var moth = Moth(0, Look { pattern: :bark }, vec2(0, 0), Spot.anywhere(edit rng))
+  _ = watch(edit moth, wall, edit rng)
+  moth.wake_after(1.0)
+  for _ in 0..55 { moth.step(wall, tick, edit rng) }
+  expect moth.is_resting()
+  for _ in 0..10 { moth.step(wall, tick, edit rng) }
+  expect not moth.is_resting()
+}
+
+test "a frightened moth flies away from the danger, and settles again" {
+  wall = Bark.bare()
+  var rng = random.new(1)
+  var moth = Moth(0, Look { pattern: :bark }, vec2(0, 0), Spot.anywhere(edit rng))
+  _ = watch(edit moth, wall, edit rng)
+  start = moth.body.at
+  moth.flee(start - vec2(10, 0), edit rng)
+  for _ in 0..15 { moth.step(wall, tick, edit rng) }
+  expect moth.body.at.x > start.x + 5
+
+  _ = watch(edit moth, wall, edit rng)
+  expect moth.is_resting()
+}
