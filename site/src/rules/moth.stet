@@ -29,6 +29,15 @@ pub fn Moth.new(id: Int, wings: Look, at: Vec2, home: Spot) -> Moth {
   Moth { id, search: Search(wings), body, home, errand: :visiting(home) }
 }
 
+// A moth that's put on the bark by hand has only that one spot to choose from.
+pub fn Moth.placed(id: Int, wings: Look, bark: Bark, home: Spot) -> Moth {
+  var moth = Moth(id, wings, home.center(), home)
+  moth.search.sample(bark, home)
+  moth.search.settle()
+  moth.body.stand(moth.wings().grain, 1)
+  moth
+}
+
 pub fn Moth.wings(self) -> Look { @search.wings }
 
 pub fn Moth.is_resting(self) -> Bool { @search.perch is not none }

@@ -1,0 +1,84 @@
+// All the moths, and the count of what has become of them. Other modules can only change a Colony
+// through these methods, so no moth can appear or vanish uncounted.
+import random { Rng }
+import shading { Vec2 }
+import ./bark { Bark }
+import ./camouflage { Pattern }
+import ./moth { Moth }
+
+// Moths wake over this many seconds, and not all at once.
+const waking_seconds: F32 = 7.0
+
+pub data Tally { resting: Int = 0, flying: Int = 0, eaten: Int = 0, released: Int = 0 }
+
+// `eaten` has a count for each Pattern.
+pub type Colony {
+  pub readonly moths: List<Moth> = [],
+  pub readonly released: Size = 0,
+  pub readonly eaten: List<Size>,
+} where eaten.size == Pattern.all.size
+  claim @moths.size + @eaten.sum() == @released
+
+pub fn Colony.new() -> Colony { Colony { eaten: List.filled(Pattern.all.size, 0) } }
+
+pub fn Colony.tally(self) -> Tally {
+  claim result.resting + result.flying + result.eaten == result.released
+  claim result.released == @released and result.eaten == @eaten.sum()
+  claim result.flying == @moths.count(moth => moth.search.perch is none)
+
+  Tally {
+    resting: @moths.count(moth => moth.is_resting()),
+    flying: @moths.count(moth => not moth.is_resting()),
+    eaten: @eaten.sum(),
+    released: @released,
+  }
+}
+
+// Moths are numbered in the order of their release.
+pub fn Colony.next_id(self) -> Int { @released }
+
+pub fn Colony.release(edit self, take moth: Moth) {
+  claim @released == old @released + 1 and @eaten == old @eaten
+
+  @moths.push(moth)
+  @released += 1
+}
+
+pub fn Colony.find(self, id: Int) -> read Moth? { @moths.first_where(moth => moth.id == id) }
+
+// Returns false if the moth has flown, or another bird has had it.
+pub fn Colony.eat(edit self, id: Int) -> Bool {
+  claim result == (old @moths).any(moth => moth.id == id and moth.is_resting())
+  claim @moths.size == old @moths.size - (if result { 1 } else { 0 })
+  claim @released == old @released
+
+  index = @moths.find_where(moth => moth.id == id and moth.is_resting()) else return false
+  @eaten[Int(@moths[index].wings().pattern)] += 1
+  _ = @moths.remove(index)
+  true
+}
+
+// Puts up the resting moths around a place, and returns how many there were.
+pub fn Colony.startle(edit self, center: Vec2, radius: F32, edit rng: Rng) -> Int {
+  claim @moths.size == old @moths.size and @released == old @released
+
+  var startled = 0
+  for edit moth in @moths {
+    if moth.is_resting() and (moth.body.at - center).length_squared() <= radius * radius {
+      moth.flee(center, edit rng)
+      startled += 1
+    }
+  }
+
+  startled
+}
+
+pub fn Colony.wake(edit self, edit rng: Rng) {
+  for edit moth in @moths { moth.wake_after(F32(rng.float()) * waking_seconds) }
+}
+
+pub fn Colony.step(edit self, bark: Bark, seconds: F32, edit rng: Rng) {
+  claim @moths.size == old @moths.size and @released == old @released
+
+  for edit moth in @moths { moth.step(bark, seconds, edit rng) }
+}
