@@ -46,6 +46,16 @@ pub fn Colony.release(edit self, take moth: Moth) {
 
 pub fn Colony.find(self, id: Int) -> read Moth? { @moths.first_where(moth => moth.id == id) }
 
+// The positions in `moths` of those that are resting around a place.
+pub fn Colony.resting_near(self, center: Vec2, radius: F32) -> List<Int> {
+  var found = List<Int>()
+  for index, moth in @moths {
+    if moth.rests_within(center, radius) { found.push(index) }
+  }
+
+  found
+}
+
 // Returns false if the moth has flown, or another bird has had it.
 pub fn Colony.eat(edit self, id: Int) -> Bool {
   claim result == (old @moths).any(moth => moth.id == id and moth.is_resting())
@@ -64,7 +74,7 @@ pub fn Colony.startle(edit self, center: Vec2, radius: F32, edit rng: Rng) -> In
 
   var startled = 0
   for edit moth in @moths {
-    if moth.is_resting() and (moth.body.at - center).length_squared() <= radius * radius {
+    if moth.rests_within(center, radius) {
       moth.flee(center, edit rng)
       startled += 1
     }

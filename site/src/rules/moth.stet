@@ -42,6 +42,10 @@ pub fn Moth.wings(self) -> Look { @search.wings }
 
 pub fn Moth.is_resting(self) -> Bool { @search.perch is not none }
 
+pub fn Moth.rests_within(self, center: Vec2, radius: F32) -> Bool {
+  @is_resting() and (@body.at - center).length_squared() <= radius * radius
+}
+
 // A moth that's already flying is already searching, and carries on.
 pub fn Moth.wake_after(edit self, seconds: F32) {
   if @is_resting() { @wakes_in = seconds }

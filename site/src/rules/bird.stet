@@ -1,0 +1,141 @@
+// A bird's habits. It glances at the bark nearby, pounces if its memory picks something out, and
+// otherwise moves on.
+import random { Rng }
+import shading { Vec2, smoothstep, vec2 }
+import ./bark { Bark, Spot }
+import ./branches
+import ./camouflage { Look, contrast }
+import ./colony { Colony }
+import ./memory { Glimpse, Memory }
+import ./moth { Moth }
+
+const sight: F32 = 130.0
+const moths_per_glance = 10
+const glance_seconds: F32 = 0.12
+pub const swallow_seconds: F32 = 0.3
+
+// After this many glances in one place, it tries another part of the trunk.
+const patience = 5
+
+// From the middle of a bird that faces right to the tip of its beak, as it pecks.
+pub const beak_reach: Vec2 = vec2(44, 8)
+
+pub table Species | label: Str {
+  robin           | "Robin"
+  blue_tit        | "Blue tit"
+  nuthatch        | "Nuthatch"
+  great_tit       | "Great tit"
+  chaffinch       | "Chaffinch"
+  goldcrest       | "Goldcrest"
+}
+
+pub type Activity =
+  | roosting
+  | going_home
+  | moving_on
+  | looking
+  | pouncing(id: Int)
+  | swallowing(Look)
+
+// Each activity takes the bird `from` one place `to` another, and lasts for `duration` seconds.
+// `facing` is -1 for left and 1 for right.
+pub type Bird {
+  pub readonly species: Species,
+  pub readonly memory: Memory = Memory(),
+  pub readonly caught: Int = 0,
+  pub readonly activity: Activity = :roosting,
+  pub readonly facing: F32,
+  pub readonly from: Vec2,
+  pub readonly to: Vec2,
+  duration: F32 = 1.0,
+  elapsed: F32 = 0.0,
+  glances: Int = 0,
+}
+
+pub fn Bird.new(species: Species) -> Bird {
+  roost = branches.roost(Int(species))
+  Bird { species, from: roost, to: roost, facing: toward_mate(species) }
+}
+
+fn toward_mate(species: Species) -> F32 {
+  branches.all[Int(species) / 2].side * (if Int(species) % 2 == 0 { 1 } else { -1 })
+}
+
+pub fn Bird.progress(self) -> F32 { min(@elapsed / @duration, 1) }
+
+pub fn Bird.at(self) -> Vec2 { @from.mix(@to, smoothstep(0, 1, @progress())) }
+
+// A bird sees a moth against the bark as it is now, and not as it was when the moth chose it.
+pub fn glimpse(moth: Moth, bark: Bark) -> Glimpse {
+  behind = bark.look_at(Spot.near(moth.body.at))
+  Glimpse { pattern: moth.wings().pattern, contrast: u16(contrast(moth.wings(), behind)) }
+}
+
+pub fn Bird.step(
+  edit self,
+  edit colony: Colony,
+  bark: Bark,
+  is_light: Bool,
+  seconds: F32,
+  edit rng: Rng,
+) {
+  @elapsed += seconds
+  if @elapsed < @duration { return }
+
+  match @activity {
+    :roosting if is_light => @move_on(edit rng)
+    :roosting | :going_home => {
+      @facing = toward_mate(@species)
+      @stay(:roosting, 0.5 + F32(rng.float()) * 2)
+    }
+    _ if not is_light => @fly(:going_home, branches.roost(Int(@species)))
+    :moving_on | :swallowing(_) => @stay(:looking, glance_seconds)
+    :looking => @glance(colony, bark, edit rng)
+    :pouncing(id) => @peck(id, edit colony, edit rng)
+  }
+}
+
+fn Bird.glance(edit self, colony: Colony, bark: Bark, edit rng: Rng) {
+  if @glances >= patience { return @move_on(edit rng) }
+
+  @glances += 1
+  in_view = rng.sample(colony.resting_near(@to, sight), moths_per_glance)
+  picked = @memory.pick(in_view.map(index => glimpse(colony.moths[index], bark)))
+    else return @stay(:looking, glance_seconds * 3)
+
+  prey = colony.moths[in_view[picked]]
+  side: F32 = if prey.body.at.x < @to.x { -1 } else { 1 }
+  @fly(:pouncing(prey.id), prey.body.at - beak_reach * vec2(side, 1))
+  @facing = side
+}
+
+// A peck also puts up any moth that's touching the prey.
+fn Bird.peck(edit self, id: Int, edit colony: Colony, edit rng: Rng) {
+  claim @caught - old @caught == old colony.moths.size - colony.moths.size
+  claim if @caught == old @caught { @memory == old @memory }
+
+  prey = colony.find(id)?.search.wings
+  if prey is some(wings) and colony.eat(id) {
+    @memory.remember(wings.pattern)
+    @caught += 1
+    _ = colony.startle(@to + beak_reach * vec2(@facing, 1), 7, edit rng)
+    @stay(:swallowing(wings), swallow_seconds)
+  } else {
+    @stay(:looking, glance_seconds * 3)
+  }
+}
+
+fn Bird.move_on(edit self, edit rng: Rng) {
+  @glances = 0
+  @fly(:moving_on, Spot.anywhere(edit rng).center())
+}
+
+fn Bird.fly(edit self, activity: Activity, goal: Vec2) {
+  @stay(activity, 0.16 + (goal - @to).length() / 700)
+  @facing = if goal.x < @to.x { -1 } else { 1 }
+  @to = goal
+}
+
+fn Bird.stay(edit self, activity: Activity, seconds: F32) {
+  (@activity, @from, @duration, @elapsed) = (activity, @to, seconds, 0)
+}

@@ -1,0 +1,69 @@
+import ./camouflage { Pattern }
+
+// Each moth has the very shade of the bark that it's put on.
+fn scatter(edit colony: Colony, wall: Bark, pattern: Pattern, count: Int) {
+  var rng = random.new(Int(pattern))
+  for _ in 0..count {
+    spot = Spot.anywhere(edit rng)
+    colony.release(
+      Moth.placed(colony.next_id(), Look { ..wall.look_at(spot), pattern }, wall, spot)
+    )
+  }
+}
+
+fn hunt(edit birds: [Bird], edit colony: Colony, wall: Bark, seconds: Int, is_light: Bool = true) {
+  var rng = random.new(1)
+  for _ in 0..seconds * 30 {
+    for edit bird in birds { bird.step(edit colony, wall, is_light, 1.0 / 30.0, edit rng) }
+  }
+}
+
+test "perfectly hidden moths are safe until the bark under them is repainted" {
+  var wall = Bark.bare(), colony = Colony(), birds = [Bird(:robin)]
+  scatter(edit colony, wall, :bark, 500)
+  hunt(edit birds, edit colony, wall, 30)
+  expect colony.tally().eaten == 0
+
+  wall.coat(:chalk)
+  hunt(edit birds, edit colony, wall, 30)
+  expect colony.tally().eaten > 20
+  expect birds[0].memory.catches == [:bark, :bark, :bark, :bark]
+}
+
+// The percent of the moths of each pattern that are eaten, out of 1,800 of one and 200 of another.
+fn losses(common: Pattern, rare: Pattern) -> (Int, Int) {
+  wall = Bark.bare()
+  var colony = Colony(), birds = Species.all.map(species => Bird(species))
+  scatter(edit colony, wall, common, 1800)
+  scatter(edit colony, wall, rare, 200)
+  hunt(edit birds, edit colony, wall, 90)
+  (colony.eaten[Int(common)] / 18, colony.eaten[Int(rare)] / 2)
+}
+
+test "a pattern is much safer when it's rare than when it's common" {
+  (common_soot, rare_lichen) = losses(:soot, :lichen)
+  (common_lichen, rare_soot) = losses(:lichen, :soot)
+  expect rare_soot * 3 < common_soot * 2
+  expect rare_lichen * 3 < common_lichen * 2
+}
+
+test "when six birds hunt one moth, one gets it, and only that one learns" {
+  wall = Bark.bare()
+  var colony = Colony(), birds = Species.all.map(species => Bird(species))
+  scatter(edit colony, wall, :chalk, 1)
+  for edit bird in birds { bird.stay(:pouncing(0), 0.5) }
+  hunt(edit birds, edit colony, wall, 2)
+  expect birds.map(bird => bird.caught) == [1, 0, 0, 0, 0, 0]
+  expect birds.map(bird => bird.memory.catches.size) == [1, 0, 0, 0, 0, 0]
+}
+
+test "in the dark, birds eat nothing and go back to their branches" {
+  wall = Bark.bare()
+  var colony = Colony(), birds = [Bird(:nuthatch)]
+  scatter(edit colony, wall, :chalk, 500)
+  hunt(edit birds, edit colony, wall, 10)
+  by_day = colony.tally().eaten
+  hunt(edit birds, edit colony, wall, 10, is_light: false)
+  expect colony.tally().eaten == by_day > 0
+  expect birds[0].activity == :roosting and birds[0].at() == branches.roost(2)
+}
