@@ -28,20 +28,30 @@ pub fn Spot.anywhere(edit rng: Rng) -> Spot {
 
 pub fn Spot.center(self) -> Vec2 { (vec2(F32(@column), F32(@row)) + 0.5) * patch_size }
 
-fn Spot.index(self) -> Int { @row * columns + @column }
+pub fn Spot.index(self) -> Int { @row * columns + @column }
 
 // `stripe_offset` is how far the patch lay from the middle of the brush that striped it. It lets
 // the stripes of neighboring patches join up.
 pub data Patch { look: Look, stripe_offset: F32 = 0.0 }
 
-// One straight pull of a round brush. Painting with :bark washes the paint off.
-pub data Stroke { pattern: Pattern, from: Vec2, to: Vec2, radius: F32, is_first: Bool = true }
+// One straight pull of a round brush. Painting with :bark washes the paint off. `fray` is the
+// share of the radius by which the edge may wander, in or out.
+pub data Stroke {
+  pattern: Pattern,
+  from: Vec2,
+  to: Vec2,
+  radius: F32,
+  fray: F32 = 0.0,
+  is_first: Bool = true,
+}
 
 // A stroke that carries on from another leaves what's behind it alone, so stripes can curve.
 fn Stroke.covers(self, at: Vec2) -> Bool {
   pull = @to - @from
   progress = (at - @from).dot(pull) / max(pull.length_squared(), 0.001)
-  (@is_first or progress >= 0) and (at - @from.mix(@to, saturate(progress))).length() <= @radius
+  distance = (at - @from.mix(@to, saturate(progress))).length()
+  wander = noise(at * vec2(0.022, 0.012)) * 1.2 + noise(at * vec2(0.09, 0.035)) * 0.8 - 1
+  (@is_first or progress >= 0) and distance <= @radius * (1 + @fray * wander)
 }
 
 // Stripes run the way that the brush moved. Other paints let the tree's own grain show through.
@@ -57,7 +67,7 @@ fn Stroke.patch_at(self, at: Vec2) -> Patch {
 }
 
 fn natural_look(pattern: Pattern, at: Vec2) -> Look {
-  mottle = noise(at * vec2(0.012, 0.006) + 31.0) * 2 - 1
+  mottle = noise(at * vec2(0.012, 0.006) + 31.0) + noise(at * vec2(0.07, 0.035)) * 1.4 - 1.2
   shade = (mottle * max_shade).round().to_int_clamped(-max_shade, max_shade)
   Look { pattern, shade, grain: grain.slant_at(at) }
 }
@@ -78,8 +88,9 @@ pub fn Bark.bare() -> Bark {
 pub fn Bark.look_at(self, spot: Spot) -> Look { @patches[spot.index()].look }
 
 pub fn Bark.paint(edit self, stroke: Stroke) {
-  first = Spot.near(stroke.from.min(stroke.to) - stroke.radius)
-  last = Spot.near(stroke.from.max(stroke.to) + stroke.radius)
+  reach = stroke.radius * (1 + stroke.fray)
+  first = Spot.near(stroke.from.min(stroke.to) - reach)
+  last = Spot.near(stroke.from.max(stroke.to) + reach)
   for row in first.row..=last.row {
     for column in first.column..=last.column {
       spot = Spot { column, row }

@@ -9,13 +9,16 @@ import ./colony { Colony }
 import ./memory { Glimpse, Memory }
 import ./moth { Moth }
 
-const sight: F32 = 130.0
+const sight: F32 = 80.0
 const moths_per_glance = 10
-const glance_seconds: F32 = 0.12
-pub const swallow_seconds: F32 = 0.3
+const glance_seconds: F32 = 0.06
+const puzzled_seconds: F32 = 0.45
+pub const swallow_seconds: F32 = 0.22
 
-// After this many glances in one place, it tries another part of the trunk.
-const patience = 5
+// A bird tries another part of the trunk when its patience runs out. Each glance uses up one
+// unit, and one that finds nothing uses more.
+const full_patience = 14
+const disappointment = 5
 
 // From the middle of a bird that faces right to the tip of its beak, as it pecks.
 pub const beak_reach: Vec2 = vec2(44, 8)
@@ -49,7 +52,7 @@ pub type Bird {
   pub readonly to: Vec2,
   duration: F32 = 1.0,
   elapsed: F32 = 0.0,
-  glances: Int = 0,
+  patience: Int = 0,
 }
 
 pub fn Bird.new(species: Species) -> Bird {
@@ -96,12 +99,15 @@ pub fn Bird.step(
 }
 
 fn Bird.glance(edit self, colony: Colony, bark: Bark, edit rng: Rng) {
-  if @glances >= patience { return @move_on(edit rng) }
+  if @patience <= 0 { return @move_on(edit rng) }
 
-  @glances += 1
+  @patience -= 1
   in_view = rng.sample(colony.resting_near(@to, sight), moths_per_glance)
-  picked = @memory.pick(in_view.map(index => glimpse(colony.moths[index], bark)))
-    else return @stay(:looking, glance_seconds * 3)
+  glimpses = in_view.map(index => glimpse(colony.moths[index], bark))
+  picked = @memory.pick(glimpses) else {
+    @patience -= disappointment
+    return @stay(:looking, puzzled_seconds)
+  }
 
   prey = colony.moths[in_view[picked]]
   side: F32 = if prey.body.at.x < @to.x { -1 } else { 1 }
@@ -121,17 +127,17 @@ fn Bird.peck(edit self, id: Int, edit colony: Colony, edit rng: Rng) {
     _ = colony.startle(@to + beak_reach * vec2(@facing, 1), 7, edit rng)
     @stay(:swallowing(wings), swallow_seconds)
   } else {
-    @stay(:looking, glance_seconds * 3)
+    @stay(:looking, puzzled_seconds)
   }
 }
 
 fn Bird.move_on(edit self, edit rng: Rng) {
-  @glances = 0
+  @patience = full_patience
   @fly(:moving_on, Spot.anywhere(edit rng).center())
 }
 
 fn Bird.fly(edit self, activity: Activity, goal: Vec2) {
-  @stay(activity, 0.16 + (goal - @to).length() / 700)
+  @stay(activity, 0.1 + (goal - @to).length() / 650)
   @facing = if goal.x < @to.x { -1 } else { 1 }
   @to = goal
 }

@@ -7,7 +7,7 @@ import ./camouflage { Pattern }
 import ./moth { Moth }
 
 // Moths wake over this many seconds, and not all at once.
-const waking_seconds: F32 = 7.0
+const waking_seconds: F32 = 5.0
 
 pub data Tally { resting: Int = 0, flying: Int = 0, eaten: Int = 0, released: Int = 0 }
 
@@ -32,6 +32,11 @@ pub fn Colony.tally(self) -> Tally {
     eaten: @eaten.sum(),
     released: @released,
   }
+}
+
+// How many moths of each Pattern are alive.
+pub fn Colony.census(self) -> List<Int> {
+  Pattern.all.map(pattern => @moths.count(moth => moth.wings().pattern == pattern))
 }
 
 // Moths are numbered in the order of their release.

@@ -10,7 +10,7 @@ pub fn across(at: Vec2) -> F32 {
   var place = at.x + (noise(at * vec2(0.003, 0.0035) + 7.0) - 0.5) * 110
   for k in 0..3 {
     offset = (at - knots[k]) * vec2(1, 0.6)
-    place -= offset.x * 1.25 * exp(offset.length_squared() / -5000)
+    place -= offset.x * 0.8 * exp(offset.length_squared() / -4200)
   }
 
   place

@@ -9,7 +9,7 @@ const weights: [Int; 4] = [8, 4, 2, 1]
 const curiosity = 3
 
 // A bird misses any moth that strikes it less than this.
-const threshold = 180
+const threshold = 144
 
 // What meets the eye: a pattern, and how much it stands out from the bark.
 pub data Glimpse { pattern: Pattern, contrast: u16 }
@@ -72,11 +72,11 @@ pub proof fn hiding_better_never_hurts(memory: Memory, pattern: Pattern, less: u
 // Of two moths that are half hidden, a bird sees the kind that it last caught, and misses a kind
 // that it hasn't caught lately.
 pub proof fn rare_patterns_slip_by(memory: Memory, glimpse: Glimpse) {
-  claim if memory.catches.first() == glimpse.pattern and glimpse.contrast >= 17 {
+  claim if memory.catches.first() == glimpse.pattern and glimpse.contrast >= 14 {
     memory.notices(glimpse)
   }
 
-  claim if not memory.catches.has(glimpse.pattern) and glimpse.contrast < 60 {
+  claim if not memory.catches.has(glimpse.pattern) and glimpse.contrast < 48 {
     not memory.notices(glimpse)
   }
 }

@@ -104,8 +104,8 @@ fn Moth.next_errand(self, edit rng: Rng) -> Errand {
   match samples_per_search - @search.samples.size {
     0 => :returning(best)
     1 => :visiting(spot_around(best.center(), 50, edit rng))
-    2 => :visiting(spot_around(@home.center(), 18, edit rng))
-    else => :visiting(spot_around(@body.at, 380, edit rng))
+    2 => :visiting(spot_around(@home.center(), 28, edit rng))
+    else => :visiting(spot_around(@body.at, 330, edit rng))
   }
 }
 

@@ -1,0 +1,44 @@
+// Where moths come from. The young take after the survivors, so the colony follows the paint.
+import random { Rng }
+import shading { vec2 }
+import ./bark { Bark, Spot }
+import ./camouflage { Look, Pattern, max_shade }
+import ./colony { Colony }
+import ./moth { Moth }
+
+pub const colony_size = 2400
+
+// One egg in this many hatches with a pattern at random, so a lost pattern can come back.
+const odds_of_surprise = 16
+
+// The first moths take after the bark that they're put on.
+pub fn found_colony(wall: Bark, edit rng: Rng) -> Colony {
+  var colony = Colony()
+  for id in 0..colony_size {
+    home = Spot.anywhere(edit rng)
+    colony.release(Moth.placed(id, inherit(wall.look_at(home), edit rng), wall, home))
+  }
+
+  colony
+}
+
+// Releases one young moth for each that's missing. They fly up from the foot of the tree, toward
+// their parents' perches.
+pub fn hatch(edit colony: Colony, edit rng: Rng) {
+  claim colony.moths.size == max(old colony.moths.size, colony_size)
+
+  parents = colony.moths.map(moth => (moth.wings(), moth.home))
+  while colony.moths.size < colony_size {
+    (wings, home) = rng.choice(parents) else (Look { pattern: :bark }, Spot.anywhere(edit rng))
+    ground = vec2(home.center().x, bark.size.y + F32(rng.between(40, 400)))
+    colony.release(Moth(colony.next_id(), inherit(wings, edit rng), ground, home))
+  }
+}
+
+fn inherit(parent: Look, edit rng: Rng) -> Look {
+  is_surprise = rng.below(odds_of_surprise) == 0
+  Look {
+    pattern: if is_surprise { Pattern.all[rng.below(Pattern.all.size)] } else { parent.pattern },
+    shade: (parent.shade + rng.between(-7, 7)).clamp(-max_shade, max_shade),
+  }
+}
