@@ -28,7 +28,8 @@ task find_gpu {
 task play {
   run while @has_gpu == true and @screen is some(canvas)
 
-  var world = World(1), scene = Scene()
+  var world = World(1)
+  var scene = Scene(world.bark)
   var last_frame = await Window.next_frame(), unspent = step_seconds / 4.0
   loop {
     now = await Window.next_frame()
@@ -41,7 +42,7 @@ task play {
       unspent -= step_seconds
     }
 
-    graphics.resize_to_display(canvas)
+    graphics.resize_to_display(canvas, most_pixels: 2_500_000)
     size = vec2(F32(canvas.width) / F32(canvas.height), 1) * bark.size.y
     scene.draw(canvas, world, Camera2d { top_left: (bark.size - size) / 2, size })
   }

@@ -1,16 +1,50 @@
-import test_tabs { BrowserTab, TestColor, css, open_blank_tab, wait }
+import test_tabs
+import ./looking { color_of, draw, open_world, run_unseen, twin_after }
+import ./rules/branches
 
 with test_tabs
 
-test "the trunk is drawn with its paints, in front of the forest" {
+test "the first picture has the paints, the forest, and the moths that don't match" {
   set_time_limit(120s)
-  tab = open_blank_tab()
-  tab.add_gpu()
-  tab.resize(400, 250)
-  tab.visit("/")
-  wait(50ms)
-  sky = tab.color_at(css("canvas"), 360.0, 125.0)
-  soot = tab.color_at(css("canvas"), 290.0, 220.0)
-  lichen = tab.color_at(css("canvas"), 110.0, 40.0)
-  expect sky.g > 200 and soot.g < 80 and lichen.g > lichen.r + 10
+  tab = open_world()
+  draw(tab)
+  (lichen, clay) = (color_of(tab, vec2(200, 150)), color_of(tab, vec2(380, 570)))
+  expect lichen.g > lichen.r + 10 and clay.r > clay.g + 50
+  expect color_of(tab, vec2(950, 900)).g < 80
+  expect color_of(tab, vec2(1150, 420)).g > 200
+
+  twin = twin_after(0)
+  strays = twin.colony.moths.filter(moth => {
+    moth.wings().pattern == :clay and twin.bark.look_at(moth.home).pattern == :soot
+  })
+
+  expect strays.size > 1
+  for moth in strays { expect color_of(tab, moth.body.at).r > 110 }
+}
+
+test "a hunting bird is drawn on the trunk, under a bubble with its last catch" {
+  set_time_limit(120s)
+  tab = open_world()
+  run_unseen(tab, 7900ms)
+  draw(tab)
+  blue_tit = twin_after(8).birds[1]
+  expect blue_tit.activity == :looking and blue_tit.memory.catches.first() == :stripes
+
+  breast = color_of(tab, blue_tit.at() + vec2(12 * blue_tit.facing, 7))
+  expect breast.r > 200 and breast.g > 200 and breast.b < 120
+  expect color_of(tab, blue_tit.at() - vec2(0, 85)).b > 240
+  expect color_of(tab, blue_tit.at() - vec2(0, 68)).b < 130
+}
+
+test "at night the moon is out, and the birds sleep on their branches" {
+  set_time_limit(120s)
+  tab = open_world()
+  run_unseen(tab, 42s)
+  draw(tab)
+  expect color_of(tab, vec2(1185, 350)).r > 200 and color_of(tab, vec2(1150, 640)).r < 70
+  robin_face = color_of(tab, branches.roost(0) + vec2(-16, -6))
+  expect robin_face.r > robin_face.b + 100
+  blue_tit_wing = color_of(tab, branches.roost(1) + vec2(0, -5))
+  expect blue_tit_wing.b > blue_tit_wing.r + 100
+  expect color_of(tab, branches.all[1].top(70) + vec2(0, 14)).b < 70
 }

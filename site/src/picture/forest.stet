@@ -3,18 +3,18 @@ import shading { Rgb, Vec2, exp, floor, mix, noise, rgb, sin, smoothstep, vec2 }
 import ./light { Light }
 import ./shapes { circle, clouds, dice, inside }
 
-pub const moon: Vec2 = vec2(1190, 290)
+pub const moon: Vec2 = vec2(1185, 350)
 
 pub fn color_at(at: Vec2, light: Light, blur: F32) -> Rgb {
   air = light.hour.zenith.mix(light.hour.horizon, smoothstep(0, 750, at.y))
   var color = air + night_sky(at, light.time, blur) * light.hour.night.powi(3)
+  green = rgb(0.06, 0.19, 0.04).mix(rgb(0.02, 0.04, 0.05), light.hour.night)
   for layer in 0..3 {
     nearness = F32(layer)
     haze = 0.5 - nearness * 0.21
     softness = blur + 5 - nearness * 1.6
     wood = (rgb(0.06, 0.075, 0.06) * light.hour.shade).mix(air, haze)
-    leaves =
-      (rgb(0.08, 0.22, 0.04) * (light.hour.shade + light.hour.sun * 0.4)).mix(air, haze * 0.7)
+    leaves = (green * (light.hour.shade + light.hour.sun * 0.4)).mix(air, haze * 0.7)
     color = color.mix(wood, inside(distance_to_tree(at, nearness), softness))
     color = color.mix(leaves, inside(distance_to_leaves(at, nearness, light.time), softness))
   }

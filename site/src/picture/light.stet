@@ -1,5 +1,5 @@
 // The light through the day. Bark and moths get exactly the same light, so it gives no moth away.
-import shading { Rgb, Vec2, mix, noise, rgb, saturate, sin, smoothstep, sqrt, srgb, vec2 }
+import shading { Quad, Rgb, Vec2, mix, noise, rgb, saturate, sin, smoothstep, sqrt, srgb, vec2 }
 import ../rules/bark
 import ../rules/day
 
@@ -17,7 +17,7 @@ const sunrise = Hour {
 }
 
 const morning = Hour {
-  sun: rgb(0.72, 0.66, 0.48),
+  sun: rgb(0.85, 0.8, 0.6),
   shade: rgb(0.7, 0.74, 0.78),
   zenith: srgb(0x9fd8ee),
   horizon: srgb(0xf2f6c4),
@@ -25,7 +25,7 @@ const morning = Hour {
   night: 0,
 }
 
-const afternoon = Hour { ..morning, sun: rgb(0.82, 0.68, 0.44), slant: 0.6 }
+const afternoon = Hour { ..morning, sun: rgb(0.95, 0.82, 0.58), slant: 0.6 }
 
 const sunset = Hour {
   sun: rgb(1.15, 0.56, 0.24),
@@ -37,8 +37,8 @@ const sunset = Hour {
 }
 
 const midnight = Hour {
-  sun: rgb(0.14, 0.24, 0.46),
-  shade: rgb(0.09, 0.15, 0.34),
+  sun: rgb(0.17, 0.33, 0.66),
+  shade: rgb(0.08, 0.17, 0.52),
   zenith: srgb(0x0b1238),
   horizon: srgb(0x2c4a86),
   slant: 0.7,
@@ -70,11 +70,16 @@ pub fn Light.on_trunk(self, at: Vec2) -> Rgb {
   front = sqrt(saturate(1 - around * around))
   stir = vec2(sin(@time * 0.7 + at.y * 0.01), sin(@time * 0.53)) * 0.08
   dapple = smoothstep(0.35, 0.75, noise(at.rotate(vec2(0.005, 0.004)) + stir + @hour.slant))
-  sunlit = saturate(front * 0.7 + around * @hour.slant * 0.55) * mix(0.45, 1.15, dapple)
+  sunlit = saturate(front * 0.7 + around * @hour.slant * 0.55) * mix(0.35, 1.15, dapple)
   @hour.shade * mix(0.3, 1, front) + @hour.sun * sunlit
 }
 
 // Things in the air catch more light than the trunk does, above all by moonlight.
 pub fn Light.in_air(self) -> Rgb {
-  @hour.shade + @hour.sun * 0.55 + rgb(0.3, 0.32, 0.3) * @hour.night
+  @hour.shade + @hour.sun * 0.55 + rgb(0.46, 0.42, 0.2) * @hour.night
+}
+
+// A shadow slips out from under a thing as it rises off the bark.
+pub fn Light.shadow_of(self, quad: Quad, height: F32) -> Quad {
+  Quad { ..quad, center: quad.center + vec2(-@hour.slant, 1) * height }
 }

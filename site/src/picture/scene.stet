@@ -1,58 +1,125 @@
 // Draws the whole world, from far to near.
 import browser
-import graphics { Frame, Sampler, Texture }
-import shading { Camera2d, black, transparent }
+import gpu
+import graphics { Frame, RenderPass }
+import shading { Camera2d, black, vec2 }
 import ../rules/bark { Bark }
+import ../rules/bird { Bird }
+import ../rules/branches
 import ../rules/world { World }
+import ./birds { Pose }
+import ./boughs
 import ./forest
 import ./light { Light }
+import ./moths { Figure }
+import ./thoughts { Thought }
 import ./trunk
 
-// The trunk costs the most to draw and changes the least, so its picture is kept between frames.
-pub type Scene { trunk: Texture, drawn_for: (Camera2d, Int)? = none }
+// The GPU keeps a copy of the bark, which is sent again only when there has been another stroke.
+pub type Scene { tiles: gpu.Buffer<trunk.Tile>, strokes: Int }
 
-pub fn Scene.new(width: Int = 1, height: Int = 1) -> Scene {
-  sampler = Sampler { mipmaps: false }
-  Scene {
-    trunk: graphics.create_texture_by_drawing(
-      width,
-      height,
-      transparent,
-      (edit _) => {},
-      sampler: sampler,
-    ),
-  }
+pub fn Scene.new(wall: Bark) -> Scene {
+  Scene { tiles: trunk.tiles_of(wall), strokes: wall.strokes }
 }
 
 pub fn Scene.draw(edit self, canvas: HTMLCanvasElement, world: World, camera: Camera2d) {
-  if (@trunk.width, @trunk.height) != (canvas.width, canvas.height) {
-    self = Scene(canvas.width, canvas.height)
-  }
+  if @strokes != world.bark.strokes { self = Scene(world.bark) }
 
+  // Edges are softened over the width of one pixel.
   blur = camera.size.y / F32(canvas.height)
   light = Light.at(world.time)
-  @refresh_trunk(world.bark, camera, blur)
   Frame.new(canvas).render_to_screen(black, (edit pass) => {
     pass.camera = camera
-    pass.fill(pixel => {
-      wood = @trunk.load(pixel.column(), pixel.row())
-      lit = wood.rgb() * light.on_trunk(pixel.position_2d())
-      if wood.a == 1 { return lit }
-      lit + forest.color_at(pixel.position_2d(), light, blur) * (1 - wood.a)
-    })
+    draw_tree(edit pass, @tiles, light, blur)
+    draw_moths(edit pass, figures(world, is_resting: true), light, blur)
+    draw_moths(edit pass, figures(world, is_resting: false), light, blur)
+    draw_birds(edit pass, world.birds, light, blur)
+    draw_thoughts(edit pass, world.birds, light.time, blur)
   })
 }
 
-fn Scene.refresh_trunk(edit self, wall: Bark, camera: Camera2d, blur: F32) {
-  if @drawn_for == (camera, wall.strokes) { return }
-
-  @drawn_for = (camera, wall.strokes)
-  tiles = trunk.tiles_of(wall)
-  @trunk.redraw(transparent, (edit pass) => {
-    pass.camera = camera
-    pass.fill_with_alpha(
-      :replace,
-      pixel => trunk.color_at(tiles.items(), pixel.position_2d(), blur),
-    )
+fn draw_tree(edit pass: RenderPass, tiles: gpu.Buffer<trunk.Tile>, light: Light, blur: F32) {
+  pass.fill(pixel => {
+    if trunk.catches_shadow(pixel.position_2d()) == 1 { return black }
+    forest.color_at(pixel.position_2d(), light, blur)
   })
+
+  pass.draw_quads(
+    gpu.Buffer.of(branches.all),
+    :premultiplied,
+    branch => boughs.quad(branch),
+    (pixel, branch) => boughs.color_at(branch, pixel.position_2d(), light, blur),
+  )
+  pass.fill_with_alpha(:premultiplied, pixel => {
+    at = pixel.position_2d()
+    trunk.color_at(tiles.items(), at, blur) * light.on_trunk(at).opaque()
+  })
+}
+
+fn figures(world: World, is_resting: Bool) -> List<Figure> {
+  world.colony.moths.filter_map(moth => if moth.is_resting() == is_resting {
+    Figure.of(moth)
+  } else {
+    none
+  })
+}
+
+fn draw_moths(edit pass: RenderPass, list: List<Figure>, light: Light, blur: F32) {
+  items = gpu.Buffer.of(list)
+  pass.draw_quads(
+    items,
+    :alpha,
+    moth => light.shadow_of(moth.quad(), 0.8 + moth.lift * 11),
+    (pixel, moth) => {
+      moth.shadow_at(pixel.uv, blur) * trunk.catches_shadow(pixel.position_2d())
+    },
+  )
+  pass.draw_quads(
+    items,
+    :premultiplied,
+    moth => moth.quad(),
+    (pixel, moth) => {
+      moth.color_at(
+        pixel.uv,
+        light.on_trunk(pixel.position_2d()).mix(light.in_air(), moth.lift),
+        blur,
+      )
+    },
+  )
+}
+
+fn draw_birds(edit pass: RenderPass, flock: [Bird], light: Light, blur: F32) {
+  poses = gpu.Buffer.of(flock.map(bird => Pose.of(bird, light.time)))
+  pass.draw_quads(
+    poses,
+    :alpha,
+    pose => light.shadow_of(pose.quad(), 6 + pose.spread * 20),
+    (pixel, pose) => {
+      black.with_alpha(
+        pose.color_at(pixel.uv, 5).a * 0.5 * trunk.catches_shadow(pixel.position_2d())
+      )
+    },
+  )
+  draw_moths(edit pass, flock.filter_map(bird => mouthful(bird, light.time)), light, blur)
+  pass.draw_quads(
+    poses,
+    :premultiplied,
+    pose => pose.quad(),
+    (pixel, pose) => pose.color_at(pixel.uv, blur) * light.in_air().opaque(),
+  )
+}
+
+fn mouthful(bird: Bird, time: F32) -> Figure? {
+  :swallowing(wings) = bird.activity else return none
+  moth = Figure.still(wings, Pose.of(bird, time).beak(), vec2(-bird.facing, 0))
+  Figure { ..moth, lift: 1, size: moth.size * (1.4 - bird.progress().powi(3)) }
+}
+
+fn draw_thoughts(edit pass: RenderPass, flock: [Bird], time: F32, blur: F32) {
+  pass.draw_quads(
+    gpu.Buffer.of(flock.filter_map(bird => Thought.of(bird, time))),
+    :premultiplied,
+    thought => thought.quad(),
+    (pixel, thought) => thought.color_at(pixel.position_2d(), blur),
+  )
 }

@@ -1,0 +1,44 @@
+// Helpers for the tests that look at the picture. They take places on the bark, and not pixels.
+import shading { Vec2 }
+import test_tabs { BrowserTab, TestColor, css, open_blank_tab, wait }
+import ./rules/world { World }
+
+pub fn open_world() -> BrowserTab {
+  tab = open_blank_tab()
+  tab.add_gpu()
+  tab.resize(1060, 560)
+  tab.set_gpu_drawing(false)
+  tab.visit("/")
+  tab.set_frame_rate(10)
+  tab
+}
+
+// The tests' GPU is slow, so it draws only when there's something to look for.
+pub fn draw(tab: BrowserTab) {
+  tab.set_gpu_drawing(true)
+  wait(200ms)
+}
+
+pub fn run_unseen(tab: BrowserTab, time: Duration) {
+  tab.set_gpu_drawing(false)
+  wait(time)
+}
+
+// Until someone zooms, the trunk's middle is at the canvas's, and its 1,000 units fill the height.
+pub fn pixel_of(tab: BrowserTab, place: Vec2) -> (F64, F64) {
+  box = tab.bounding_box(css("canvas"))
+  scale = box.height / 1000.0
+  (box.width / 2.0 + (F64(place.x) - 540.0) * scale, F64(place.y) * scale)
+}
+
+pub fn color_of(tab: BrowserTab, place: Vec2) -> TestColor {
+  (x, y) = pixel_of(tab, place)
+  tab.color_at(css("canvas"), x, y)
+}
+
+// The page always opens on the same world, so a twin of it can say where things should be.
+pub fn twin_after(seconds: Int) -> World {
+  var twin = World(1)
+  for _ in 0..seconds * 60 { twin.step(1.0 / 60.0) }
+  twin
+}
