@@ -1,5 +1,6 @@
-import test_tabs
-import ./looking { color_of, draw, open_world, run_unseen, twin_after }
+import shading { vec2 }
+import test_tabs { css, wait }
+import ./looking { color_of, draw, open_world, run_unseen, tap, twin_after }
 import ./rules/branches
 
 with test_tabs
@@ -47,4 +48,41 @@ test "at night the moon is out, and the birds sleep on their branches" {
   blue_tit_wing = color_of(tab, branches.roost(1) + vec2(0, -5))
   expect blue_tit_wing.b > blue_tit_wing.r + 100
   expect color_of(tab, branches.all[1].top(70) + vec2(0, 14)).b < 70
+}
+
+test "a tap rings the place, and says how many moths were hiding there" {
+  set_time_limit(120s)
+  tab = open_world()
+  wait(300ms)
+  place = vec2(900, 750)
+  tap(tab, place)
+  wait(300ms)
+  draw(tab)
+  hiding = twin_after(0).colony.moths.count(moth => (moth.body.at - place).length() <= 130)
+  expect hiding > 80 and tab.texts(css(".found")) == ["{hiding} moths!"]
+  expect color_of(tab, place + vec2(0, 130)).r > 200
+
+  run_unseen(tab, 4s)
+  expect tab.count(css(".found")) == 0
+}
+
+test "zooming in fills the picture with the middle of the trunk" {
+  set_time_limit(120s)
+  tab = open_world()
+  tab.click("Zoom in")
+  draw(tab)
+  clay = color_of(tab, vec2(220, 640))  // This now shows what was at (380, 570).
+  expect clay.r > clay.g + 70
+}
+
+test "the picture comes back after the GPU has been lost" {
+  set_time_limit(120s)
+  tab = open_world()
+  wait(1s)
+  tab.lose_gpu()
+  wait(3s)
+  expect tab.is_visible("This page needs a browser with WebGPU.")
+  run_unseen(tab, 6s)
+  draw(tab)
+  expect color_of(tab, vec2(1150, 420)).g > 200
 }

@@ -36,6 +36,17 @@ pub fn color_of(tab: BrowserTab, place: Vec2) -> TestColor {
   tab.color_at(css("canvas"), x, y)
 }
 
+pub fn point(tab: BrowserTab, place: Vec2) {
+  (x, y) = pixel_of(tab, place)
+  tab.point_at(css("canvas"), x, y)
+}
+
+pub fn tap(tab: BrowserTab, place: Vec2) {
+  point(tab, place)
+  tab.pointer_down()
+  tab.pointer_up()
+}
+
 // The page always opens on the same world, so a twin of it can say where things should be.
 pub fn twin_after(seconds: Int) -> World {
   var twin = World(1)

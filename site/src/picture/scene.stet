@@ -11,6 +11,7 @@ import ./birds { Pose }
 import ./boughs
 import ./forest
 import ./light { Light }
+import ./marks
 import ./moths { Figure }
 import ./thoughts { Thought }
 import ./trunk
@@ -33,6 +34,7 @@ pub fn Scene.draw(edit self, canvas: HTMLCanvasElement, world: World, camera: Ca
     draw_tree(edit pass, @tiles, light, blur)
     draw_moths(edit pass, figures(world, is_resting: true), light, blur)
     draw_moths(edit pass, figures(world, is_resting: false), light, blur)
+    marks.draw(edit pass, marks.ripples(world), blur)
     draw_birds(edit pass, world.birds, light, blur)
     draw_thoughts(edit pass, world.birds, light.time, blur)
   })

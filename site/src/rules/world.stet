@@ -1,5 +1,6 @@
 // The tree and all that lives on it, from day to day. It knows nothing of the page or the GPU.
 import random { Rng }
+import shading { Vec2 }
 import ./bark { Bark }
 import ./bird { Bird, Species }
 import ./breeding
@@ -8,6 +9,9 @@ import ./day
 import ./mural
 
 pub const days_remembered = 20
+pub const tap_radius: F32 = 130.0
+
+pub data Tap { at: Vec2, time: F64 }
 
 // `history` has the census that was taken at the start, and then one from each dusk.
 pub type World {
@@ -16,6 +20,7 @@ pub type World {
   pub readonly birds: List<Bird>,
   pub readonly history: List<List<Int>>,
   pub readonly time: F64 = 20.0,
+  pub readonly last_tap: Tap? = none,
   rng: Rng,
 }
 
@@ -25,6 +30,12 @@ pub fn World.new(seed: Int) -> World {
   colony = breeding.found_colony(wall, edit rng)
   birds = Species.all.map(species => Bird(species))
   World { bark: wall, history: [colony.census()], colony, birds, rng }
+}
+
+// Startles the moths around a place, and returns how many there were.
+pub fn World.tap(edit self, at: Vec2) -> Int {
+  @last_tap = Tap { at, time: @time }
+  @colony.startle(at, tap_radius, edit @rng)
 }
 
 pub fn World.step(edit self, seconds: F32) {

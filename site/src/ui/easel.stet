@@ -1,0 +1,65 @@
+// The canvas, and what the pointer does on it.
+import browser
+import extra/gestures { Motion }
+import extra/zoomable/buttons
+import ./stage { Finding }
+import ./viewport
+
+var pointers = gestures.Pointers.new()
+
+fn drag(event: PointerEvent) {
+  motion = @pointers.move(event) else return
+  stage.move_view(motion)
+}
+
+fn lift(event: PointerEvent) {
+  if @pointers.lift(event) { tap(event.x, event.y) }
+}
+
+fn tap(x: F64, y: F64) { stage.send(:tap(stage.in_view().place_at(x, y), x, y)) }
+
+fn zoom_by(scale: F64) {
+  shown = stage.in_view()
+  stage.move_view(Motion { x: shown.width / 2.0, y: shown.height / 2.0, scale })
+}
+
+pub view Easel() {
+  <div class="easel">
+    <canvas
+      role="img"
+      aria-label="A painted tree trunk, where moths hide and birds hunt them."
+      tabindex="0"
+      on.mount={stage.mount(element)}
+      on.pointerdown={@pointers.press(event)}
+      on.pointermove={drag(event)}
+      on.pointerup={lift(event)}
+      on.pointercancel={@pointers.cancel(event)}
+      on.wheel.prevent={stage.move_view(gestures.wheel(event, always_zooms: true))}
+      on.keydown={
+        shown = stage.in_view()
+        if gestures.key(event, shown.width, shown.height) is some(motion) {
+          stage.move_view(motion)
+        }
+      }
+    ></canvas>
+    <div role="status">
+      if stage.finding is some(found) {
+        <Found key={"{found.x} {found.y} {found.moths}"} found={found}/>
+      }
+    </div>
+    <buttons.Buttons
+      can_zoom_in={stage.lens.scale < viewport.max_scale}
+      can_zoom_out={stage.lens.scale > 1.0}
+      on.zoom={zoom_by(value)}
+    />
+    if stage.has_gpu == false {
+      <p class="no-gpu">"This page needs a browser with WebGPU."</p>
+    }
+  </div>
+}
+
+view Found(found: Finding) {
+  <p class="found" style.--x="{found.x}px" style.--y="{found.y}px">
+    if found.moths == 0 { "None here" } else { "{found.moths.with_noun("moth", "moths")}!" }
+  </p>
+}

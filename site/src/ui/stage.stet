@@ -1,0 +1,92 @@
+// Runs the world and draws it. The world belongs to one task, and the rest of the page sends it
+// commands.
+import browser
+import gpu
+import graphics
+import shading { Vec2 }
+import extra/gestures { Motion }
+import extra/zoomable/zoom { Zoom }
+import ../picture/scene { Scene }
+import ../rules/world { World }
+import ./viewport { Viewport }
+
+const step_seconds = 1.0 / 60.0
+
+// A tap's x and y are in pixels, and say where to show its count.
+pub type Command = tap(place: Vec2, x: F64, y: F64)
+
+pub data Finding { moths: Int, x: F64, y: F64 }
+
+pub var has_gpu: Bool? = none
+pub var lens = Zoom.new()
+pub var finding: Finding? = none
+var screen: HTMLCanvasElement? = none
+var commands: List<Command> = []
+
+pub fn mount(canvas: HTMLCanvasElement) { @screen = canvas }
+
+pub fn send(command: Command) { @commands.push(command) }
+
+pub fn in_view() -> Viewport {
+  canvas = @screen else return Viewport { zoom: @lens, width: 1.0, height: 1.0 }
+  Viewport {
+    zoom: @lens,
+    width: F64(max(canvas.client_width, 1)),
+    height: F64(max(canvas.client_height, 1)),
+  }
+}
+
+pub fn move_view(motion: Motion) { @lens = in_view().zoom_after(motion) }
+
+// A browser may take its GPU away, as after a long sleep, and then have none for a while.
+task find_gpu {
+  loop {
+    @has_gpu = await gpu.start()
+    if @has_gpu == true {
+      await gpu.lost()
+      @has_gpu = none
+    }
+
+    await sleep(2s)
+  }
+}
+
+// Only the scene is on the GPU, so losing that doesn't lose anyone's painting.
+task play {
+  run while @screen is some(canvas)
+
+  var world = World(1), scene: Scene? = none
+  var last_frame = await Window.next_frame(), unspent = step_seconds / 4.0
+  loop {
+    now = await Window.next_frame()
+    for command in replace(edit @commands, []) { obey(command, edit world) }
+
+    // Steps are all the same length. A hidden tab gets no frames, so the gap is limited.
+    unspent += min((now - last_frame) / 1000.0, 0.1)
+    last_frame = now
+    while unspent >= step_seconds {
+      world.step(F32(step_seconds))
+      unspent -= step_seconds
+    }
+
+    if @has_gpu != true { scene = none } else if scene is none { scene = Scene(world.bark) }
+    if edit scene is some(ready) {
+      graphics.resize_to_display(canvas, most_pixels: 2_500_000)
+      ready.draw(canvas, world, in_view().camera())
+    }
+  }
+}
+
+fn obey(command: Command, edit world: World) {
+  match command {
+    :tap(place, x, y) => announce(Finding { moths: world.tap(place), x, y })
+  }
+}
+
+action announce(found: Finding) {
+  restart if running
+
+  @finding = found
+  await sleep(3s)
+  @finding = none
+}
