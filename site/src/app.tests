@@ -1,6 +1,6 @@
 import shading { vec2 }
 import test_tabs { css, wait }
-import ./looking { color_of, draw, open_world, run_unseen, tap, twin_after }
+import ./looking { color_of, draw, open_world, point, run_unseen, tap, twin_after }
 import ./rules/branches
 
 with test_tabs
@@ -85,4 +85,27 @@ test "the picture comes back after the GPU has been lost" {
   run_unseen(tab, 6s)
   draw(tab)
   expect color_of(tab, vec2(1150, 420)).g > 200
+}
+
+test "a drag paints under the moths, which then stand out" {
+  set_time_limit(120s)
+  tab = open_world()
+  tab.click("Chalk")
+  tab.click("Fat brush")
+  point(tab, vec2(300, 900))
+  tab.pointer_down()
+  point(tab, vec2(1070, 900))
+  tab.pointer_up()
+  draw(tab)
+
+  along_stroke = List.filled_by(8, k => color_of(tab, vec2(840 + F32(k) * 25, 900)))
+  expect along_stroke.count(color => color.b > 150) >= 3
+  expect color_of(tab, vec2(960, 720)).b < 100
+  exposed = twin_after(0).colony.moths.filter(moth => {
+    moth.wings().pattern == :soot and moth.rests_within(vec2(950, 900), 35)
+  })
+
+  expect exposed.size > 3
+  for moth in exposed { expect color_of(tab, moth.body.at).b < 100 }
+  expect tab.count(css(".found")) == 0
 }

@@ -2,14 +2,30 @@
 import browser
 import extra/gestures { Motion }
 import extra/zoomable/buttons
+import ./brush { Brush }
+import ./paint_box
 import ./stage { Finding }
 import ./viewport
 
 var pointers = gestures.Pointers.new()
+var in_hand: Brush? = none
+
+// One pointer paints. A second finger puts the brush down, and moves the view instead.
+fn press(event: PointerEvent) {
+  @pointers.press(event)
+  @in_hand = none
+  if @pointers.count() == 1 and event.button == 0 and paint_box.paint is some(pattern) {
+    tip = stage.in_view().place_at(event.x, event.y)
+    @in_hand = Brush { pattern, width: paint_box.width, tip }
+  }
+}
 
 fn drag(event: PointerEvent) {
   motion = @pointers.move(event) else return
-  stage.move_view(motion)
+  var held = @in_hand else return stage.move_view(motion)
+  stroke = held.pull(stage.in_view().place_at(event.x, event.y)) else return
+  stage.send(:paint(stroke))
+  @in_hand = held
 }
 
 fn lift(event: PointerEvent) {
@@ -30,7 +46,7 @@ pub view Easel() {
       aria-label="A painted tree trunk, where moths hide and birds hunt them."
       tabindex="0"
       on.mount={stage.mount(element)}
-      on.pointerdown={@pointers.press(event)}
+      on.pointerdown={press(event)}
       on.pointermove={drag(event)}
       on.pointerup={lift(event)}
       on.pointercancel={@pointers.cancel(event)}

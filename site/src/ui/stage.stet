@@ -7,13 +7,15 @@ import shading { Vec2 }
 import extra/gestures { Motion }
 import extra/zoomable/zoom { Zoom }
 import ../picture/scene { Scene }
+import ../rules/bark { Stroke }
+import ../rules/camouflage { Pattern }
 import ../rules/world { World }
 import ./viewport { Viewport }
 
 const step_seconds = 1.0 / 60.0
 
 // A tap's x and y are in pixels, and say where to show its count.
-pub type Command = tap(place: Vec2, x: F64, y: F64)
+pub type Command = tap(place: Vec2, x: F64, y: F64) | paint(Stroke) | coat(Pattern)
 
 pub data Finding { moths: Int, x: F64, y: F64 }
 
@@ -80,6 +82,8 @@ task play {
 fn obey(command: Command, edit world: World) {
   match command {
     :tap(place, x, y) => announce(Finding { moths: world.tap(place), x, y })
+    :paint(stroke) => world.bark.paint(stroke)
+    :coat(pattern) => world.bark.coat(pattern)
   }
 }
 

@@ -1,0 +1,6 @@
+.pot { flex-direction: column; gap: 0.15rem; width: min(3.7rem, 13vw); height: auto; padding: 0.35rem 0 0.2rem; font-size: 0.78rem; }
+.hand { width: 1.9rem; height: 1.9rem; padding: 0.2rem; }
+.tip { flex: none; aspect-ratio: 1; border-radius: 50%; background: currentColor; }
+.thin { width: 6px; }
+.medium { width: 12px; }
+.fat { width: 20px; }

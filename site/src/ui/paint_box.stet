@@ -1,0 +1,56 @@
+// The paints and brushes to choose from.
+import icons { Icon }
+import ../rules/camouflage { Pattern }
+import ./brush { Width }
+import ./stage
+import ./swatch
+
+// With no paint, a drag moves the view.
+pub var paint: Pattern? = Pattern.soot
+pub var width = Width.medium
+
+pub fn choose(chosen: Pattern?) { @paint = chosen }
+
+pub fn label_of(pattern: Pattern) -> Text {
+  if pattern == :bark { "Wash" } else { pattern.label }
+}
+
+pub view Paints() {
+  <div role="group" aria-label="Paints">
+    for pattern in Pattern.all {
+      <button class="ghost pot" aria-pressed={@paint == pattern} on.click={choose(pattern)}>
+        <swatch.Blob pattern={pattern}/>
+        {label_of(pattern)}
+      </button>
+    }
+    <button class="ghost pot" aria-pressed={@paint is none} on.click={choose(none)}>
+      <Icon name={icons.hand} class="hand"/>
+      "Move"
+    </button>
+  </div>
+}
+
+pub view Brushes() {
+  <div role="group" aria-label="Brushes">
+    for choice in Width.all {
+      <button
+        class="ghost icon"
+        aria-label={choice.label}
+        data-tip={choice.label}
+        aria-pressed={@width == choice}
+        on.click={@width = choice}
+      >
+        <span class="tip {choice.name}"></span>
+      </button>
+    }
+    <button
+      class="ghost icon"
+      aria-label="Coat the whole trunk"
+      data-tip="Coat the whole trunk"
+      disabled={@paint is none}
+      on.click={stage.send(:coat(@paint else return))}
+    >
+      <Icon name={icons.paint_bucket}/>
+    </button>
+  </div>
+}
