@@ -16,9 +16,22 @@ html, body { margin: 0; height: 100%; overflow: hidden; }
 main {
   height: 100dvh;
   display: grid;
-  grid-template: "easel notebook" minmax(0, 1fr) "tools notebook" auto / minmax(0, 1fr) auto;
+  grid-template:
+    "caption notebook" auto
+    "easel notebook" minmax(0, 1fr)
+    "tools notebook" auto
+    / minmax(0, 1fr) auto;
 }
 
-.tools { grid-area: tools; display: flex; flex-wrap: wrap; justify-content: center; gap: 0.2rem min(1.6rem, 2vw); padding: 0.4rem; }
+.tools { grid-area: tools; display: flex; flex-wrap: wrap; align-items: center; justify-content: center; gap: 0.2rem min(1.6rem, 2vw); padding: 0.4rem; }
 .tools [role="group"] { display: flex; align-items: center; gap: 2px; }
 main button[aria-pressed="true"] { background: #e9b04a2b; box-shadow: inset 0 0 0 2px var(--primary); }
+
+aside { grid-area: notebook; width: 19.5rem; padding: 0.7rem 0.9rem; overflow-y: auto; }
+.open-notebook { display: none; }
+.close { position: absolute; top: 0.8rem; right: 0.8rem; }
+
+@media (max-width: 56rem) {
+  aside { display: none; }
+  .open-notebook { display: inline-flex; }
+}

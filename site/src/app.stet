@@ -1,15 +1,39 @@
 // The page. Its parts are in ui/, the world is in rules/, and the shaders are in picture/.
+import icons { Icon }
+import widgets/dialog
 import widgets/tooltips
+import ./ui/caption { Caption }
 import ./ui/easel { Easel }
+import ./ui/notebook { Notebook }
 import ./ui/paint_box
+
+// A narrow window has no room for the notebook, so there it opens over the tree.
+var is_notebook_open = false
 
 view Page() {
   <main class="dark">
+    <Caption/>
     <Easel/>
     <div class="tools">
       <paint_box.Paints/>
       <paint_box.Brushes/>
+      <button
+        class="ghost icon open-notebook"
+        aria-label="Notebook"
+        on.click={@is_notebook_open = true}
+      >
+        <Icon name={icons.notebook_text}/>
+      </button>
     </div>
+    <aside><Notebook/></aside>
+    if @is_notebook_open {
+      <dialog.Sheet side={:bottom} aria-label="Notebook" on.close={@is_notebook_open = false}>
+        <button class="ghost icon close" aria-label="Close" on.click={@is_notebook_open = false}>
+          <Icon name={icons.x}/>
+        </button>
+        <Notebook/>
+      </dialog.Sheet>
+    }
     <tooltips.Tooltips/>
   </main>
 }

@@ -1,5 +1,5 @@
 import shading { vec2 }
-import test_tabs { css, wait }
+import test_tabs { css, open_tab, wait }
 import ./looking { color_of, draw, open_world, point, run_unseen, tap, twin_after }
 import ./rules/branches
 
@@ -108,4 +108,37 @@ test "a drag paints under the moths, which then stand out" {
   expect exposed.size > 3
   for moth in exposed { expect color_of(tab, moth.body.at).b < 100 }
   expect tab.count(css(".found")) == 0
+}
+
+fn numbers(texts: [Text]) -> List<Int> { texts.filter_map(text => text.replace(",", "").to_int()) }
+
+test "the notebook's figures agree with each other and with the world" {
+  set_time_limit(120s)
+  tab = open_tab("/")
+  tab.set_frame_rate(10)
+  wait(300ms)
+  expect tab.texts(css(".sum dt")) == ["resting", "flying", "eaten", "released"]
+  expect tab.texts(css(".sum dd")) == ["2,400", "0", "0", "2,400"]
+  expect tab.is_visible("2,400 moths are hiding on this tree. Tap it and see!")
+
+  wait(32s)
+  expect tab.is_visible("Day 1, dusk")
+  [resting, flying, eaten, released] = numbers(tab.texts(css(".sum dd"))) else panic("four figures")
+  expect flying > 2000 and resting + flying == 2400 and released == 2400 + eaten
+
+  twin = twin_after(32)
+  expect eaten == twin.colony.tally().eaten > 0
+  expect numbers(tab.texts(css(".kinds td:nth-child(3)"))) == twin.colony.census()
+  expect numbers(tab.texts(css(".kinds td:nth-child(4)"))) == twin.colony.eaten.map(n => Int(n))
+  expect numbers(tab.texts(css(".hunter .number"))).sum() == eaten
+  expect tab.count(css(".catches .clay"))
+    == twin.birds.sum(bird => bird.memory.catches.count(caught => caught == :clay))
+}
+
+test "the bucket coats the whole trunk in the chosen paint" {
+  tab = open_tab("/")
+  tab.click("Lichen")
+  tab.click("Coat the whole trunk")
+  wait(300ms)
+  expect tab.texts(css(".kinds td:nth-child(2)")) == ["0%", "0%", "100%", "0%", "0%", "0%"]
 }

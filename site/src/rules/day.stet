@@ -2,11 +2,11 @@
 
 pub const length = 72.0
 
-pub table Phase | label: Str | begins: F64 {
-  dawn          | "Dawn"     | 0.0
-  daytime       | "Daytime"  | 6.0
-  dusk          | "Dusk"     | 46.0
-  night         | "Night"    | 60.0
+pub table Phase | begins: F64 {
+  dawn          | 0.0
+  daytime       | 6.0
+  dusk          | 46.0
+  night         | 60.0
 }
 
 pub fn number(time: F64) -> Int { (time / length).to_int_clamped(0, 1_000_000_000) + 1 }

@@ -10,9 +10,11 @@ import ../picture/scene { Scene }
 import ../rules/bark { Stroke }
 import ../rules/camouflage { Pattern }
 import ../rules/world { World }
+import ./report { Report }
 import ./viewport { Viewport }
 
 const step_seconds = 1.0 / 60.0
+const report_gap_ms = 190.0
 
 // A tap's x and y are in pixels, and say where to show its count.
 pub type Command = tap(place: Vec2, x: F64, y: F64) | paint(Stroke) | coat(Pattern)
@@ -21,6 +23,8 @@ pub data Finding { moths: Int, x: F64, y: F64 }
 
 pub var has_gpu: Bool? = none
 pub var lens = Zoom.new()
+pub var latest = Report {}
+pub var has_tapped = false
 pub var finding: Finding? = none
 var screen: HTMLCanvasElement? = none
 var commands: List<Command> = []
@@ -58,7 +62,7 @@ task play {
   run while @screen is some(canvas)
 
   var world = World(1), scene: Scene? = none
-  var last_frame = await Window.next_frame(), unspent = step_seconds / 4.0
+  var last_frame = await Window.next_frame(), unspent = step_seconds / 4.0, report_due = 0.0
   loop {
     now = await Window.next_frame()
     for command in replace(edit @commands, []) { obey(command, edit world) }
@@ -69,6 +73,10 @@ task play {
     while unspent >= step_seconds {
       world.step(F32(step_seconds))
       unspent -= step_seconds
+    }
+
+    if now >= report_due {
+      (@latest, report_due) = (Report.of(world), now + report_gap_ms)
     }
 
     if @has_gpu != true { scene = none } else if scene is none { scene = Scene(world.bark) }
@@ -90,6 +98,7 @@ fn obey(command: Command, edit world: World) {
 action announce(found: Finding) {
   restart if running
 
+  @has_tapped = true
   @finding = found
   await sleep(3s)
   @finding = none

@@ -1,0 +1,39 @@
+// The line over the tree, which gives the time of day and says what's going on.
+import icons { Icon }
+import ../rules/day { Phase }
+import ./stage
+
+table story(phase: Phase) -> Str {
+  :dawn    => "The birds wake, and look for the pattern that they caught last."
+  :daytime => "Drag to paint the bark. Which moths will the birds see now?"
+  :dusk    => "Each moth lands on five spots, and goes back to the one that hides it best."
+  :night   => "The moths line up with the grain, and keep very still."
+}
+
+table symbol(phase: Phase) -> icons.Drawing {
+  :dawn    => icons.sunrise
+  :daytime => icons.sun
+  :dusk    => icons.sunset
+  :night   => icons.moon
+}
+
+pub view Caption() {
+  live phase = day.phase(stage.latest.time)
+
+  <header>
+    <strong>
+      <Icon name={symbol(@phase)}/>"Day {day.number(stage.latest.time)}, {@phase.name}"
+    </strong>
+    <p>
+      if @phase == :daytime and not stage.has_tapped {
+        "{stage.latest.tally.resting.with_commas()} moths are hiding on this tree. Tap it and see!"
+      } else {
+        {story(@phase)}
+      }
+    </p>
+    <div
+      class="sundial"
+      style.width="{stage.latest.time.floor_mod(day.length) / day.length * 100.0}%"
+    ></div>
+  </header>
+}

@@ -1,0 +1,60 @@
+// The field notebook beside the tree: the count of the moths, and what each bird has caught.
+import extra/data_table { column }
+import ../rules/colony { Tally }
+import ./report { Hunter, Kind }
+import ./stage
+import ./swatch
+
+pub view Notebook() {
+  <div class="pages">
+    <h1>"Moths on Painted Bark"</h1>
+    <Sum tally={stage.latest.tally}/>
+    <Kinds kinds={stage.latest.kinds}/>
+    <Hunters hunters={stage.latest.hunters}/>
+  </div>
+}
+
+view Sum(tally: Tally) {
+  <dl class="sum">
+    <div><dt>"resting"</dt><dd>{tally.resting.with_commas()}</dd></div>
+    <div><dt>"flying"</dt><dd>{tally.flying.with_commas()}</dd></div>
+    <div><dt>"eaten"</dt><dd>{tally.eaten.with_commas()}</dd></div>
+    <div><dt>"released"</dt><dd>{tally.released.with_commas()}</dd></div>
+  </dl>
+}
+
+view Kinds(kinds: List<Kind>) {
+  live columns = [
+    column("pattern", "Pattern", sortable: false),
+    column("trunk", "Trunk", sortable: false, numeric: true),
+    column("alive", "Alive", sortable: false, numeric: true),
+    column("eaten", "Eaten", sortable: false, numeric: true),
+  ]
+  live table = data_table.table(kinds, kind => kind.pattern.name, @columns)
+
+  <data_table.Table table={@table} label="Moths of each pattern" cards={false} class="kinds">
+    view cell(kind, field) {
+      match field {
+        "pattern" => <span><swatch.Wings pattern={kind.pattern}/>" {kind.pattern.label}"</span>
+        "trunk" => "{kind.trunk}%"
+        "alive" => "{kind.alive.with_commas()}"
+        else => "{kind.eaten.with_commas()}"
+      }
+    }
+  </data_table.Table>
+}
+
+view Hunters(hunters: List<Hunter>) {
+  <section>
+    <h2>"What each bird caught last"</h2>
+    for hunter in hunters {
+      <div class="hunter">
+        <span>{hunter.species.label}</span>
+        <span class="catches">
+          for age, pattern in hunter.catches key age { <swatch.Wings pattern={pattern}/> }
+        </span>
+        <span class="number">{hunter.caught.with_commas()}</span>
+      </div>
+    }
+  </section>
+}
