@@ -3,7 +3,9 @@ import icons { Icon }
 import widgets/dialog
 import widgets/tooltips
 import ./ui/caption { Caption }
+import ./ui/controls
 import ./ui/easel { Easel }
+import ./ui/icon_button { IconButton }
 import ./ui/notebook { Notebook }
 import ./ui/paint_box
 
@@ -11,19 +13,19 @@ import ./ui/paint_box
 var is_notebook_open = false
 
 view Page() {
-  <main class="dark">
+  <main class="dark" on.keydown={controls.press(event)}>
     <Caption/>
     <Easel/>
     <div class="tools">
       <paint_box.Paints/>
       <paint_box.Brushes/>
-      <button
-        class="ghost icon open-notebook"
-        aria-label="Notebook"
+      <controls.Controls/>
+      <IconButton
+        class="open-notebook"
+        label="Notebook"
+        icon={icons.notebook_text}
         on.click={@is_notebook_open = true}
-      >
-        <Icon name={icons.notebook_text}/>
-      </button>
+      />
     </div>
     <aside><Notebook/></aside>
     if @is_notebook_open {

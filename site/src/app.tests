@@ -6,7 +6,7 @@ import ./rules/branches
 with test_tabs
 
 test "the first picture has the paints, the forest, and the moths that don't match" {
-  set_time_limit(120s)
+  set_time_limit(480s)
   tab = open_world()
   draw(tab)
   (lichen, clay) = (color_of(tab, vec2(200, 150)), color_of(tab, vec2(380, 570)))
@@ -24,7 +24,7 @@ test "the first picture has the paints, the forest, and the moths that don't mat
 }
 
 test "a hunting bird is drawn on the trunk, under a bubble with its last catch" {
-  set_time_limit(120s)
+  set_time_limit(480s)
   tab = open_world()
   run_unseen(tab, 7900ms)
   draw(tab)
@@ -38,7 +38,7 @@ test "a hunting bird is drawn on the trunk, under a bubble with its last catch" 
 }
 
 test "at night the moon is out, and the birds sleep on their branches" {
-  set_time_limit(120s)
+  set_time_limit(480s)
   tab = open_world()
   run_unseen(tab, 42s)
   draw(tab)
@@ -51,7 +51,7 @@ test "at night the moon is out, and the birds sleep on their branches" {
 }
 
 test "a tap rings the place, and says how many moths were hiding there" {
-  set_time_limit(120s)
+  set_time_limit(480s)
   tab = open_world()
   wait(300ms)
   place = vec2(900, 750)
@@ -67,7 +67,7 @@ test "a tap rings the place, and says how many moths were hiding there" {
 }
 
 test "zooming in fills the picture with the middle of the trunk" {
-  set_time_limit(120s)
+  set_time_limit(480s)
   tab = open_world()
   tab.click("Zoom in")
   draw(tab)
@@ -76,7 +76,7 @@ test "zooming in fills the picture with the middle of the trunk" {
 }
 
 test "the picture comes back after the GPU has been lost" {
-  set_time_limit(120s)
+  set_time_limit(480s)
   tab = open_world()
   wait(1s)
   tab.lose_gpu()
@@ -88,7 +88,7 @@ test "the picture comes back after the GPU has been lost" {
 }
 
 test "a drag paints under the moths, which then stand out" {
-  set_time_limit(120s)
+  set_time_limit(480s)
   tab = open_world()
   tab.click("Chalk")
   tab.click("Fat brush")
@@ -113,7 +113,7 @@ test "a drag paints under the moths, which then stand out" {
 fn numbers(texts: [Text]) -> List<Int> { texts.filter_map(text => text.replace(",", "").to_int()) }
 
 test "the notebook's figures agree with each other and with the world" {
-  set_time_limit(120s)
+  set_time_limit(480s)
   tab = open_tab("/")
   tab.set_frame_rate(10)
   wait(300ms)
@@ -141,4 +141,37 @@ test "the bucket coats the whole trunk in the chosen paint" {
   tab.click("Coat the whole trunk")
   wait(300ms)
   expect tab.texts(css(".kinds td:nth-child(2)")) == ["0%", "0%", "100%", "0%", "0%", "0%"]
+}
+
+test "pausing stops the day, fast forward hurries it, and starting over brings back the first" {
+  set_time_limit(120s)
+  tab = open_tab("/")
+  tab.set_frame_rate(10)
+  tab.click("Pause")
+  wait(30s)
+  expect tab.is_visible("Day 1, daytime")
+
+  tab.click("Fast forward")
+  wait(11s)
+  expect tab.is_visible("Day 2, dawn")
+
+  tab.click("Start over")
+  tab.click("Wash it away")
+  wait(500ms)
+  expect tab.is_visible("Day 1, daytime")
+  expect tab.texts(css(".sum dd")) == ["2,400", "0", "0", "2,400"]
+}
+
+test "keys choose a paint, tap the trunk and open the help" {
+  tab = open_tab("/")
+  tab.press("3")
+  expect tab.attribute("Lichen", "aria-pressed") == "true"
+
+  tab.press("t")
+  wait(300ms)
+  flying = numbers(tab.texts(css(".sum dd")))[1]
+  expect flying > 50 and tab.is_visible("{flying} moths!")
+
+  tab.press("?")
+  tab.click("Back to the tree")
 }

@@ -27,7 +27,7 @@ pub fn run_unseen(tab: BrowserTab, time: Duration) {
 // Until someone zooms, the trunk's middle is at the canvas's, and its 1,000 units fill the height.
 pub fn pixel_of(tab: BrowserTab, place: Vec2) -> (F64, F64) {
   box = tab.bounding_box(css("canvas"))
-  scale = box.height / 1000.0
+  scale = box.height.round() / 1000.0  // The page measures its canvas in whole pixels.
   (box.width / 2.0 + (F64(place.x) - 540.0) * scale, F64(place.y) * scale)
 }
 

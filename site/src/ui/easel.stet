@@ -34,6 +34,10 @@ fn lift(event: PointerEvent) {
 
 fn tap(x: F64, y: F64) { stage.send(:tap(stage.in_view().place_at(x, y), x, y)) }
 
+pub fn tap_middle() {
+  tap(stage.in_view().width / 2.0, stage.in_view().height / 2.0)
+}
+
 fn zoom_by(scale: F64) {
   shown = stage.in_view()
   stage.move_view(Motion { x: shown.width / 2.0, y: shown.height / 2.0, scale })

@@ -2,6 +2,7 @@
 import icons { Icon }
 import ../rules/camouflage { Pattern }
 import ./brush { Width }
+import ./icon_button { IconButton }
 import ./stage
 import ./swatch
 
@@ -43,14 +44,11 @@ pub view Brushes() {
         <span class="tip {choice.name}"></span>
       </button>
     }
-    <button
-      class="ghost icon"
-      aria-label="Coat the whole trunk"
-      data-tip="Coat the whole trunk"
+    <IconButton
+      label="Coat the whole trunk"
+      icon={icons.paint_bucket}
       disabled={@paint is none}
       on.click={stage.send(:coat(@paint else return))}
-    >
-      <Icon name={icons.paint_bucket}/>
-    </button>
+    />
   </div>
 }

@@ -21,17 +21,31 @@ pub type Command = tap(place: Vec2, x: F64, y: F64) | paint(Stroke) | coat(Patte
 
 pub data Finding { moths: Int, x: F64, y: F64 }
 
+pub table Pace | speed: F64 {
+  paused       | 0.0
+  normal       | 1.0
+  fast         | 5.0
+}
+
+pub var pace = Pace.normal
 pub var has_gpu: Bool? = none
 pub var lens = Zoom.new()
 pub var latest = Report {}
 pub var has_tapped = false
 pub var finding: Finding? = none
+var seed = 1
 var screen: HTMLCanvasElement? = none
 var commands: List<Command> = []
 
 pub fn mount(canvas: HTMLCanvasElement) { @screen = canvas }
 
 pub fn send(command: Command) { @commands.push(command) }
+
+pub fn toggle(wanted: Pace) {
+  @pace = if @pace == wanted { :normal } else { wanted }
+}
+
+pub fn start_over() { (@seed, @pace, @lens) = (@seed + 1, :normal, Zoom.new()) }
 
 pub fn in_view() -> Viewport {
   canvas = @screen else return Viewport { zoom: @lens, width: 1.0, height: 1.0 }
@@ -60,15 +74,16 @@ task find_gpu {
 // Only the scene is on the GPU, so losing that doesn't lose anyone's painting.
 task play {
   run while @screen is some(canvas)
+  restart on @seed
 
-  var world = World(1), scene: Scene? = none
+  var world = World(@seed), scene: Scene? = none
   var last_frame = await Window.next_frame(), unspent = step_seconds / 4.0, report_due = 0.0
   loop {
     now = await Window.next_frame()
     for command in replace(edit @commands, []) { obey(command, edit world) }
 
     // Steps are all the same length. A hidden tab gets no frames, so the gap is limited.
-    unspent += min((now - last_frame) / 1000.0, 0.1)
+    unspent += min((now - last_frame) / 1000.0, 0.1) * @pace.speed
     last_frame = now
     while unspent >= step_seconds {
       world.step(F32(step_seconds))
@@ -89,7 +104,10 @@ task play {
 
 fn obey(command: Command, edit world: World) {
   match command {
-    :tap(place, x, y) => announce(Finding { moths: world.tap(place), x, y })
+    :tap(place, x, y) => {
+      if @pace == :paused { @pace = :normal }
+      announce(Finding { moths: world.tap(place), x, y })
+    }
     :paint(stroke) => world.bark.paint(stroke)
     :coat(pattern) => world.bark.coat(pattern)
   }

@@ -1,0 +1,86 @@
+// The buttons that run the clock, the keyboard's shortcuts, and the help.
+import icons
+import widgets/dialog
+import widgets/shortcuts { Command }
+import ../rules/camouflage { Pattern }
+import ./easel
+import ./icon_button { IconButton }
+import ./paint_box
+import ./stage
+
+type Action = choose(Pattern?) | tap | pause | hurry | help
+
+const commands: List<Command<Action>> = Pattern.all.map(pattern => Command {
+  id: Action.choose(pattern),
+  label: paint_box.label_of(pattern),
+  keys: "{Int(pattern) + 1}",
+})
+  + [
+    Command { id: Action.choose(none), label: "Move", keys: "m" },
+    Command { id: Action.tap, label: "Tap the middle", keys: "t" },
+    Command { id: Action.pause, label: "Pause", keys: "p" },
+    Command { id: Action.hurry, label: "Fast forward", keys: "f" },
+    Command { id: Action.help, label: "Help", keys: "?" },
+  ]
+
+var listener = shortcuts.Listener()
+var is_help_open = false
+
+pub fn press(event: KeyEvent) {
+  match @listener.press(event, commands) else return {
+    :choose(paint) => paint_box.choose(paint)
+    :tap => easel.tap_middle()
+    :pause => stage.toggle(:paused)
+    :hurry => stage.toggle(:fast)
+    :help => @is_help_open = true
+  }
+}
+
+action ask_to_start_over() {
+  skip if running
+
+  if await dialog.confirm(
+    "Start over?",
+    detail: "Your painting will be washed away.",
+    accept: "Wash it away",
+  ) {
+    stage.start_over()
+  }
+}
+
+pub view Controls() {
+  <div role="group" aria-label="Time">
+    <IconButton
+      label="Pause"
+      icon={icons.pause}
+      aria-pressed={stage.pace == :paused}
+      on.click={stage.toggle(:paused)}
+    />
+    <IconButton
+      label="Fast forward"
+      icon={icons.fast_forward}
+      aria-pressed={stage.pace == :fast}
+      on.click={stage.toggle(:fast)}
+    />
+    <IconButton label="Start over" icon={icons.rotate_ccw} on.click={ask_to_start_over()}/>
+    <IconButton label="Help" icon={icons.info} on.click={@is_help_open = true}/>
+  </div>
+  <dialog.ConfirmDialog/>
+  if @is_help_open { <Help/> }
+}
+
+view Help() {
+  <dialog.Dialog aria-label="How it works" on.close={@is_help_open = false}>
+    <h2>"How it works"</h2>
+    <p>
+      "Tap the tree to startle the moths. Drag to paint it, and scroll or pinch to look closely."
+    </p>
+    <p>"A bird is quickest to see the pattern that it caught last, so rare moths often slip by."</p>
+    <p>
+      "At dusk, young moths replace the ones that were eaten. Most of them look like their parents. "
+      "Coat the trunk in soot, fast forward through a week, and see who's left!"
+    </p>
+    <details><summary>"Keys"</summary><shortcuts.Sheet commands={commands}/></details>
+    <button class="primary" autofocus on.click={@is_help_open = false}>"Back to the tree"</button>
+  </dialog.Dialog>
+}
