@@ -175,3 +175,23 @@ test "keys choose a paint, tap the trunk and open the help" {
   tab.press("?")
   tab.click("Back to the tree")
 }
+
+test "at dusk moths fly, and the spots that one of them has tried are ringed by how well they match" {
+  set_time_limit(480s)
+  tab = open_world()
+  run_unseen(tab, 31_900ms)
+  draw(tab)
+  twin = twin_after(32)
+  followed = twin.colony.find(twin.spotlight?.id else -1) else panic("no moth is followed")
+  matches = followed.search.samples.map(sample => sample.seen.pattern == followed.wings().pattern)
+  expect matches.has(true) and matches.has(false)
+  for k, sample in followed.search.samples {
+    ring = color_of(tab, sample.spot.center() + vec2(0, 17))
+    expect if matches[k] { ring.g > ring.r + 60 } else { ring.r > ring.g + 60 }
+  }
+
+  // Nothing on the trunk is bright blue but the hindwings of soot moths, which show only in flight.
+  colors =
+    List.filled_by(64, k => color_of(tab, vec2(840, 660) + vec2(F32(k % 8), F32(k / 8)) * 20))
+  expect colors.count(color => color.b > color.r + 30 and color.b > 150) >= 3
+}

@@ -34,7 +34,7 @@ pub fn Scene.draw(edit self, canvas: HTMLCanvasElement, world: World, camera: Ca
     draw_tree(edit pass, @tiles, light, blur)
     draw_moths(edit pass, figures(world, is_resting: true), light, blur)
     draw_moths(edit pass, figures(world, is_resting: false), light, blur)
-    marks.draw(edit pass, marks.ripples(world), blur)
+    marks.draw(edit pass, marks.ripples(world) + marks.search(world), blur)
     draw_birds(edit pass, world.birds, light, blur)
     draw_thoughts(edit pass, world.birds, light.time, blur)
   })

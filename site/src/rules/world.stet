@@ -10,8 +10,12 @@ import ./mural
 
 pub const days_remembered = 20
 pub const tap_radius: F32 = 130.0
+const spotlight_linger = 4.0
 
 pub data Tap { at: Vec2, time: F64 }
+
+// One moth is singled out so that its search can be watched, `until` a little after it settles.
+pub data Spotlight { id: Int, until: F64 }
 
 // `history` has the census that was taken at the start, and then one from each dusk.
 pub type World {
@@ -21,6 +25,7 @@ pub type World {
   pub readonly history: List<List<Int>>,
   pub readonly time: F64 = 20.0,
   pub readonly last_tap: Tap? = none,
+  pub readonly spotlight: Spotlight? = none,
   rng: Rng,
 }
 
@@ -35,7 +40,9 @@ pub fn World.new(seed: Int) -> World {
 // Startles the moths around a place, and returns how many there were.
 pub fn World.tap(edit self, at: Vec2) -> Int {
   @last_tap = Tap { at, time: @time }
-  @colony.startle(at, tap_radius, edit @rng)
+  startled = @colony.startle(at, tap_radius, edit @rng)
+  @single_out_near(at)
+  startled
 }
 
 pub fn World.step(edit self, seconds: F32) {
@@ -46,6 +53,9 @@ pub fn World.step(edit self, seconds: F32) {
 
   @colony.step(@bark, seconds, edit @rng)
   for edit bird in @birds { bird.step(edit @colony, @bark, is_light, seconds, edit @rng) }
+
+  @hold_spotlight()
+  if @spotlight is none and day.phase(@time) == :dusk { @single_out_near(bark.size / 2) }
 }
 
 fn World.begin_dusk(edit self) {
@@ -53,4 +63,22 @@ fn World.begin_dusk(edit self) {
   breeding.hatch(edit @colony, edit @rng)
   @history.push(@colony.census())
   if @history.size > days_remembered { _ = @history.remove(0) }
+}
+
+// Chooses a moth that has only just taken off, if there is one.
+fn World.single_out_near(edit self, at: Vec2) {
+  chosen = @colony.moths.first_where(moth => {
+    moth.search.samples.is_empty() and (moth.body.at - at).length() <= tap_radius
+  }) else return
+
+  @spotlight = Spotlight { id: chosen.id, until: @time + spotlight_linger }
+}
+
+fn World.hold_spotlight(edit self) {
+  Spotlight { id, until } = @spotlight else return
+  if @colony.find(id)?.is_resting() == false {
+    @spotlight = Spotlight { id, until: @time + spotlight_linger }
+  } else if @time > until {
+    @spotlight = none
+  }
 }

@@ -29,3 +29,16 @@ test "on a sooty trunk, soot moths take over in a week" {
   sooty = world.history.map(census => census[Int(Pattern.soot)])
   expect sooty.size == 8 and sooty[0] < 400 and sooty[7] > 1000
 }
+
+test "a tap singles out one of its moths, until that one has settled" {
+  var world = World(1)
+  _ = world.tap(bark.size / 2)
+  id = world.spotlight?.id else panic("no moth is followed")
+  while world.colony.find(id)?.is_resting() == false {
+    expect world.spotlight?.id == id
+    world.step(1.0 / 30.0)
+  }
+
+  run_until(edit world, world.time + 4.1)
+  expect world.spotlight is none and world.time > 28.0
+}

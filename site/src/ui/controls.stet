@@ -75,6 +75,9 @@ view Help() {
     <p>
       "Tap the tree to startle the moths. Drag to paint it, and scroll or pinch to look closely."
     </p>
+    <p>
+      "Follow the ringed moth. A spot that it tries turns green if it hides it well, or red if not."
+    </p>
     <p>"A bird is quickest to see the pattern that it caught last, so rare moths often slip by."</p>
     <p>
       "At dusk, young moths replace the ones that were eaten. Most of them look like their parents. "
