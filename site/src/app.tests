@@ -195,3 +195,21 @@ test "at dusk moths fly, and the spots that one of them has tried are ringed by 
     List.filled_by(64, k => color_of(tab, vec2(840, 660) + vec2(F32(k % 8), F32(k / 8)) * 20))
   expect colors.count(color => color.b > color.r + 30 and color.b > 150) >= 3
 }
+
+test "through a bird's eyes, a moth that stands out is ringed, and a hidden one is gone" {
+  set_time_limit(480s)
+  tab = open_world()
+  tab.click(css(".hunter", showing: "Robin"))
+  draw(tab)
+  twin = twin_after(0)
+  chalk_moths = twin.colony.moths.filter(moth => moth.wings().pattern == :chalk)
+  plain = chalk_moths.first_where(moth => moth.rests_within(vec2(600, 400), 150)) else panic("none")
+  hidden = chalk_moths.filter(moth => moth.rests_within(vec2(900, 250), 30))
+  expect color_of(tab, plain.body.at + vec2(0, 15)).b > 110
+  expect hidden.all(moth => color_of(tab, moth.body.at).r < 150)
+
+  tab.click("Use my own eyes")
+  draw(tab)
+  expect color_of(tab, plain.body.at + vec2(0, 15)).b < 110
+  expect hidden.count(moth => color_of(tab, moth.body.at).r > 150) > hidden.size / 2
+}

@@ -2,16 +2,17 @@
 import browser
 import gpu
 import graphics { Frame, RenderPass }
-import shading { Camera2d, black, vec2 }
+import shading { Camera2d, black, rgba, vec2 }
 import ../rules/bark { Bark }
-import ../rules/bird { Bird }
+import ../rules/bird { Bird, Species }
 import ../rules/branches
+import ../rules/moth { Moth }
 import ../rules/world { World }
 import ./birds { Pose }
 import ./boughs
 import ./forest
 import ./light { Light }
-import ./marks
+import ./marks { Ring }
 import ./moths { Figure }
 import ./thoughts { Thought }
 import ./trunk
@@ -23,7 +24,14 @@ pub fn Scene.new(wall: Bark) -> Scene {
   Scene { tiles: trunk.tiles_of(wall), strokes: wall.strokes }
 }
 
-pub fn Scene.draw(edit self, canvas: HTMLCanvasElement, world: World, camera: Camera2d) {
+// With `eyes`, it draws what that bird sees.
+pub fn Scene.draw(
+  edit self,
+  canvas: HTMLCanvasElement,
+  world: World,
+  camera: Camera2d,
+  eyes: Species?,
+) {
   if @strokes != world.bark.strokes { self = Scene(world.bark) }
 
   // Edges are softened over the width of one pixel.
@@ -32,8 +40,13 @@ pub fn Scene.draw(edit self, canvas: HTMLCanvasElement, world: World, camera: Ca
   Frame.new(canvas).render_to_screen(black, (edit pass) => {
     pass.camera = camera
     draw_tree(edit pass, @tiles, light, blur)
-    draw_moths(edit pass, figures(world, is_resting: true), light, blur)
-    draw_moths(edit pass, figures(world, is_resting: false), light, blur)
+    if eyes is some(species) {
+      draw_as_seen_by(edit pass, world.birds[Int(species)], world, light, blur)
+    } else {
+      draw_moths(edit pass, figures(world, moth => moth.is_resting()), light, blur)
+    }
+
+    draw_moths(edit pass, figures(world, moth => not moth.is_resting()), light, blur)
     marks.draw(edit pass, marks.ripples(world) + marks.search(world), blur)
     draw_birds(edit pass, world.birds, light, blur)
     draw_thoughts(edit pass, world.birds, light.time, blur)
@@ -58,12 +71,17 @@ fn draw_tree(edit pass: RenderPass, tiles: gpu.Buffer<trunk.Tile>, light: Light,
   })
 }
 
-fn figures(world: World, is_resting: Bool) -> List<Figure> {
-  world.colony.moths.filter_map(moth => if moth.is_resting() == is_resting {
-    Figure.of(moth)
-  } else {
-    none
-  })
+fn figures(world: World, is_shown: fn(Moth) -> Bool) -> List<Figure> {
+  world.colony.moths.filter_map(moth => if is_shown(moth) { Figure.of(moth) } else { none })
+}
+
+// To a bird, the trunk is a dim background, and the moths that it can't make out aren't there.
+fn draw_as_seen_by(edit pass: RenderPass, bird: Bird, world: World, light: Light, blur: F32) {
+  pass.fill_with_alpha(:multiply, _ => rgba(0.3, 0.3, 0.42, 1))
+  noticed = figures(world, moth => bird.would_notice(moth, world.bark))
+  draw_moths(edit pass, noticed, light, blur)
+  rings = noticed.map(moth => Ring { at: moth.at, radius: 15, width: 1.5, opacity: 0.7 })
+  marks.draw(edit pass, rings + [Ring { at: Pose.of(bird, light.time).at, radius: 58 }], blur)
 }
 
 fn draw_moths(edit pass: RenderPass, list: List<Figure>, light: Light, blur: F32) {

@@ -69,9 +69,14 @@ pub fn Bird.progress(self) -> F32 { min(@elapsed / @duration, 1) }
 pub fn Bird.at(self) -> Vec2 { @from.mix(@to, smoothstep(0, 1, @progress())) }
 
 // A bird sees a moth against the bark as it is now, and not as it was when the moth chose it.
-pub fn glimpse(moth: Moth, bark: Bark) -> Glimpse {
+fn glimpse(moth: Moth, bark: Bark) -> Glimpse {
   behind = bark.look_at(Spot.near(moth.body.at))
   Glimpse { pattern: moth.wings().pattern, contrast: u16(contrast(moth.wings(), behind)) }
+}
+
+// Whether the bird would see this moth, if its glance fell on it.
+pub fn Bird.would_notice(self, moth: Moth, bark: Bark) -> Bool {
+  moth.is_resting() and @memory.notices(glimpse(moth, bark))
 }
 
 pub fn Bird.step(

@@ -25,7 +25,10 @@ pub view Caption() {
       <Icon name={symbol(@phase)}/>"Day {day.number(stage.latest.time)}, {@phase.name}"
     </strong>
     <p>
-      if @phase == :daytime and not stage.has_tapped {
+      if stage.eyes is some(species) {
+        "The {species.label.lower_ascii()} can only make out the ringed moths. "
+        <button class="link" on.click={stage.toggle_eyes(species)}>"Use my own eyes"</button>
+      } else if @phase == :daytime and not stage.has_tapped {
         "{stage.latest.tally.resting.with_commas()} moths are hiding on this tree. Tap it and see!"
       } else {
         {story(@phase)}

@@ -11,7 +11,8 @@ h2 { margin: 0 0 0.3rem; font-size: 1rem; }
 
 .kinds :global(td), .kinds :global(th) { height: auto; min-width: 0; padding: 0.2rem 0.3rem; white-space: nowrap; }
 
-.hunter { display: grid; grid-template-columns: 5rem 1fr auto; align-items: center; width: 100%; padding: 0.25rem 0.3rem; }
+.hunter { display: grid; grid-template-columns: 5rem 1fr auto; align-items: center; width: 100%; padding: 0.25rem 0.4rem; border-radius: 6px; text-align: left; }
+.hunter:hover { background: #fff1; }
 .catches { display: flex; gap: 2px; }
 .catches :global(:nth-child(2)) { scale: 0.85; }
 .catches :global(:nth-child(3)) { scale: 0.7; }

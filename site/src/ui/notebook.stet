@@ -48,13 +48,18 @@ view Hunters(hunters: List<Hunter>) {
   <section>
     <h2>"What each bird caught last"</h2>
     for hunter in hunters {
-      <div class="hunter">
+      <button
+        class="plain hunter"
+        aria-pressed={stage.eyes == hunter.species}
+        on.click={stage.toggle_eyes(hunter.species)}
+      >
         <span>{hunter.species.label}</span>
         <span class="catches">
           for age, pattern in hunter.catches key age { <swatch.Wings pattern={pattern}/> }
         </span>
         <span class="number">{hunter.caught.with_commas()}</span>
-      </div>
+      </button>
     }
+    <small class="muted">"Choose a bird to see through its eyes."</small>
   </section>
 }

@@ -8,6 +8,7 @@ import extra/gestures { Motion }
 import extra/zoomable/zoom { Zoom }
 import ../picture/scene { Scene }
 import ../rules/bark { Stroke }
+import ../rules/bird { Species }
 import ../rules/camouflage { Pattern }
 import ../rules/world { World }
 import ./report { Report }
@@ -30,6 +31,7 @@ pub table Pace | speed: F64 {
 pub var pace = Pace.normal
 pub var has_gpu: Bool? = none
 pub var lens = Zoom.new()
+pub var eyes: Species? = none
 pub var latest = Report {}
 pub var has_tapped = false
 pub var finding: Finding? = none
@@ -43,6 +45,10 @@ pub fn send(command: Command) { @commands.push(command) }
 
 pub fn toggle(wanted: Pace) {
   @pace = if @pace == wanted { :normal } else { wanted }
+}
+
+pub fn toggle_eyes(species: Species) {
+  @eyes = if @eyes == species { none } else { species }
 }
 
 pub fn start_over() { (@seed, @pace, @lens) = (@seed + 1, :normal, Zoom.new()) }
@@ -97,7 +103,7 @@ task play {
     if @has_gpu != true { scene = none } else if scene is none { scene = Scene(world.bark) }
     if edit scene is some(ready) {
       graphics.resize_to_display(canvas, most_pixels: 2_500_000)
-      ready.draw(canvas, world, in_view().camera())
+      ready.draw(canvas, world, in_view().camera(), @eyes)
     }
   }
 }
