@@ -123,6 +123,7 @@ test "the notebook's figures agree with each other and with the world" {
 
   wait(32s)
   expect tab.is_visible("Day 1, dusk")
+  expect tab.is_visible("1 night ago") and tab.count(css("aside polygon")) == 6
   [resting, flying, eaten, released] = numbers(tab.texts(css(".sum dd"))) else panic("four figures")
   expect flying > 2000 and resting + flying == 2400 and released == 2400 + eaten
 

@@ -1,6 +1,7 @@
 // The field notebook beside the tree: the count of the moths, and what each bird has caught.
 import extra/data_table { column }
 import ../rules/colony { Tally }
+import ./chart { Chart }
 import ./report { Hunter, Kind }
 import ./stage
 import ./swatch
@@ -10,6 +11,7 @@ pub view Notebook() {
     <h1>"Moths on Painted Bark"</h1>
     <Sum tally={stage.latest.tally}/>
     <Kinds kinds={stage.latest.kinds}/>
+    <Chart history={stage.latest.history}/>
     <Hunters hunters={stage.latest.hunters}/>
   </div>
 }

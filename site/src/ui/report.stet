@@ -16,6 +16,7 @@ pub data Report {
   tally: Tally = Tally {},
   kinds: List<Kind> = [],
   hunters: List<Hunter> = [],
+  history: List<List<Int>> = [],
 }
 
 pub fn Report.of(world: World) -> Report {
@@ -33,5 +34,5 @@ pub fn Report.of(world: World) -> Report {
     caught: bird.caught,
   })
 
-  Report { time: world.time, tally: world.colony.tally(), kinds, hunters }
+  Report { time: world.time, tally: world.colony.tally(), kinds, hunters, history: world.history }
 }
