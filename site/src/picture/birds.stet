@@ -86,7 +86,7 @@ pub fn Pose.color_at(self, uv: Vec2, blur: F32) -> Rgba {
   tail = taper(at, vec2(-22, -2), vec2(-54, -9), 4, 4.5 + @spread * 3)
   beak = taper(at, vec2(33, -12.5), vec2(44, -12), 3.2, 0.3)
   wing = @on_wing(at)
-  feathers = taper(wing, vec2(0, 0), vec2(32 + @spread * 16, 0), 10, 2.5 + @spread * 9)
+  feathers = @distance_to_wing(wing)
 
   // A dark line all round keeps the bird clear of whatever is painted behind it.
   outline = min(min(body, tail), min(beak, feathers)) - 1.1
@@ -101,6 +101,14 @@ pub fn Pose.color_at(self, uv: Vec2, blur: F32) -> Rgba {
 // On the wing, x runs from the shoulder to the tip.
 fn Pose.on_wing(self, at: Vec2) -> Vec2 {
   (at - vec2(0, -5)).rotate(direction(pi + 0.12 - @spread * (0.35 + @beat * 1.2)))
+}
+
+fn Pose.distance_to_wing(self, at: Vec2) -> F32 {
+  (wrist, breadth) = (vec2(14 + @spread * 8, @spread * -3), 7.5 + @spread * 6.5)
+  min(
+    taper(at, vec2(0, 0), wrist, 9.5, breadth),
+    taper(at, wrist, vec2(33 + @spread * 22, 0), breadth, 2),
+  )
 }
 
 fn Pose.distance_to_legs(self, at: Vec2) -> F32 {

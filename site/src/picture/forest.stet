@@ -1,4 +1,4 @@
-// The wood behind the trunk: sky, moon, far trees and leaves.
+// The wood behind the trunk: sky, moon, far trees, leaves and fireflies.
 import shading { Rgb, Vec2, exp, floor, mix, noise, rgb, sin, smoothstep, vec2 }
 import ./light { Light }
 import ./shapes { circle, clouds, dice, inside }
@@ -19,7 +19,16 @@ pub fn color_at(at: Vec2, light: Light, blur: F32) -> Rgb {
     color = color.mix(leaves, inside(distance_to_leaves(at, nearness, light.time), softness))
   }
 
-  color
+  color + rgb(1, 1.2, 0.25) * fireflies(at, light.time) * light.hour.night.powi(2)
+}
+
+// There's one in each square of a grid, low down among the bushes.
+fn fireflies(at: Vec2, time: F32) -> F32 {
+  square = (at / 90).map(floor)
+  phase = dice(square) * 40 + vec2(0.5, 0.37) * time
+  distance = (at - (square + 0.5) * 90 - phase.map(sin) * 28).length()
+  blink = smoothstep(-0.2, 0.7, sin(phase.x * 3))
+  exp(1.2 - distance * 0.55) * blink * smoothstep(450, 700, at.y)
 }
 
 fn night_sky(at: Vec2, time: F32, blur: F32) -> Rgb {

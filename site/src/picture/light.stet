@@ -36,6 +36,15 @@ const sunset = Hour {
   night: 0.2,
 }
 
+const twilight = Hour {
+  sun: rgb(0.42, 0.22, 0.26),
+  shade: rgb(0.15, 0.15, 0.42),
+  zenith: srgb(0x342a70),
+  horizon: srgb(0xe0708a),
+  slant: 0.9,
+  night: 0.6,
+}
+
 const midnight = Hour {
   sun: rgb(0.17, 0.33, 0.66),
   shade: rgb(0.08, 0.17, 0.52),
@@ -47,7 +56,7 @@ const midnight = Hour {
 
 // The light at each of these seconds of the day. It's blended in between.
 const hours: [(F64, Hour); _] = [
-  (0.0, sunrise), (7.0, morning), (41.0, afternoon), (47.0, sunset), (53.0, sunset),
+  (0.0, sunrise), (7.0, morning), (39.0, afternoon), (46.0, sunset), (52.0, twilight),
   (60.0, midnight), (67.0, midnight), (day.length, sunrise),
 ]
 
@@ -74,9 +83,9 @@ pub fn Light.on_trunk(self, at: Vec2) -> Rgb {
   @hour.shade * mix(0.3, 1, front) + @hour.sun * sunlit
 }
 
-// Things in the air catch more light than the trunk does, above all by moonlight.
+// Things in the air catch more light than the trunk does, above all after sunset.
 pub fn Light.in_air(self) -> Rgb {
-  @hour.shade + @hour.sun * 0.55 + rgb(0.46, 0.42, 0.2) * @hour.night
+  @hour.shade + @hour.sun * 0.55 + rgb(0.62, 0.64, 0.4) * smoothstep(0, 0.6, @hour.night)
 }
 
 // A shadow slips out from under a thing as it rises off the bark.

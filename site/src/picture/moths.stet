@@ -12,7 +12,7 @@ const wing_length: F32 = 13.0
 
 // There's one for each Pattern.
 const hindwings: [Rgb; 6] = [
-  srgb(0xffb04a), srgb(0xff5040), srgb(0xd8ff9a), srgb(0x7aa2ff), srgb(0xffffff), srgb(0xff9ec4),
+  srgb(0xffd27a), srgb(0xff5040), srgb(0xd8ff9a), srgb(0x7aa2ff), srgb(0xffffff), srgb(0xff9ec4),
 ]
 
 // `lift` runs from 0 on the bark to 1 in the air. `flap` is how wide the beating wings look.
