@@ -214,3 +214,17 @@ test "through a bird's eyes, a moth that stands out is ringed, and a hidden one 
   expect color_of(tab, plain.body.at + vec2(0, 15)).b < 110
   expect hidden.count(moth => color_of(tab, moth.body.at).r > 150) > hidden.size / 2
 }
+
+test "a painting outlasts a GPU that's lost and found while the tab is hidden" {
+  set_time_limit(480s)
+  tab = open_world()
+  tab.click("Coat the whole trunk")
+  wait(1s)
+  tab.hide()
+  tab.lose_gpu()
+  wait(9s)
+  tab.show()
+  draw(tab)
+  expect color_of(tab, vec2(1150, 420)).g > 200 and color_of(tab, vec2(-4, 560)).r < 50
+  expect tab.texts(css(".kinds td:nth-child(2)"))[3] == "100%"
+}

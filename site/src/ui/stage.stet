@@ -35,6 +35,7 @@ pub var eyes: Species? = none
 pub var latest = Report {}
 pub var has_tapped = false
 pub var finding: Finding? = none
+var was_gpu_lost = false
 var seed = 1
 var screen: HTMLCanvasElement? = none
 var commands: List<Command> = []
@@ -70,7 +71,7 @@ task find_gpu {
     @has_gpu = await gpu.start()
     if @has_gpu == true {
       await gpu.lost()
-      @has_gpu = none
+      (@has_gpu, @was_gpu_lost) = (none, true)
     }
 
     await sleep(2s)
@@ -100,7 +101,9 @@ task play {
       (@latest, report_due) = (Report.of(world), now + report_gap_ms)
     }
 
-    if @has_gpu != true { scene = none } else if scene is none { scene = Scene(world.bark) }
+    // A hidden tab can lose its GPU and find it again between one frame and the next.
+    if replace(edit @was_gpu_lost, false) { scene = none }
+    if @has_gpu == true and scene is none { scene = Scene(world.bark) }
     if edit scene is some(ready) {
       graphics.resize_to_display(canvas, most_pixels: 2_500_000)
       ready.draw(canvas, world, in_view().camera(), @eyes)
