@@ -1,12 +1,17 @@
 // How a bird looks. It's drawn facing right, around the middle of its body, and then mirrored and
 // tilted into place.
+import gpu
+import graphics { RenderPass }
 import math { pi }
 import shading {
-  Quad, Rgb, Rgba, Vec2, direction, mix, noise, rgb, sin, smoothstep, srgb, transparent, vec2,
-  white,
+  Quad, Rgb, Rgba, Vec2, black, direction, mix, noise, rgb, sin, smoothstep, srgb, transparent,
+  vec2, white,
 }
 import ../rules/bird { Bird }
+import ./light { Light }
+import ./moths { Figure }
 import ./shapes { circle, ellipse, inside, joined, over, taper }
+import ./trunk
 
 const reach: F32 = 72.0
 const head: Vec2 = vec2(20, -13)
@@ -70,17 +75,17 @@ fn Pose.in_flight(self, bird: Bird, time: F32) -> Pose {
   }
 }
 
-pub fn Pose.quad(self) -> Quad {
+fn Pose.quad(self) -> Quad {
   (forward, mirror) = (direction(@tilt) * reach, vec2(@facing, 1))
   Quad { center: @at, across: forward * mirror, down: forward.perpendicular() * mirror }
 }
 
-pub fn Pose.beak(self) -> Vec2 {
+fn Pose.beak(self) -> Vec2 {
   @at + vec2(44, -12).rotate(direction(@tilt)) * vec2(@facing, 1)
 }
 
 // The color is premultiplied.
-pub fn Pose.color_at(self, uv: Vec2, blur: F32) -> Rgba {
+fn Pose.color_at(self, uv: Vec2, blur: F32) -> Rgba {
   at = (uv * 2 - 1) * reach
   body = joined(taper(at, vec2(2, 0), vec2(-26, -1), 19, 6), circle(at, head, 13.5), 7)
   tail = taper(at, vec2(-22, -2), vec2(-54, -9), 4, 4.5 + @spread * 3)
@@ -138,4 +143,29 @@ fn Pose.wing_color(self, at: Vec2) -> Rgb {
   quills = sin(at.y / (at.x.abs() + 16) * 60) * smoothstep(8, 16, at.x)
   bar = smoothstep(2, 1, (at.length() - 11).abs()) * smoothstep(2, 6, at.x)
   (@plumage.wing * (1 + quills * 0.35)).mix(white, bar * 0.75)
+}
+
+pub fn draw(edit pass: RenderPass, flock: [Bird], light: Light, blur: F32) {
+  poses = gpu.Buffer.of(flock.map(bird => Pose.of(bird, light.time)))
+  pass.draw_quads(
+    poses,
+    :alpha,
+    pose => light.shadow_of(pose.quad(), 6 + pose.spread * 20),
+    (pixel, pose) => {
+      black.with_alpha(pose.color_at(pixel.uv, 5).a * 0.5 * trunk.solidity(pixel.position_2d()))
+    },
+  )
+  moths.draw(edit pass, flock.filter_map(bird => mouthful(bird, light.time)), light, blur)
+  pass.draw_quads(
+    poses,
+    :premultiplied,
+    pose => pose.quad(),
+    (pixel, pose) => pose.color_at(pixel.uv, blur) * light.in_air().opaque(),
+  )
+}
+
+fn mouthful(bird: Bird, time: F32) -> Figure? {
+  :swallowing(wings) = bird.activity else return none
+  moth = Figure.still(wings, Pose.of(bird, time).beak(), vec2(-bird.facing, 0))
+  Figure { ..moth, lift: 1, size: moth.size * (1.4 - bird.progress().powi(3)) }
 }

@@ -1,12 +1,16 @@
 // How a moth looks. At rest it shows only its patterned forewings. In flight it spreads them, and
 // flashes the bright hindwings that they hid.
+import gpu
+import graphics { RenderPass }
 import shading {
   Quad, Rgb, Rgba, Vec2, black, direction, mix, rgb, sin, smoothstep, srgb, transparent, vec2,
 }
 import ../rules/camouflage { Look, Pattern }
 import ../rules/moth { Moth }
+import ./light { Light }
 import ./markings
 import ./shapes { inside, joined, over, taper }
+import ./trunk
 
 const wing_length: F32 = 13.0
 
@@ -52,7 +56,7 @@ pub fn Figure.quad(self) -> Quad {
   }
 }
 
-pub fn Figure.shadow_at(self, uv: Vec2, blur: F32) -> Rgba {
+fn Figure.shadow_at(self, uv: Vec2, blur: F32) -> Rgba {
   at = on_body(uv)
   distance = min(distance_to_wing(@on_forewing(at)), distance_to_wing(@on_hindwing(at)))
   black.with_alpha(inside(distance, blur / @size + @lift * 0.2) * 0.5)
@@ -104,4 +108,23 @@ fn Figure.veins(self, at: Vec2) -> F32 {
 fn Figure.hindwing_color(self, at: Vec2) -> Rgb {
   band = smoothstep(0.08, 0.04, (at.length() - 0.76).abs())
   hindwings[Int(@pattern)].mix(rgb(0.04, 0.02, 0.03), band * 0.8)
+}
+
+pub fn draw(edit pass: RenderPass, figures: List<Figure>, light: Light, blur: F32) {
+  items = gpu.Buffer.of(figures)
+  pass.draw_quads(
+    items,
+    :alpha,
+    moth => light.shadow_of(moth.quad(), 0.8 + moth.lift * 11),
+    (pixel, moth) => moth.shadow_at(pixel.uv, blur) * trunk.solidity(pixel.position_2d()),
+  )
+  pass.draw_quads(
+    items,
+    :premultiplied,
+    moth => moth.quad(),
+    (pixel, moth) => {
+      lit_by = light.on_trunk(pixel.position_2d()).mix(light.in_air(), moth.lift)
+      moth.color_at(pixel.uv, lit_by, blur)
+    },
+  )
 }

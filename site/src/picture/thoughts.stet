@@ -1,5 +1,7 @@
 // The bubble over a hunting bird, which shows its mental picture.
-import shading { Quad, Rgba, Vec2, rgb, transparent, vec2 }
+import gpu
+import graphics { RenderPass }
+import shading { Quad, Rgba, Vec2, rgb, transparent, vec2, white }
 import ../rules/bird { Bird }
 import ../rules/camouflage { Look }
 import ./birds { Pose }
@@ -7,9 +9,9 @@ import ./moths { Figure }
 import ./shapes { circle, inside, over }
 
 // The moth grows as the bird catches more of the same.
-pub data Thought { moth: Figure, facing: F32 }
+data Thought { moth: Figure, facing: F32 }
 
-pub fn Thought.of(bird: Bird, time: F32) -> Thought? {
+fn Thought.of(bird: Bird, time: F32) -> Thought? {
   if bird.activity is :roosting | :going_home { return none }
 
   pattern = try bird.memory.catches.first()
@@ -18,14 +20,23 @@ pub fn Thought.of(bird: Bird, time: F32) -> Thought? {
   Thought { moth: Figure { ..moth, size: 10 + sureness * 11 }, facing: bird.facing }
 }
 
-pub fn Thought.quad(self) -> Quad { Quad.square(@moth.at, 42) }
+fn Thought.quad(self) -> Quad { Quad.square(@moth.at, 42) }
 
 // The color is premultiplied.
-pub fn Thought.color_at(self, place: Vec2, blur: F32) -> Rgba {
+fn Thought.color_at(self, place: Vec2, blur: F32) -> Rgba {
   at = (place - @moth.at) * vec2(@facing, 1)
   bubbles = min(at.length() - 23, min(circle(at, vec2(12, 27), 4.5), circle(at, vec2(17, 35), 2.5)))
   edge = over(transparent, rgb(0.03, 0.02, 0.02), inside(bubbles - 1, blur) * 0.7)
   paper = over(edge, rgb(0.62, 0.84, 1), inside(bubbles, blur))
-  moth = @moth.color_at(at / (@moth.quad().down.length() * 2) + 0.5, shading.white, blur)
+  moth = @moth.color_at(at / (@moth.quad().down.length() * 2) + 0.5, white, blur)
   paper * (1 - moth.a) + moth
+}
+
+pub fn draw(edit pass: RenderPass, flock: [Bird], time: F32, blur: F32) {
+  pass.draw_quads(
+    gpu.Buffer.of(flock.filter_map(bird => Thought.of(bird, time))),
+    :premultiplied,
+    thought => thought.quad(),
+    (pixel, thought) => thought.color_at(pixel.position_2d(), blur),
+  )
 }

@@ -41,8 +41,8 @@ fn distance_to_edge(at: Vec2) -> F32 {
   (at.x - bark.size.x / 2).abs() - bark.size.x / 2 - 8 - bulge
 }
 
-// This is 1 over the trunk, and 0 over the open air beside it.
-pub fn catches_shadow(at: Vec2) -> F32 {
+// This is 1 over the trunk, and 0 over the open air beside it, where no shadow can fall.
+pub fn solidity(at: Vec2) -> F32 {
   smoothstep(20, 5, (at.x - bark.size.x / 2).abs() - bark.size.x / 2)
 }
 
