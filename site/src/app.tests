@@ -1,7 +1,9 @@
 import shading { vec2 }
-import test_tabs { css, open_tab, wait }
+import test_tabs { css, open_blank_tab, open_tab, wait }
 import ./looking { color_of, draw, open_world, point, run_unseen, tap, twin_after }
 import ./rules/branches
+import ./rules/camouflage { Pattern }
+import ./rules/mural
 
 with test_tabs
 
@@ -227,4 +229,24 @@ test "a painting outlasts a GPU that's lost and found while the tab is hidden" {
   draw(tab)
   expect color_of(tab, vec2(1150, 420)).g > 200 and color_of(tab, vec2(-4, 560)).r < 50
   expect tab.texts(css(".kinds td:nth-child(2)"))[3] == "100%"
+}
+
+test "on a phone, two fingers zoom without painting, and the notebook opens over the tree" {
+  set_time_limit(120s)
+  tab = open_blank_tab()
+  tab.add_touch_screen()
+  tab.resize(390, 780)
+  tab.visit("/")
+  tab.finger_down(css("canvas"), 150.0, 150.0)
+  tab.finger_down(css("canvas"), 220.0, 150.0, finger: 2)
+  tab.finger_move(css("canvas"), 40.0, 100.0)
+  tab.finger_up()
+  tab.finger_up(finger: 2)
+  wait(300ms)
+  expect tab.is_enabled("Zoom out") and tab.count(css(".found")) == 0
+
+  tab.click("Notebook")
+  wall = mural.painted()
+  unchanged = Pattern.all.map(pattern => "{wall.percent_of(pattern)}%")
+  expect tab.texts(css("dialog .kinds td:nth-child(2)")) == unchanged
 }
