@@ -13,7 +13,7 @@ const sight: F32 = 80.0
 const moths_per_glance = 10
 const glance_seconds: F32 = 0.06
 const puzzled_seconds: F32 = 0.45
-pub const swallow_seconds: F32 = 0.22
+const swallow_seconds: F32 = 0.22
 
 // A bird tries another part of the trunk when its patience runs out. Each glance uses up one
 // unit, and one that finds nothing uses more.
@@ -21,7 +21,7 @@ const full_patience = 14
 const disappointment = 5
 
 // From the middle of a bird that faces right to the tip of its beak, as it pecks.
-pub const beak_reach: Vec2 = vec2(44, 8)
+const beak_reach: Vec2 = vec2(44, 8)
 
 pub table Species | label: Str {
   robin           | "Robin"
