@@ -25,7 +25,7 @@ main {
 
 .tools { grid-area: tools; display: flex; flex-wrap: wrap; align-items: center; justify-content: center; gap: 0.2rem min(1.1rem, 2vw); padding: 0.4rem; }
 .tools [role="group"] { display: flex; align-items: center; gap: 2px; }
-.tools button { color: var(--foreground); }
+.tools .ghost { color: var(--foreground); }
 main button[aria-pressed="true"] { background: #e9b04a2b; box-shadow: inset 0 0 0 2px var(--primary); }
 
 aside { grid-area: notebook; width: 19.5rem; padding: 0.7rem 0.9rem; overflow-y: auto; }
