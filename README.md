@@ -17,16 +17,16 @@ It's written in Stet, and needs a browser with WebGPU.
 ## Its rules
 
 **Resting, flying and eaten moths add up to the number released** (colony.stet).
-- Proved: the sum always holds. A tap or the moths' own motion neither adds nor loses one. A peck removes one moth if its target is still resting, and none otherwise. Hatching tops the colony up to 2,400.
+- Proved: the sum always holds. Startling the moths or moving them neither adds nor loses one. Eating removes one moth if the one that's named is still resting, and none otherwise. Hatching tops the colony up to 2,400.
 - Only tested: that the moth which goes is the one that was pecked, a tap's count, and the figures on the page.
 
 **A moth settles on the best match among the spots that it sampled** (search.stet, camouflage.stet).
 - Proved: a resting moth's perch is one of its samples, no other sample hid it better, and it's turned to the grain that it found there. Taking off forgets the old samples. Lining up with the grain never makes a moth plainer, and its own pattern always hides it better than any other.
-- Only tested: that its body lands on each of the five spots and ends on the chosen one, and that all have settled by dawn if they're left alone.
+- Only tested: that its body lands on each of the five spots and ends on the chosen one, and that on the first night all have settled by dawn.
 
 **Birds judge only the visible contrast and their own catches** (memory.stet). The function that judges is given nothing but one bird's last four catches, and each moth's pattern and contrast.
 - Proved: a bird picks the most striking moth that it notices, and passes only if it notices none. The pattern that it caught last is the one that it knows best. At a contrast from 14 to 47, it notices that pattern, and misses any that it doesn't remember catching. A perfect match is never noticed, and less contrast never hurts.
-- Only tested: that the contrast it's given is with the bark that's under the moth now, that each pattern is drawn in about the color that's judged, that a pattern is safer when it's rare, and that soot moths multiply on soot.
+- Only tested: that a bird remembers the moth that it really ate, that the contrast it's given is with the bark that's under the moth now, that each pattern is drawn in about the color that's judged, that a pattern is safer when it's rare, and that soot moths multiply on soot.
 
 Nothing about the picture is proved. site/src/app.tests looks in it for the paints, the moths, the birds, their thoughts and the rings. Those tests use a software GPU, and it hasn't been tried on a real one.
 
