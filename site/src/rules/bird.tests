@@ -1,3 +1,4 @@
+import ./bark { Stroke }
 import ./camouflage { Pattern }
 
 // Each moth has the very shade of the bark that it's put on.
@@ -66,4 +67,63 @@ test "in the dark, birds eat nothing and go back to their branches" {
   hunt(edit birds, edit colony, wall, 10, is_light: false)
   expect colony.tally().eaten == by_day > 0
   expect birds[0].activity == :roosting and birds[0].at() == branches.roost(2)
+}
+
+// Half of them are soot moths and half are lichen. Each is on its own paint, but is the wrong shade
+// for it by 12 or more, so only a bird that has its pattern in mind can see it.
+fn half_hidden_moths() -> (Colony, Bark) {
+  var wall = Bark.bare(), colony = Colony(), rng = random.new(1)
+  wall.coat(:soot)
+  for x in 0..1080 by 60 {
+    wall.paint(Stroke {
+      pattern: :lichen,
+      from: vec2(F32(x), 0),
+      to: vec2(F32(x), 1000),
+      radius: 15,
+    })
+  }
+
+  for id in 0..1000 {
+    spot = Spot.anywhere(edit rng)
+    under = wall.look_at(spot)
+    wings = Look { ..under, shade: if under.shade < 0 { 12 } else { -12 } }
+    colony.release(Moth.placed(id, wings, wall, spot))
+  }
+
+  (colony, wall)
+}
+
+test "after a night on its branch, a bird hunts the pattern that it caught the day before" {
+  last_catch = each(Pattern.soot, Pattern.lichen)
+  (moths, wall) = half_hidden_moths()
+  var colony = moths, birds = [Bird(:robin), Bird(:blue_tit)]
+  birds[0].memory.remember(last_catch)
+  hunt(edit birds, edit colony, wall, 5)
+  by_dusk = birds[0].caught
+
+  hunt(edit birds, edit colony, wall, 26, is_light: false)
+  expect birds.all(bird => bird.activity == :roosting)
+
+  hunt(edit birds, edit colony, wall, 20)
+  expect birds[0].caught > by_dusk + 10
+  expect colony.eaten[Int(last_catch)] == birds[0].caught
+  expect birds[1].caught == 0  // It has learned nothing from its neighbor.
+}
+
+test "stripes that are painted across a resting moth give it away, and stripes along it don't" {
+  level = Stroke { pattern: :stripes, from: vec2(0, 500), to: vec2(1080, 500), radius: 600 }
+  upright = Stroke { ..level, from: vec2(540, 0), to: vec2(540, 1000) }
+  (along, across) = each((level, upright), (upright, level))
+  var wall = Bark.bare(), colony = Colony(), birds = [Bird(:robin)]
+  birds[0].memory.remember(:stripes)
+  wall.paint(along)
+  scatter(edit colony, wall, :stripes, 500)
+  expect colony.moths.all(moth => not birds[0].would_notice(moth, wall))
+  hunt(edit birds, edit colony, wall, 30)
+  expect colony.tally().eaten == 0
+
+  wall.paint(across)
+  expect colony.moths.all(moth => birds[0].would_notice(moth, wall))
+  hunt(edit birds, edit colony, wall, 30)
+  expect colony.tally().eaten > 20
 }
