@@ -4,21 +4,37 @@ fn run_until(edit world: World, time: F64) {
   while world.time < time { world.step(1.0 / 30.0) }
 }
 
-test "birds hunt by day, every moth searches at dusk, and all have settled by dawn" {
-  var world = World(1)
-  run_until(edit world, 45.9)
-  eaten = world.colony.tally().eaten
-  expect eaten > 50
+test "day after day, birds hunt, every moth searches at dusk, and all have settled by dawn" {
+  set_time_limit(120s)
+  var world = World(1), by_dusk = 0
+  for dawn in [0.0, 72.0, 144.0, 216.0] {
+    run_until(edit world, dawn + 45.9)
+    expect world.colony.tally().eaten > by_dusk + 50
+    expect world.colony.tally().flying < 100
+    by_dusk = world.colony.tally().eaten
+    memories = world.birds.map(bird => bird.memory.catches)
 
-  run_until(edit world, 53.0)
-  expect world.colony.tally().flying > 2200
-  by_dusk = world.colony.tally().eaten
+    var has_flown = Set<Int>()
+    for second in 46..=53 {
+      run_until(edit world, dawn + F64(second))
+      for moth in world.colony.moths {
+        if not moth.is_resting() { has_flown.add(moth.id) }
+      }
+    }
 
-  run_until(edit world, 71.9)
-  expect world.colony.tally()
-    == colony.Tally { resting: 2400, eaten: by_dusk, released: 2400 + by_dusk }
-  expect world.colony.moths.all(moth => moth.search.samples.size == 5)
-  expect Set.of(world.colony.moths.map(moth => moth.id)).size == 2400
+    expect has_flown.size == 2400 and world.colony.tally().flying > 2200
+
+    run_until(edit world, dawn + 71.9)
+    expect world.colony.tally()
+      == colony.Tally { resting: 2400, eaten: by_dusk, released: 2400 + by_dusk }
+    expect world.colony.moths.all(moth => moth.search.samples.size == 5)
+    expect Set.of(world.colony.moths.map(moth => moth.id)).size == 2400
+    expect world.birds.all(bird => bird.activity == :roosting)
+    expect world.birds.map(bird => bird.memory.catches) == memories
+
+    run_until(edit world, dawn + 75.0)
+    expect world.birds.all(bird => bird.activity != :roosting)
+  }
 }
 
 test "on a sooty trunk, soot moths take over in a week" {
