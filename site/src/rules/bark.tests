@@ -1,6 +1,19 @@
 expect size == vec2(columns * patch_size, rows * patch_size)
 expect Spot.near(vec2(-40, 5000)) == Spot { column: 0, row: 199 }
 
+// A moth is proved to rest at the center of its perch, and a bird to judge the spot near that.
+test "every spot is the one that's found under its own center, and has a patch of its own" {
+  var spots_before = 0
+  for row in 0..rows {
+    for column in 0..columns {
+      spot = Spot { column, row }
+      expect spot.center() == vec2(F32(column * 5) + 2.5, F32(row * 5) + 2.5)
+      expect Spot.near(spot.center()) == spot and spot.index() == spots_before
+      spots_before += 1
+    }
+  }
+}
+
 fn look_near(bark: Bark, x: F32, y: F32) -> Look { bark.look_at(Spot.near(vec2(x, y))) }
 
 test "a stroke paints as far as the brush reaches, and no farther" {

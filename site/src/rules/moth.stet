@@ -5,7 +5,7 @@ import shading { Vec2, direction }
 import ./bark { Bark, Spot }
 import ./camouflage { Look }
 import ./flight { Flight }
-import ./search { Search }
+import ./search { Sample, Search }
 
 pub const samples_per_search = 5
 const sampling_seconds: F32 = 0.45
@@ -22,15 +22,39 @@ pub type Moth {
   errand: Errand,
   wakes_in: F32? = none,
 }
+  // Birds and taps go by the body, so that has to rest on the very perch that the search chose.
+  claim if @search.perch is some(perch) {
+    identical(@body.at, perch.spot.center()) and @home == perch.spot
+  }
+  claim if @search.perch is none {
+    match @errand {
+      :fleeing(_) => @search.samples.is_empty()
+      :visiting(_) => @search.samples.size < samples_per_search
+      :sampling(_) => @search.samples.size <= samples_per_search
+      :returning(spot) =>
+        @search.samples.size == samples_per_search and @search.best()?.spot == spot
+    }
+  }
+  // Whatever it does, it's still the same moth, and can only turn its wings.
+  claim every method { is_same_moth(old self, self) }
+
+pub spec fn is_same_moth(a: Moth, b: Moth) -> Bool {
+  a.id == b.id and a.wings().pattern == b.wings().pattern and a.wings().shade == b.wings().shade
+}
 
 // A moth in the air, whose first sample will be of `home`.
 pub fn Moth.new(id: Int, wings: Look, at: Vec2, home: Spot) -> Moth {
+  claim result.id == id and result.wings() == wings and result.search.samples.is_empty()
+
   body = Flight { at, quirk: shading.random(id) }
   Moth { id, search: Search(wings), body, home, errand: :visiting(home) }
 }
 
 // A moth that's put on the bark by hand has only that one spot to choose from.
 pub fn Moth.placed(id: Int, wings: Look, bark: Bark, home: Spot) -> Moth {
+  claim result.id == id and result.is_resting()
+  claim result.search.samples == [Sample { spot: home, seen: bark.look_at(home) }]
+
   var moth = Moth(id, wings, home.center(), home)
   moth.search.sample(bark, home)
   moth.search.settle()
@@ -52,7 +76,7 @@ pub fn Moth.wake_after(edit self, seconds: F32) {
 }
 
 pub fn Moth.flee(edit self, danger: Vec2, edit rng: Rng) {
-  claim not @is_resting()
+  claim not @is_resting() and @search.samples.is_empty()
 
   away = (@body.at - danger).normalize_or_zero() * F32(rng.between(90, 200))
   @take_off()
@@ -61,10 +85,25 @@ pub fn Moth.flee(edit self, danger: Vec2, edit rng: Rng) {
 
 fn Moth.take_off(edit self) {
   @search.take_off()
-  @wakes_in = none
+  (@errand, @wakes_in) = (:visiting(@home), none)
 }
 
 pub fn Moth.step(edit self, bark: Bark, seconds: F32, edit rng: Rng) {
+  // A new sample is of the spot that the body is standing on, as that looks now.
+  claim if not old @is_resting() and @search.samples != old @search.samples {
+    @search.samples.last() is some(newest)
+      and @search.samples == old @search.samples + [newest]
+      and identical(@body.at, newest.spot.center())
+      and newest.seen == bark.look_at(newest.spot)
+  }
+
+  claim if not old @is_resting() and @is_resting() { @search.samples.size == 5 }
+
+  // A resting moth keeps its perch until it's woken, and then begins a new search.
+  claim if old @is_resting() and @search != old @search {
+    old @wakes_in is not none and @search.samples.is_empty()
+  }
+
   if @is_resting() { return @rest(seconds, edit rng) }
 
   match @errand {
