@@ -26,6 +26,8 @@ pub fn found_colony(wall: Bark, edit rng: Rng) -> Colony {
 // their parents' perches.
 pub fn hatch(edit colony: Colony, edit rng: Rng) {
   claim colony.moths.size == max(old colony.moths.size, colony_size)
+  claim colony.eaten == old colony.eaten
+  claim every index, survivor in old colony.moths { identical(colony.moths[index], survivor) }
 
   parents = colony.moths.map(moth => (moth.wings(), moth.home))
   while colony.moths.size < colony_size {

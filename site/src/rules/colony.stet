@@ -4,7 +4,7 @@ import random { Rng }
 import shading { Vec2 }
 import ./bark { Bark }
 import ./camouflage { Pattern }
-import ./moth { Moth }
+import ./moth { Moth, is_same_moth }
 
 // Moths wake over this many seconds, and not all at once.
 const waking_seconds: F32 = 5.0
@@ -18,6 +18,20 @@ pub type Colony {
   pub readonly eaten: List<Size>,
 } where eaten.size == Pattern.all.size
   claim @moths.size + @eaten.sum() == @released
+  // No two moths ever share a number, so a bird that pounces on one can't get another.
+  claim every moth in @moths { moth.id < @released }
+  claim every later in 0..@moths.size {
+    every earlier in 0..later { @moths[earlier].id < @moths[later].id }
+  }
+  // Only releasing and eating change which moths there are, or the counts.
+  claim every method except [release, eat] { has_same_moths(old self, self) }
+
+pub spec fn has_same_moths(a: Colony, b: Colony) -> Bool {
+  a.released == b.released
+    and a.eaten == b.eaten
+    and a.moths.size == b.moths.size
+    and every index, moth in a.moths { is_same_moth(moth, b.moths[index]) }
+}
 
 pub fn Colony.new() -> Colony { Colony { eaten: List.filled(Pattern.all.size, 0) } }
 
@@ -43,7 +57,9 @@ pub fn Colony.census(self) -> List<Int> {
 pub fn Colony.next_id(self) -> Int { @released }
 
 pub fn Colony.release(edit self, take moth: Moth) {
+  proved require moth.id == @next_id()
   claim @released == old @released + 1 and @eaten == old @eaten
+  claim identical(@moths, old @moths + [moth])
 
   @moths.push(moth)
   @released += 1
@@ -66,6 +82,17 @@ pub fn Colony.eat(edit self, id: Int) -> Bool {
   claim result == (old @moths).any(moth => moth.id == id and moth.is_resting())
   claim @moths.size == old @moths.size - (if result { 1 } else { 0 })
   claim @released == old @released
+  claim if not result { identical(self, old self) }
+
+  // The moth that's named is the one that goes, and it's counted under its own pattern.
+  claim every place, prey in old @moths {
+    if result and prey.id == id {
+      identical(@moths, (old @moths)[..place] + (old @moths)[place + 1..])
+        and every pattern: Pattern {
+          @eaten[Int(pattern)] == (old @eaten)[Int(pattern)] + Int(pattern == prey.wings().pattern)
+        }
+    }
+  }
 
   index = @moths.find_where(moth => moth.id == id and moth.is_resting()) else return false
   @eaten[Int(@moths[index].wings().pattern)] += 1
