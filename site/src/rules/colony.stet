@@ -4,7 +4,7 @@ import random { Rng }
 import shading { Vec2 }
 import ./bark { Bark }
 import ./camouflage { Pattern }
-import ./moth { Moth, is_same_moth }
+import ./moth { Moth, is_perched_within, is_same_moth }
 
 // Moths wake over this many seconds, and not all at once.
 const waking_seconds: F32 = 5.0
@@ -100,9 +100,22 @@ pub fn Colony.eat(edit self, id: Int) -> Bool {
   true
 }
 
+// Each moth that was resting in reach is in the air, and no other has changed at all.
+pub spec fn only_those_flew(was: Colony, now: Colony, center: Vec2, radius: F32) -> Bool {
+  has_same_moths(was, now) and every index, moth in was.moths {
+    if is_perched_within(moth, center, radius) {
+      now.moths[index].search.perch is none
+    } else {
+      identical(now.moths[index], moth)
+    }
+  }
+}
+
 // Puts up the resting moths around a place, and returns how many there were.
 pub fn Colony.startle(edit self, center: Vec2, radius: F32, edit rng: Rng) -> Int {
   claim @moths.size == old @moths.size and @released == old @released
+  claim result == (old @moths).count(moth => is_perched_within(moth, center, radius))
+  claim only_those_flew(old self, self, center, radius)
 
   var startled = 0
   for edit moth in @moths {

@@ -66,7 +66,15 @@ pub fn Moth.wings(self) -> Look { @search.wings }
 
 pub fn Moth.is_resting(self) -> Bool { @search.perch is not none }
 
+// The claims go by the perch that a moth chose, where the code goes by its body.
+pub spec fn is_perched_within(moth: Moth, center: Vec2, radius: F32) -> Bool {
+  moth.search.perch is some(perch)
+    and (perch.spot.center() - center).length_squared() <= radius * radius
+}
+
 pub fn Moth.rests_within(self, center: Vec2, radius: F32) -> Bool {
+  claim result == is_perched_within(self, center, radius)
+
   @is_resting() and (@body.at - center).length_squared() <= radius * radius
 }
 

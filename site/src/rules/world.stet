@@ -4,8 +4,9 @@ import shading { Vec2 }
 import ./bark { Bark }
 import ./bird { Bird, Species }
 import ./breeding
-import ./colony { Colony }
+import ./colony { Colony, only_those_flew }
 import ./day
+import ./moth { is_perched_within }
 import ./mural
 
 pub const days_remembered = 20
@@ -39,6 +40,13 @@ pub fn World.new(seed: Int) -> World {
 
 // Startles the moths around a place, and returns how many there were.
 pub fn World.tap(edit self, at: Vec2) -> Int {
+  claim result == (old @colony).moths.count(moth => is_perched_within(moth, at, tap_radius))
+  claim only_those_flew(old @colony, @colony, at, tap_radius)
+  claim identical(@birds, old @birds) and identical(@bark, old @bark)
+
+  // Someone who counts the moths in the air finds just as many more as they were told of.
+  claim @colony.tally().flying == old @colony.tally().flying + result
+
   @last_tap = Tap { at, time: @time }
   startled = @colony.startle(at, tap_radius, edit @rng)
   @single_out_near(at)

@@ -1,3 +1,4 @@
+import shading { vec2 }
 import ./camouflage { Pattern }
 
 fn run_until(edit world: World, time: F64) {
@@ -44,6 +45,23 @@ test "on a sooty trunk, soot moths take over in a week" {
   run_until(edit world, 7.0 * day.length)
   sooty = world.history.map(census => census[Int(Pattern.soot)])
   expect sooty.size == 8 and sooty[0] < 400 and sooty[7] > 1000
+}
+
+test "a tap counts the moths resting within 130 of it, by day or night, and at the trunk's edges" {
+  var world = World(1)
+  for time in [20.0, 49.0, 70.0] {
+    run_until(edit world, time)
+    for place in [vec2(540, 500), vec2(640, 500), vec2(0, 0), vec2(1100, 600)] {
+      hiding = world.colony.moths.count(moth => {
+        moth.is_resting() and (moth.body.at - place).length() <= 130
+      })
+
+      expect world.tap(place) == hiding > 0
+      expect world.tap(place) == 0
+    }
+
+    expect world.tap(vec2(-200, 500)) == 0
+  }
 }
 
 test "a tap singles out one of its moths, until that one has settled" {
