@@ -7,7 +7,7 @@ import ./branches
 import ./camouflage { Look, contrast }
 import ./colony { Colony }
 import ./memory { Glimpse, Memory }
-import ./moth { Moth }
+import ./moth { Moth, is_perched_within }
 
 const sight: F32 = 80.0
 const moths_per_glance = 10
@@ -70,12 +70,24 @@ pub fn Bird.at(self) -> Vec2 { @from.mix(@to, smoothstep(0, 1, @progress())) }
 
 // A bird sees a moth against the bark as it is now, and not as it was when the moth chose it.
 fn glimpse(moth: Moth, bark: Bark) -> Glimpse {
+  claim shows(result, moth, bark)
+
   behind = bark.look_at(Spot.near(moth.body.at))
   Glimpse { pattern: moth.wings().pattern, contrast: u16(contrast(moth.wings(), behind)) }
 }
 
+// The glimpse is of this moth's wings, as they lie, against what's now painted under its body.
+spec fn shows(seen: Glimpse, moth: Moth, bark: Bark) -> Bool {
+  seen.pattern == moth.search.wings.pattern
+    and seen.contrast == contrast(moth.search.wings, bark.look_at(Spot.near(moth.body.at)))
+}
+
 // Whether the bird would see this moth, if its glance fell on it.
 pub fn Bird.would_notice(self, moth: Moth, bark: Bark) -> Bool {
+  claim every seen: Glimpse {
+    if shows(seen, moth, bark) { result == (moth.is_resting() and @memory.notices(seen)) }
+  }
+
   moth.is_resting() and @memory.notices(glimpse(moth, bark))
 }
 
@@ -104,6 +116,40 @@ pub fn Bird.step(
 }
 
 fn Bird.glance(edit self, colony: Colony, bark: Bark, edit rng: Rng) {
+  claim @memory == old @memory and @caught == old @caught
+
+  // Its own memory judges, and is shown only moths that are resting in sight.
+  claim before Memory.pick(judge, glimpses) {
+    judge == old @memory and every seen in glimpses {
+      any moth in colony.moths {
+        is_perched_within(moth, old @to, sight) and shows(seen, moth, bark)
+      }
+    }
+  }
+
+  claim if old @patience > 0 { Memory.pick called }
+  claim before Memory.pick(_, glimpses) {
+    glimpses.size == min(colony.moths.count(moth => is_perched_within(moth, old @to, sight)), 10)
+  }
+
+  // It pounces on the moth whose glimpse was picked, and otherwise on none.
+  claim every Memory.pick(_, glimpses) returned picked {
+    if picked is some(index) {
+      any prey in colony.moths {
+        @activity == :pouncing(prey.id)
+          and is_perched_within(prey, old @to, sight)
+          and shows(glimpses[index], prey, bark)
+      }
+    } else {
+      @activity == :looking
+    }
+  }
+
+  // It never goes for a moth that it can't make out.
+  claim if @activity is :pouncing(id) {
+    any prey in colony.moths { prey.id == id and @would_notice(prey, bark) }
+  }
+
   if @patience <= 0 { return @move_on(edit rng) }
 
   @patience -= 1

@@ -69,6 +69,9 @@ pub fn Colony.find(self, id: Int) -> read Moth? { @moths.first_where(moth => mot
 
 // The positions in `moths` of those that are resting around a place.
 pub fn Colony.resting_near(self, center: Vec2, radius: F32) -> List<Int> {
+  claim result
+    == range_list(0, @moths.size).filter(index => is_perched_within(@moths[index], center, radius))
+
   var found = List<Int>()
   for index, moth in @moths {
     if moth.rests_within(center, radius) { found.push(index) }
