@@ -5,7 +5,7 @@ import shading { Vec2, smoothstep, vec2 }
 import ./bark { Bark, Spot }
 import ./branches
 import ./camouflage { Look, contrast }
-import ./colony { Colony }
+import ./colony { Colony, counts_one_more_eaten }
 import ./memory { Glimpse, Memory }
 import ./moth { Moth, is_perched_within }
 
@@ -54,6 +54,10 @@ pub type Bird {
   elapsed: F32 = 0.0,
   patience: Int = 0,
 }
+  // Nothing but a catch changes its memory, so that lasts the night.
+  claim every method {
+    if @caught == old @caught { @memory == old @memory }
+  }
 
 pub fn Bird.new(species: Species) -> Bird {
   roost = branches.roost(Int(species))
@@ -99,6 +103,31 @@ pub fn Bird.step(
   seconds: F32,
   edit rng: Rng,
 ) {
+  // It makes a catch just when a pounce ends, by daylight, on a moth that's still resting.
+  spec is_catch = is_light
+    and not (old @elapsed + seconds < old @duration)
+    and any prey in old colony.moths { old @activity == :pouncing(prey.id) and prey.is_resting() }
+  claim @caught == old @caught + Int(is_catch)
+  claim colony.eaten.sum() == old colony.eaten.sum() + Int(is_catch)
+  claim colony.released == old colony.released
+  claim if not is_catch { identical(colony, old colony) }
+
+  // The moth that it pounced on is the one that's gone, counted and remembered.
+  claim every prey in old colony.moths {
+    if is_catch and old @activity == :pouncing(prey.id) {
+      colony.moths.all(moth => moth.id != prey.id)
+        and counts_one_more_eaten(old colony, colony, prey.wings().pattern)
+        and @memory.catches
+          == [prey.wings().pattern] + (old @memory.catches)[..min(old @memory.catches.size, 3)]
+        and @activity == :swallowing(prey.wings())
+    }
+  }
+
+  // A pounce only ever begins on a moth that it can make out.
+  claim if @activity is :pouncing(id) and @activity != old @activity {
+    any prey in colony.moths { prey.id == id and @would_notice(prey, bark) }
+  }
+
   @elapsed += seconds
   if @elapsed < @duration { return }
 
@@ -116,8 +145,6 @@ pub fn Bird.step(
 }
 
 fn Bird.glance(edit self, colony: Colony, bark: Bark, edit rng: Rng) {
-  claim @memory == old @memory and @caught == old @caught
-
   // Its own memory judges, and is shown only moths that are resting in sight.
   claim before Memory.pick(judge, glimpses) {
     judge == old @memory and every seen in glimpses {

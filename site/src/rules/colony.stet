@@ -80,6 +80,12 @@ pub fn Colony.resting_near(self, center: Vec2, radius: F32) -> List<Int> {
   found
 }
 
+pub spec fn counts_one_more_eaten(was: Colony, now: Colony, prey: Pattern) -> Bool {
+  every pattern: Pattern {
+    now.eaten[Int(pattern)] == was.eaten[Int(pattern)] + Int(pattern == prey)
+  }
+}
+
 // Returns false if the moth has flown, or another bird has had it.
 pub fn Colony.eat(edit self, id: Int) -> Bool {
   claim result == (old @moths).any(moth => moth.id == id and moth.is_resting())
@@ -91,9 +97,7 @@ pub fn Colony.eat(edit self, id: Int) -> Bool {
   claim every place, prey in old @moths {
     if result and prey.id == id {
       identical(@moths, (old @moths)[..place] + (old @moths)[place + 1..])
-        and every pattern: Pattern {
-          @eaten[Int(pattern)] == (old @eaten)[Int(pattern)] + Int(pattern == prey.wings().pattern)
-        }
+        and counts_one_more_eaten(old self, self, prey.wings().pattern)
     }
   }
 
