@@ -136,6 +136,10 @@ pub fn Colony.startle(edit self, center: Vec2, radius: F32, edit rng: Rng) -> In
 }
 
 pub fn Colony.wake(edit self, edit rng: Rng) {
+  claim every moth in @moths {
+    if moth.is_resting() { moth.wakes_in is some(left) and left <= 5 }
+  }
+
   for edit moth in @moths { moth.wake_after(F32(rng.float()) * waking_seconds) }
 }
 

@@ -20,7 +20,7 @@ pub type Moth {
   pub readonly body: Flight,
   pub readonly home: Spot,
   errand: Errand,
-  wakes_in: F32? = none,
+  pub readonly wakes_in: F32? = none,
 }
   // Birds and taps go by the body, so that has to rest on the very perch that the search chose.
   claim if @search.perch is some(perch) {
@@ -80,6 +80,8 @@ pub fn Moth.rests_within(self, center: Vec2, radius: F32) -> Bool {
 
 // A moth that's already flying is already searching, and carries on.
 pub fn Moth.wake_after(edit self, seconds: F32) {
+  claim if @is_resting() { identical(@wakes_in, some(seconds)) }
+
   if @is_resting() { @wakes_in = seconds }
 }
 
@@ -110,6 +112,14 @@ pub fn Moth.step(edit self, bark: Bark, seconds: F32, edit rng: Rng) {
   // A resting moth keeps its perch until it's woken, and then begins a new search.
   claim if old @is_resting() and @search != old @search {
     old @wakes_in is not none and @search.samples.is_empty()
+  }
+
+  claim if old @is_resting() and old @wakes_in is some(left) {
+    if left <= seconds {
+      not @is_resting()
+    } else {
+      @is_resting() and identical(@wakes_in, some(left - seconds))
+    }
   }
 
   if @is_resting() { return @rest(seconds, edit rng) }

@@ -29,6 +29,8 @@ pub type World {
   pub readonly spotlight: Spotlight? = none,
   rng: Rng,
 }
+  // Every moth that has been eaten is one bird's catch.
+  claim @birds.sum(bird => bird.caught) == @colony.eaten.sum()
 
 pub fn World.new(seed: Int) -> World {
   var rng = random.new(seed)
@@ -54,6 +56,21 @@ pub fn World.tap(edit self, at: Vec2) -> Int {
 }
 
 pub fn World.step(edit self, seconds: F32) {
+  // Every dusk wakes the moths and hatches the young, and no other time does.
+  claim if day.phase(old @time).is_light() and not day.phase(@time).is_light() {
+    Colony.wake called and @colony.moths.size >= 2400
+  } else {
+    Colony.wake never called and @colony.released == old @colony.released
+  }
+
+  // Moths and birds are given the trunk as it's painted now, and can't change it.
+  claim before Colony.step(_, wall, _, _) { identical(wall, old @bark) }
+  claim before Bird.step(_, _, wall, _, _, _) { identical(wall, old @bark) }
+  claim identical(@bark, old @bark)
+
+  // No moth is ever eaten in the dark.
+  claim if not day.phase(@time).is_light() { @colony.eaten == old @colony.eaten }
+
   was_light = day.phase(@time).is_light()
   @time += seconds
   is_light = day.phase(@time).is_light()
