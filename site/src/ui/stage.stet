@@ -112,6 +112,10 @@ task play {
 }
 
 fn obey(command: Command, edit world: World) {
+  // A tap is made where it was asked for, and the count that's announced is the world's own.
+  claim before World.tap(_, at) { command is :tap(place, _, _) and identical(at, place) }
+  claim before announce(found) { last World.tap returned count and found.moths == count }
+
   match command {
     :tap(place, x, y) => {
       if @pace == :paused { @pace = :normal }
