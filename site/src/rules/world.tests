@@ -12,6 +12,8 @@ test "day after day, birds hunt, every moth searches at dusk, and all have settl
     run_until(edit world, dawn + 45.9)
     expect world.colony.tally().eaten > by_dusk + 50
     expect world.colony.tally().flying < 100
+
+    run_until(edit world, dawn + 46.0)
     by_dusk = world.colony.tally().eaten
     memories = world.birds.map(bird => bird.memory.catches)
 
