@@ -1,7 +1,7 @@
 // A moth's habits: it wakes, lands on a few spots in turn, and goes back to the best of them.
 import math { tau }
 import random { Rng }
-import shading { Vec2, direction }
+import shading { Vec2, direction, smoothstep }
 import ./bark { Bark, Spot }
 import ./camouflage { Look }
 import ./flight { Flight }
@@ -9,6 +9,9 @@ import ./search { Sample, Search }
 
 pub const samples_per_search = 5
 const sampling_seconds: F32 = 0.45
+
+// A moth hurries once its search has taken this long, or a long way round could outlast the night.
+const unhurried_seconds: F32 = 14.0
 
 // What a moth is doing while it has no perch.
 type Errand = fleeing(Vec2) | visiting(Spot) | sampling(seconds_left: F32) | returning(Spot)
@@ -20,6 +23,7 @@ pub type Moth {
   pub readonly body: Flight,
   pub readonly home: Spot,
   errand: Errand,
+  seconds_searching: F32 = 0.0,
   pub readonly wakes_in: F32? = none,
 }
   // Birds and taps go by the body, so that has to rest on the very perch that the search chose.
@@ -95,7 +99,7 @@ pub fn Moth.flee(edit self, danger: Vec2, edit rng: Rng) {
 
 fn Moth.take_off(edit self) {
   @search.take_off()
-  (@errand, @wakes_in) = (:visiting(@home), none)
+  (@errand, @seconds_searching, @wakes_in) = (:visiting(@home), 0, none)
 }
 
 pub fn Moth.step(edit self, bark: Bark, seconds: F32, edit rng: Rng) {
@@ -124,12 +128,14 @@ pub fn Moth.step(edit self, bark: Bark, seconds: F32, edit rng: Rng) {
 
   if @is_resting() { return @rest(seconds, edit rng) }
 
+  @seconds_searching += seconds
+  flight_time = seconds * (1 + 2 * smoothstep(0, 4, @seconds_searching - unhurried_seconds))
   match @errand {
     :fleeing(goal) => {
-      _ = @body.approach(goal, seconds)
+      _ = @body.approach(goal, flight_time)
       if (goal - @body.at).length() < 40 { @errand = @next_errand(edit rng) }
     }
-    :visiting(spot) => if @body.approach(spot.center(), seconds) {
+    :visiting(spot) => if @body.approach(spot.center(), flight_time) {
       @search.sample(bark, spot)
       @errand = :sampling(sampling_seconds)
     }
@@ -137,7 +143,7 @@ pub fn Moth.step(edit self, bark: Bark, seconds: F32, edit rng: Rng) {
       @body.stand(bark.look_at(Spot.near(@body.at)).grain, seconds)
       @errand = if left > seconds { :sampling(left - seconds) } else { @next_errand(edit rng) }
     }
-    :returning(spot) => if @body.approach(spot.center(), seconds) {
+    :returning(spot) => if @body.approach(spot.center(), flight_time) {
       @search.settle()
       @home = spot
     }

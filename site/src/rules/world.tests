@@ -40,6 +40,17 @@ test "day after day, birds hunt, every moth searches at dusk, and all have settl
   }
 }
 
+// "Start over" leads to each of these worlds. In each, a moth was once still flying at dawn.
+test "even a moth with a very long way to go has settled by dawn" {
+  set_time_limit(240s)
+  (seed, nights) = each((6, 1), (8, 2), (9, 5), (10, 2), (15, 4), (18, 3), (21, 3), (24, 3))
+  var world = World(seed)
+  for night in 1..=nights {
+    while world.time < F64(night) * 72.0 - 0.1 { world.step(1.0 / 60.0) }
+    expect world.colony.tally().flying == 0
+  }
+}
+
 test "on a sooty trunk, soot moths take over in a week" {
   set_time_limit(120s)
   var world = World(1)
