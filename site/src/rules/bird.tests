@@ -127,3 +127,63 @@ test "stripes that are painted across a resting moth give it away, and stripes a
   hunt(edit birds, edit colony, wall, 30)
   expect colony.tally().eaten > 20
 }
+
+// A robin that has just pounced on a glaring moth, number 0, from one side of it. Moths 1 and 2 are
+// well hidden, 5 and 10 below that one.
+fn pounce(wall: Bark, side: F32) -> (List<Bird>, Colony) {
+  var colony = Colony(), robin = Bird(:robin), rng = random.new(1)
+  for id, pattern in [Pattern.chalk, :bark, :bark] {
+    spot = Spot { column: 100, row: 100 + id }
+    colony.release(Moth.placed(id, Look { pattern }, wall, spot))
+  }
+
+  robin.move_on(edit rng)
+  robin.to = colony.moths[0].body.at + vec2(side * 75, 0)
+  robin.glance(colony, wall, edit rng)
+  expect robin.activity == :pouncing(0)
+  ([robin], colony)
+}
+
+test "a peck from either side puts up the moth that's touching the prey, and no other" {
+  wall = Bark.bare()
+  (flock, moths) = pounce(wall, each(F32(-1), F32(1)))
+  var birds = flock, colony = moths
+  hunt(edit birds, edit colony, wall, 1)
+  expect colony.moths.map(moth => (moth.id, moth.is_resting())) == [(1, false), (2, true)]
+}
+
+test "a moth that's startled during a pounce gets away, and the bird learns nothing" {
+  wall = Bark.bare()
+  (flock, moths) = pounce(wall, 1)
+  var birds = flock, colony = moths, rng = random.new(1)
+  place = colony.moths[0].body.at
+  expect colony.startle(place, 1, edit rng) == 1
+  hunt(edit birds, edit colony, wall, 1)
+  expect colony.moths.map(moth => moth.is_resting()) == [false, true, true]
+  expect birds[0].memory.catches.is_empty()
+}
+
+test "a bird doesn't see even a glaring moth that's over 80 away" {
+  wall = Bark.bare()
+  (flock, colony) = pounce(wall, 1)
+  var robin = copy flock[0], rng = random.new(1)
+  robin.to = colony.moths[0].body.at + vec2(60, 60)
+  robin.glance(colony, wall, edit rng)
+  expect robin.activity == :looking
+}
+
+test "among moths that stand out equally, neither age nor place on the trunk makes one safer" {
+  wall = Bark.bare()
+  var colony = Colony(), birds = Species.all.map(species => Bird(species))
+  scatter(edit colony, wall, :chalk, 2400)
+  released = copy colony.moths
+  hunt(edit birds, edit colony, wall, 90)
+  eaten = released.filter(moth => colony.find(moth.id) is none)
+  halves = [
+    eaten.count(moth => moth.id < 1200),
+    eaten.count(moth => moth.body.at.x < 540),
+    eaten.count(moth => moth.body.at.y < 500),
+  ]
+
+  for half in halves { expect 40 <= half * 100 / eaten.size <= 60 }
+}

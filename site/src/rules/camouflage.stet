@@ -70,3 +70,10 @@ pub proof fn own_pattern_hides_best(wings: Look, own: Look, other: Look) {
     contrast(wings.lined_up_with(own), own) < contrast(wings.lined_up_with(other), other)
   }
 }
+
+// A bird that has just caught a striped moth notices a contrast of 14.
+pub proof fn crossed_stripes_show(wings: Look, bark: Look) {
+  claim if wings.pattern == :stripes and angle_between(wings.grain, bark.grain) >= 23 {
+    contrast(wings, bark) >= 14
+  }
+}

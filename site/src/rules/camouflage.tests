@@ -19,3 +19,13 @@ test "nothing shows on soot as much as chalk does" {
 test "contrast is the same either way round" (a: Look, b: Look) {
   expect contrast(a, b) == contrast(b, a)
 }
+
+// Each is worked out by hand, as the outline plus the gaps in color, lines and spots, plus
+// crossing.
+test "color, lines, spots and grain each add to the contrast" {
+  expect contrast(Look { pattern: :lichen }, Look { pattern: :bark }) == 4 + 35 + 12 + 16
+  expect contrast(Look { pattern: :chalk }, Look { pattern: :soot }) == 4 + 151 + 0 + 8
+  expect contrast(Look { pattern: :clay, shade: 10 }, Look { pattern: :bark }) == 4 + 26 + 12 + 20
+  expect contrast(Look { pattern: :bark }, Look { pattern: :stripes, grain: 45 })
+    == 4 + 28 + 24 + 0 + 8
+}
