@@ -73,3 +73,45 @@ test "a frightened moth flies away from the danger, and settles again" {
   _ = watch(edit moth, wall, edit rng)
   expect moth.is_resting()
 }
+
+test "a moth that's startled at dusk makes one search, and then stays put" {
+  wall = Bark.bare()
+  var rng = random.new(1)
+  var moth = Moth.placed(0, Look { pattern: :bark }, wall, Spot.anywhere(edit rng))
+  is_startled_first = each(true, false)
+  if is_startled_first { moth.flee(moth.body.at, edit rng) }
+  moth.wake_after(1.0)
+  if not is_startled_first { moth.flee(moth.body.at, edit rng) }
+  expect watch(edit moth, wall, edit rng).size == 5 and moth.is_resting()
+}
+
+test "a moth flies the whole way to each sample, and turns to the grain while it's there" {
+  wall = banded()
+  var rng = random.new(1)
+  for id in 0..30 {
+    var moth = Moth(id, Look { pattern: :stripes }, vec2(-100, 500), Spot.anywhere(edit rng))
+    while not moth.is_resting() {
+      was = copy moth
+      moth.step(wall, tick, edit rng)
+      expect (moth.body.at - was.body.at).length() < 15
+      if was.errand is :sampling(_) and moth.errand is not :sampling(_) {
+        under = wall.look_at(Spot.near(moth.body.at))
+        expect direction(moth.body.heading).dot(grain.along(under.grain)) < -0.9
+      }
+    }
+  }
+}
+
+test "moths from a corner range widely, and don't pile up on the trunk's edges" {
+  wall = Bark.bare()
+  var rng = random.new(1), stops = List<Spot>()
+  for id in 0..100 {
+    var moth = Moth.placed(id, Look { pattern: :bark }, wall, Spot { column: 0, row: 0 })
+    moth.wake_after(0)
+    _ = watch(edit moth, wall, edit rng)
+    stops.append(moth.search.samples.map(sample => sample.spot))
+  }
+
+  expect stops.count(spot => spot.center().length() > 200) > 150
+  expect stops.count(spot => spot.column == 0 or spot.row == 0) < 50
+}
