@@ -145,6 +145,8 @@ pub fn Colony.wake(edit self, edit rng: Rng) {
 
 pub fn Colony.step(edit self, bark: Bark, seconds: F32, edit rng: Rng) {
   claim @moths.size == old @moths.size and @released == old @released
+  claim Moth.step.calls.size == old @moths.size
+  claim before Moth.step(_, wall, _, _) { identical(wall, bark) }
 
   for edit moth in @moths { moth.step(bark, seconds, edit rng) }
 }

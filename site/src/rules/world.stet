@@ -56,6 +56,9 @@ pub fn World.tap(edit self, at: Vec2) -> Int {
 }
 
 pub fn World.step(edit self, seconds: F32) {
+  claim identical(@time, old @time + seconds)
+  claim Colony.step.calls.size == 1 and Bird.step.calls.size == old @birds.size
+
   // Every dusk wakes the moths and hatches the young, and no other time does.
   claim if day.phase(old @time).is_light() and not day.phase(@time).is_light() {
     Colony.wake called and @colony.moths.size >= 2400

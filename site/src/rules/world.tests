@@ -89,3 +89,15 @@ test "a tap singles out one of its moths, until that one has settled" {
   run_until(edit world, world.time + 4.1)
   expect world.spotlight is none and world.time > 28.0
 }
+
+test "the history keeps the latest 20 dusks, each counted once the young have hatched" {
+  var world = World(1), censuses = List<List<Int>>()
+  for night in 0..25 {
+    for id in night * 50..night * 50 + 50 { expect world.colony.eat(id) }
+    world.begin_dusk()
+    censuses.push(world.colony.census())
+  }
+
+  expect world.history == censuses[5..]
+  expect world.history.all(census => census.sum() == 2400)
+}
