@@ -53,3 +53,12 @@ test "a band across a fifth of the trunk is 20 percent of it" {
   bark.paint(Stroke { pattern: :clay, from: vec2(-500, 500), to: vec2(2000, 500), radius: 100 })
   expect Pattern.all.map(pattern => bark.percent_of(pattern)) == [80, 0, 0, 0, 0, 20]
 }
+
+test "a stroke that turns a corner leaves the stripes behind it alone, and each one is counted" {
+  var bark = Bark.bare()
+  level = Stroke { pattern: :stripes, from: vec2(200, 300), to: vec2(500, 300), radius: 40 }
+  bark.paint(level)
+  bark.paint(Stroke { ..level, from: level.to, to: vec2(600, 400), is_first: false })
+  expect look_near(bark, 480, 300).grain == 0 and look_near(bark, 520, 320).grain == 45
+  expect bark.strokes == 2
+}
