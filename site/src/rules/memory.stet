@@ -42,7 +42,7 @@ fn Memory.weight(self, age: Int, pattern: Pattern) -> Int {
   if @catches.get(age) == pattern { weights[age] } else { 0 }
 }
 
-pub fn Memory.salience(self, glimpse: Glimpse) -> Int {
+fn Memory.salience(self, glimpse: Glimpse) -> Int {
   Int(glimpse.contrast) * (curiosity + @familiarity(glimpse.pattern))
 }
 

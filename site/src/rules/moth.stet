@@ -41,6 +41,13 @@ pub type Moth {
   }
   // Whatever it does, it's still the same moth, and can only turn its wings.
   claim every method { is_same_moth(old self, self) }
+  // It never samples a spot from a distance.
+  claim every method {
+    if @search.samples != old @search.samples and @search.samples.last() is some(newest) {
+      @search.samples == old @search.samples + [newest]
+        and identical(@body.at, newest.spot.center())
+    }
+  }
 
 pub spec fn is_same_moth(a: Moth, b: Moth) -> Bool {
   a.id == b.id and a.wings().pattern == b.wings().pattern and a.wings().shade == b.wings().shade
@@ -103,12 +110,9 @@ fn Moth.take_off(edit self) {
 }
 
 pub fn Moth.step(edit self, bark: Bark, seconds: F32, edit rng: Rng) {
-  // A new sample is of the spot that the body is standing on, as that looks now.
+  // A flying moth forgets no sample, and a new one is of the bark as it looks now.
   claim if not old @is_resting() and @search.samples != old @search.samples {
-    @search.samples.last() is some(newest)
-      and @search.samples == old @search.samples + [newest]
-      and identical(@body.at, newest.spot.center())
-      and newest.seen == bark.look_at(newest.spot)
+    @search.samples.last() is some(newest) and newest.seen == bark.look_at(newest.spot)
   }
 
   claim if not old @is_resting() and @is_resting() { @search.samples.size == 5 }
