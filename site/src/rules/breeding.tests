@@ -7,7 +7,9 @@ fn young_of(survivors: [Look]) -> List<Look> {
   }
 
   hatch(edit colony, edit rng)
-  colony.moths[survivors.size..].map(moth => moth.wings())
+  young = colony.moths[survivors.size..]
+  expect young.all(moth => not moth.is_resting() and moth.body.at.y > bark.size.y)
+  young.map(moth => moth.wings())
 }
 
 // One in 16 draws from all six patterns, which makes about 25 of each and 125 unlike their parent.

@@ -16,6 +16,8 @@ test "day after day, birds hunt, every moth searches at dusk, and all have settl
     run_until(edit world, dawn + 46.0)
     by_dusk = world.colony.tally().eaten
     memories = world.birds.map(bird => bird.memory.catches)
+    expect world.birds.sum(bird => bird.caught) == by_dusk
+    expect world.birds.all(bird => bird.memory.catches.size == min(bird.caught, 4))
 
     var has_flown = Set<Int>()
     for second in 46..=53 {
