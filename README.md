@@ -16,17 +16,26 @@ It's written in Stet, and needs a browser with WebGPU.
 
 ## Its rules
 
-**Resting, flying and eaten moths add up to the number released** (colony.stet).
-- Proved: the sum always holds. Startling the moths or moving them neither adds nor loses one. Eating removes one moth if the one that's named is still resting, and none otherwise. Hatching tops the colony up to 2,400.
-- Only tested: that the moth which goes is the one that was pecked, a tap's count, and the figures on the page.
+**Resting, flying and eaten moths add up to the number released** (colony.stet, world.stet).
+- Proved: the sum always holds, and no two moths share a number. Startling, waking or moving the moths neither adds nor loses one, nor changes its pattern. Eating removes just the moth that's named, if it's still resting, and counts it under its own pattern. The birds' catches add up to the number eaten. Hatching tops the colony up to 2,400 and leaves the survivors alone.
+- Only tested: the figures on the page, the nightly census, what the young inherit, and that a lost pattern comes back.
 
-**A moth settles on the best match among the spots that it sampled** (search.stet, camouflage.stet).
-- Proved: a resting moth's perch is one of its samples, no other sample hid it better, and it's turned to the grain that it found there. Taking off forgets the old samples. Lining up with the grain never makes a moth plainer, and its own pattern always hides it better than any other.
-- Only tested: that its body lands on each of the five spots and ends on the chosen one, and that on the first night all have settled by dawn.
+**A moth settles on the best match among the spots that it sampled** (moth.stet, search.stet, camouflage.stet).
+- Proved: a moth's body is on each spot as it samples it, and it sees the bark as it's painted then. A flying moth settles only with five samples. Its body then rests on one of them, no other hid it better, and the wings that birds judge are turned to the grain that it found there. Taking off forgets the old samples. Lining up with the grain never makes a moth plainer, and its own pattern always hides it better than any other.
+- Proved: every dusk gives each resting moth a countdown of at most five seconds, and a moth takes off when its countdown ends.
+- Only tested: that it flies the whole way and ever arrives, how widely it ranges, and that the body which is drawn turns to the grain. So it's only tested that every moth searches at each dusk and, unless it's startled, has settled by dawn.
 
-**Birds judge only the visible contrast and their own catches** (memory.stet). The function that judges is given nothing but one bird's last four catches, and each moth's pattern and contrast.
-- Proved: a bird picks the most striking moth that it notices, and passes only if it notices none. The pattern that it caught last is the one that it knows best. At a contrast from 14 to 47, it notices that pattern, and misses any that it doesn't remember catching. A perfect match is never noticed, and less contrast never hurts.
-- Only tested: that a bird remembers the moth that it really ate, that the contrast it's given is with the bark that's under the moth now, that each pattern is drawn in about the color that's judged, that a pattern is safer when it's rare, and that soot moths multiply on soot.
+**Birds judge only the visible contrast and their own catches** (bird.stet, memory.stet). The function that judges is given nothing but one bird's last four catches, and each moth's pattern and contrast.
+- Proved: a glance gives the bird's own memory as many glimpses as there are moths resting in sight, up to ten. Each is of such a moth's wings, as they lie, against the bark that's under its body now.
+- Proved: a bird picks the most striking glimpse that it notices, and passes only if it notices none. The pattern that it caught last is the one that it knows best. At a contrast from 14 to 47, it notices that pattern, and misses any that it doesn't remember catching. A perfect match is never noticed, and less contrast never hurts. A striped moth that lies 23 degrees or more off the grain has a contrast of at least 14.
+- Proved: it pounces on a moth in sight that looks just like the glimpse that it picked. If that moth is still resting when the pounce ends, and it's still light, that's the one that's eaten, counted and remembered. Otherwise none is. Nothing else that a bird does, roosting included, changes its memory.
+- Only tested: that the ten are chosen fairly, that birds cover the whole trunk, that they set out each dawn with the last day's memories, where the beak lands and which moths it puts up, that each pattern is drawn in about the color that's judged, that a pattern is safer when it's rare, and that soot moths multiply on soot.
+
+**A tap startles the hidden moths, and says how many there were** (world.stet, stage.stet).
+- Proved: the count is the number of moths resting in the tap's reach. All of those fly, and no other moth changes. That's the count that the page is given to announce.
+- Only tested: that the reach is 130, that a pointer's pixel becomes the right place on the trunk, and the words that are shown.
+
+The claims share a few helpers with the code, so a slip in one wouldn't break a proof. These are tested instead: which patch is under a place (for all 43,200 spots), the exact sum that makes a contrast, and the hours of the day. It isn't proved that the page never panics: a few indexes and sums are checked at run time.
 
 Nothing about the picture is proved. site/src/app.tests looks in it for the paints, the moths, the birds, their thoughts and the rings. Those tests use a software GPU, and it hasn't been tried on a real one.
 
@@ -34,6 +43,8 @@ Nothing about the picture is proved. site/src/app.tests looks in it for the pain
 
 - A moth judges a spot as it was when it stood there, so paint can catch it out. It stays put until dusk, a tap, or a peck right beside it.
 - A moth counts as flying until it has settled, even while it stands on a sample. Birds take only resting moths.
+- A moth hurries once its search has taken 14 seconds, so that it's down by dawn. One that's already searching at dusk just carries on.
+- Each of its five samples is chosen by chance, so two may now and then be of the same spot.
 - The first moths are put straight on the bark, with that spot as their one sample.
 - The young count as released. One in 16 has a pattern at random, so a lost pattern can come back.
 - Contrast is taken under the middle of a moth, from color, markings and grain. It leaves out furrows, shadows and overlapping moths.
