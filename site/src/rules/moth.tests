@@ -115,3 +115,37 @@ test "moths from a corner range widely, and don't pile up on the trunk's edges" 
   expect stops.count(spot => spot.center().length() > 200) > 150
   expect stops.count(spot => spot.column == 0 or spot.row == 0) < 50
 }
+
+// A striped moth on a striped trunk, which has taken its samples and is going back to the best.
+fn on_its_way_back(edit rng: Rng) -> (Moth, Bark, Spot) {
+  var wall = Bark.bare()
+  wall.coat(:stripes)
+  var moth = Moth(0, Look { pattern: :stripes }, vec2(500, 500), Spot { column: 100, row: 100 })
+  loop {
+    moth.step(wall, tick, edit rng)
+    if moth.errand is :returning(best) { return (moth, wall, best) }
+  }
+}
+
+fn level_dab(pattern: Pattern, spot: Spot) -> Stroke {
+  Stroke { pattern, from: spot.center(), to: spot.center() + vec2(1, 0), radius: 2 }
+}
+
+test "a moth lies along the stripes that it lands on, and not those that were there before" {
+  var rng = random.new(1)
+  (returning, striped, best) = on_its_way_back(edit rng)
+  var moth = returning, wall = striped
+  wall.paint(level_dab(:stripes, best))
+  _ = watch(edit moth, wall, edit rng)
+  expect moth.search.perch?.spot == best and moth.wings().grain == 0
+  expect direction(moth.body.heading).x < -0.999
+}
+
+test "a moth that finds its best spot painted over goes to the next best" {
+  var rng = random.new(1)
+  (returning, striped, best) = on_its_way_back(edit rng)
+  var moth = returning, wall = striped
+  wall.paint(level_dab(:chalk, best))
+  _ = watch(edit moth, wall, edit rng)
+  expect moth.is_resting() and wall.look_at(Spot.near(moth.body.at)).pattern == :stripes
+}
