@@ -117,6 +117,11 @@ pub fn Moth.step(edit self, bark: Bark, seconds: F32, edit rng: Rng) {
 
   claim if not old @is_resting() and @is_resting() { @search.samples.size == 5 }
 
+  // It chooses its perch, and turns to the grain, by what's under it as it settles.
+  claim if not old @is_resting() and @search.perch is some(perch) {
+    perch.seen == bark.look_at(perch.spot) and @wings().grain == bark.look_at(perch.spot).grain
+  }
+
   // A resting moth keeps its perch until it's woken, and then begins a new search.
   claim if old @is_resting() and @search != old @search {
     old @wakes_in is not none and @search.samples.is_empty()
