@@ -43,9 +43,14 @@ pub type Moth {
   claim every method { is_same_moth(old self, self) }
   // It never samples a spot from a distance.
   claim every method {
-    if @search.samples != old @search.samples and @search.samples.last() is some(newest) {
-      @search.samples == old @search.samples + [newest]
-        and identical(@body.at, newest.spot.center())
+    every index, sample in @search.samples {
+      (old @search.samples).get(index) == sample or identical(@body.at, sample.spot.center())
+    }
+  }
+  // It forgets all of its spots or none of them.
+  claim every method {
+    @search.samples.is_empty() or every index, sample in old @search.samples {
+      @search.samples.get(index)?.spot == sample.spot
     }
   }
 
@@ -110,9 +115,10 @@ fn Moth.take_off(edit self) {
 }
 
 pub fn Moth.step(edit self, bark: Bark, seconds: F32, edit rng: Rng) {
-  // A flying moth forgets no sample, and a new one is of the bark as it looks now.
-  claim if not old @is_resting() and @search.samples != old @search.samples {
-    @search.samples.last() is some(newest) and newest.seen == bark.look_at(newest.spot)
+  // A flying moth forgets no spot, and all that it learns is of the bark as it looks now.
+  claim if not old @is_resting() { @search.samples.size >= old @search.samples.size }
+  claim every index, sample in @search.samples {
+    (old @search.samples).get(index) == sample or sample.seen == bark.look_at(sample.spot)
   }
 
   claim if not old @is_resting() and @is_resting() { @search.samples.size == 5 }
@@ -153,8 +159,14 @@ pub fn Moth.step(edit self, bark: Bark, seconds: F32, edit rng: Rng) {
       @errand = if left > seconds { :sampling(left - seconds) } else { @next_errand(edit rng) }
     }
     :returning(spot) => if @body.approach(spot.center(), flight_time) {
-      @search.settle()
-      @home = spot
+      // The spot may have been painted since, and no longer be the best.
+      @search.look_again(bark, spot)
+      if @search.best() is some(best) and best.spot != spot {
+        @errand = :returning(best.spot)
+      } else {
+        @search.settle()
+        @home = spot
+      }
     }
   }
 }

@@ -3,7 +3,7 @@
 import ./bark { Bark, Spot }
 import ./camouflage { Look, contrast }
 
-// A spot, and how it looked when the moth stood on it. It may have been painted over since.
+// A spot, and how it looked when the moth last stood on it. It may have been painted over since.
 pub data Sample { spot: Spot, seen: Look }
 
 // How much these wings would show here, once they were turned to the grain.
@@ -42,6 +42,22 @@ pub fn Search.sample(edit self, bark: Bark, spot: Spot) {
 
   @perch = none
   @samples.push(Sample { spot, seen: bark.look_at(spot) })
+}
+
+// Brings the sample of one spot up to date.
+pub fn Search.look_again(edit self, bark: Bark, spot: Spot) {
+  claim @samples.size == old @samples.size
+  claim every index, was in old @samples {
+    @samples[index]
+      == (if was.spot == spot { Sample { spot, seen: bark.look_at(spot) } } else { was })
+  }
+
+  claim @wings == old @wings and @perch is none
+
+  @perch = none
+  for edit sample in @samples {
+    if sample.spot == spot { sample.seen = bark.look_at(spot) }
+  }
 }
 
 pub fn Search.best(self) -> Sample? {

@@ -103,3 +103,18 @@ test "the history keeps the latest 20 dusks, each counted once the young have ha
   expect world.history == censuses[5..]
   expect world.history.all(census => census.sum() == 2400)
 }
+
+// A coat makes every sample wrong at once, so a moth may have to go back to all five.
+test "after the whole trunk is coated during the search, all lie along its grain by dawn" {
+  set_time_limit(120s)
+  var world = World(1)
+  run_until(edit world, each(52.0, 56.0, 59.0))
+  searching = world.colony.moths.filter(moth => not moth.is_resting())
+  world.bark.coat(:stripes)
+  run_until(edit world, 71.9)
+  expect searching.size > 100 and world.colony.tally().flying == 0
+  for was in searching {
+    moth = world.colony.find(was.id) else panic("eaten in the dark")
+    expect moth.wings().grain == world.bark.look_at(moth.home).grain
+  }
+}
