@@ -118,3 +118,15 @@ test "after the whole trunk is coated during the search, all lie along its grain
     expect moth.wings().grain == world.bark.look_at(moth.home).grain
   }
 }
+
+test "moths that were startled shortly before dusk still take five samples after it" {
+  var world = World(1)
+  run_until(edit world, 38.0)
+  expect world.tap(bark.size / 2) > 100
+  run_until(edit world, 45.99)
+  world.bark.coat(:clay)
+  run_until(edit world, 71.9)
+  for moth in world.colony.moths {
+    expect moth.search.samples.count(sample => sample.seen.pattern == :clay) == 5
+  }
+}
