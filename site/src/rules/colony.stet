@@ -135,7 +135,9 @@ pub fn Colony.startle(edit self, center: Vec2, radius: F32, edit rng: Rng) -> In
   startled
 }
 
+// Every moth has a whole search ahead of it afterward, whatever it was doing.
 pub fn Colony.wake(edit self, edit rng: Rng) {
+  claim every moth in @moths { moth.is_resting() or moth.search.samples.is_empty() }
   claim every moth in @moths {
     if moth.is_resting() { moth.wakes_in is some(left) and left <= 5 }
   }
