@@ -94,11 +94,11 @@ pub fn Moth.rests_within(self, center: Vec2, radius: F32) -> Bool {
   @is_resting() and (@body.at - center).length_squared() <= radius * radius
 }
 
-// A moth that's already flying is already searching, and carries on.
+// A moth that's partway through a search begins it again at once.
 pub fn Moth.wake_after(edit self, seconds: F32) {
   claim if @is_resting() { identical(@wakes_in, some(seconds)) }
 
-  if @is_resting() { @wakes_in = seconds }
+  if @is_resting() { @wakes_in = seconds } else if not @search.samples.is_empty() { @take_off() }
 }
 
 pub fn Moth.flee(edit self, danger: Vec2, edit rng: Rng) {
