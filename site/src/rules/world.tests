@@ -130,3 +130,11 @@ test "moths that were startled shortly before dusk still take five samples after
     expect moth.search.samples.count(sample => sample.seen.pattern == :clay) == 5
   }
 }
+
+test "every moth tries five different spots" {
+  var world = World(1)
+  run_until(edit world, 71.9)
+  for moth in world.colony.moths {
+    expect Set.of(moth.search.samples.map(sample => sample.spot)).size == 5
+  }
+}
