@@ -22,6 +22,10 @@ pub type Search {
     every other in @samples { perch.contrast_with(@wings) <= other.contrast_with(@wings) }
   }
   claim if @perch is some(perch) { @wings.grain == perch.seen.grain }
+  // A moth has as many spots to choose from as it has samples.
+  claim every later in 0..@samples.size {
+    every earlier in 0..later { @samples[earlier].spot != @samples[later].spot }
+  }
 
 pub fn Search.new(wings: Look) -> Search {
   claim result.wings == wings and result.samples.is_empty() and result.perch is none
