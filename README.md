@@ -21,7 +21,7 @@ It's written in Stet, and needs a browser with WebGPU.
 - Only tested: the figures on the page, the nightly census, what the young inherit, and that a lost pattern comes back.
 
 **A moth settles on the best match among the spots that it sampled** (moth.stet, search.stet, camouflage.stet).
-- Proved: a moth's body is on each spot as it samples it, and it sees the bark as it's painted then. A flying moth settles only with five samples. Its body then rests on one of them, no other hid it better, and the wings that birds judge are turned to the grain that's there as it lands. It judges that spot as it is then, and the others as it last saw them. Taking off forgets the old samples. Lining up with the grain never makes a moth plainer, and its own pattern always hides it better than any other.
+- Proved: a moth's body is on each spot as it samples it, and it sees the bark as it's painted then. A flying moth settles only with samples of five different spots. Its body then rests on one of them, no other hid it better, and the wings that birds judge are turned to the grain that's there as it lands. It judges that spot as it is then, and the others as it last saw them. Taking off forgets the old samples. Lining up with the grain never makes a moth plainer, and its own pattern always hides it better than any other.
 - Proved: every dusk gives each resting moth a countdown of at most five seconds, and a moth takes off when its countdown ends. One that's already flying keeps no sample from before dusk.
 - Only tested: that it flies the whole way and ever arrives, how widely it ranges, and that the body which is drawn turns to the grain. So it's only tested that every moth searches at each dusk and, unless it's startled or its spots are repainted, has settled by dawn.
 
@@ -44,7 +44,7 @@ Nothing about the picture is proved. site/src/app.tests looks in it for the pain
 - A moth looks again when it gets back to its best spot. If paint has spoiled that, it goes on to the next best. Once it has settled, it stays put until dusk, a tap, or a peck right beside it.
 - A moth counts as flying until it has settled, even while it stands on a sample. Birds take only resting moths.
 - A moth hurries once its search has taken 14 seconds, so that it's down by dawn. One that's already searching at dusk begins again, from its last perch.
-- Each of its five samples is chosen by chance, so two may now and then be of the same spot.
+- Its spots are chosen by chance. If it lands on one twice, that counts once, and it tries another.
 - The first moths are put straight on the bark, with that spot as their one sample.
 - The young count as released. One in 16 has a pattern at random, so a lost pattern can come back.
 - Contrast is taken under the middle of a moth, from color, markings and grain. It leaves out furrows, shadows and overlapping moths.

@@ -160,7 +160,7 @@ pub fn Moth.step(edit self, bark: Bark, seconds: F32, edit rng: Rng) {
     }
     :returning(spot) => if @body.approach(spot.center(), flight_time) {
       // The spot may have been painted since, and no longer be the best.
-      @search.look_again(bark, spot)
+      @search.sample(bark, spot)
       if @search.best() is some(best) and best.spot != spot {
         @errand = :returning(best.spot)
       } else {

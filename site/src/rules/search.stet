@@ -40,27 +40,25 @@ pub fn Search.take_off(edit self) {
   self = Search(@wings)
 }
 
+// A second look at a spot takes the place of the first.
 pub fn Search.sample(edit self, bark: Bark, spot: Spot) {
-  claim @samples == old @samples + [Sample { spot, seen: bark.look_at(spot) }]
-  claim @wings == old @wings and @perch is none
-
-  @perch = none
-  @samples.push(Sample { spot, seen: bark.look_at(spot) })
-}
-
-// Brings the sample of one spot up to date.
-pub fn Search.look_again(edit self, bark: Bark, spot: Spot) {
-  claim @samples.size == old @samples.size
-  claim every index, was in old @samples {
-    @samples[index]
-      == (if was.spot == spot { Sample { spot, seen: bark.look_at(spot) } } else { was })
+  spec now = Sample { spot, seen: bark.look_at(spot) }
+  claim if (old @samples).all(was => was.spot != spot) {
+    @samples == old @samples + [now]
+  } else {
+    @samples.size == old @samples.size and every index, was in old @samples {
+      @samples[index] == (if was.spot == spot { now } else { was })
+    }
   }
 
   claim @wings == old @wings and @perch is none
 
   @perch = none
-  for edit sample in @samples {
-    if sample.spot == spot { sample.seen = bark.look_at(spot) }
+  sample = Sample { spot, seen: bark.look_at(spot) }
+  if @samples.find_where(was => was.spot == spot) is some(index) {
+    @samples[index] = sample
+  } else {
+    @samples.push(sample)
   }
 }
 
