@@ -42,10 +42,23 @@ test "day after day, birds hunt, every moth searches at dusk, and all have settl
   }
 }
 
-// "Start over" leads to each of these worlds. In each, a moth was once still flying at dawn.
+// "Start over" leads to each of these worlds. In each of the last three, a moth would still be
+// flying at dawn if it didn't hurry. A change in what moths do by chance calls for new seeds.
 test "even a moth with a very long way to go has settled by dawn" {
   set_time_limit(240s)
-  (seed, nights) = each((6, 1), (8, 2), (9, 5), (10, 2), (15, 4), (18, 3), (21, 3), (24, 3))
+  (seed, nights) = each(
+    (6, 1),
+    (8, 2),
+    (9, 5),
+    (10, 2),
+    (15, 4),
+    (18, 3),
+    (21, 3),
+    (24, 3),
+    (35, 2),
+    (36, 3),
+    (39, 2),
+  )
   var world = World(seed)
   for night in 1..=nights {
     while world.time < F64(night) * 72.0 - 0.1 { world.step(1.0 / 60.0) }
