@@ -31,3 +31,44 @@ test "holding T down says how many moths were there" {
   tab.key_repeat("t")
   expect_count_of_all_that_fly(tab)
 }
+
+test "any flurry of taps on about one place shows the count of all that it put up" {
+  set_time_limit(240s)
+  (taps, gap, wobble) = each((2, 400ms, 3.0), (3, 150ms, 0.0), (6, 100ms, 15.0))
+  tab = open_page()
+  for k in 0..taps {
+    if k > 0 { wait(gap) }
+    tap_at(tab, 400.0 + F64(k % 2) * wobble, 300.0)
+  }
+
+  expect_count_of_all_that_fly(tab)
+}
+
+test "a quick tap somewhere else, or a later one on the same place, has a count of its own" {
+  set_time_limit(120s)
+  tab = open_page()
+  tap_at(tab, 5.0, 300.0)
+  tap_at(tab, 400.0, 300.0)
+  expect_count_of_all_that_fly(tab)
+
+  wait(300ms)
+  tap_at(tab, 400.0, 300.0)
+  wait(200ms)
+  expect tab.texts(css(".found")) == ["None here"]
+}
+
+test "a key that's held down turns its button on, and leaves it on" {
+  (letter, button) = each(("p", "Pause"), ("f", "Fast forward"))
+  tab = open_page()
+  tab.key_down(letter)
+  for _ in 0..3 {
+    tab.key_repeat(letter)
+    expect tab.attribute(button, "aria-pressed") == "true"
+  }
+}
+
+fn tap_at(tab: BrowserTab, x: F64, y: F64) {
+  tab.point_at(css("canvas"), x, y)
+  tab.pointer_down()
+  tab.pointer_up()
+}
