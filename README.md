@@ -48,6 +48,7 @@ Nothing about the picture is proved. site/src/app.tests looks in it for the pain
 - The first moths are put straight on the bark, with that spot as their one sample.
 - The young count as released. One in 16 has a pattern at random, so a lost pattern can come back.
 - Contrast is taken under the middle of a moth, from color, markings and grain. It leaves out furrows, shadows and overlapping moths.
+- Taps on about one place, less than half a second apart, are one tap. A tap also ends a pause.
 - Nothing is saved, so a reload brings back the first painting.
 
 ## The code

@@ -28,8 +28,9 @@ var is_help_open = false
 
 pub fn press(event: KeyEvent) {
   match @listener.press(event, commands) else return {
+    _ if event.repeat => {}
     :choose(paint) => paint_box.choose(paint)
-    :tap => easel.tap_middle()
+    :tap => easel.tap_middle(event.time_stamp)
     :pause => stage.toggle(:paused)
     :hurry => stage.toggle(:fast)
     :help => @is_help_open = true

@@ -1,5 +1,6 @@
 // The canvas, and what the pointer does on it.
 import browser
+import shading { Vec2 }
 import extra/gestures { Motion }
 import extra/zoomable/buttons
 import ./brush { Brush }
@@ -7,8 +8,16 @@ import ./paint_box
 import ./stage { Finding }
 import ./viewport
 
+// Taps that come this close together are one tap. Otherwise the second click of two would find the
+// moths gone, and say so before anyone had read the count.
+const flurry_gap_ms = 500.0
+const flurry_radius: F32 = 45.0
+
+data Flurry { place: Vec2, latest_ms: F64 }
+
 var pointers = gestures.Pointers.new()
 var in_hand: Brush? = none
+var flurry: Flurry? = none
 
 // One pointer paints. A second finger puts the brush down, and moves the view instead.
 fn press(event: PointerEvent) {
@@ -29,13 +38,23 @@ fn drag(event: PointerEvent) {
 }
 
 fn lift(event: PointerEvent) {
-  if @pointers.lift(event) { tap(event.x, event.y) }
+  if @pointers.lift(event) { tap(event.x, event.y, event.time_stamp) }
 }
 
-fn tap(x: F64, y: F64) { stage.send(:tap(stage.in_view().place_at(x, y), x, y)) }
+fn tap(x: F64, y: F64, now_ms: F64) {
+  place = stage.in_view().place_at(x, y)
+  if @flurry is some(flurry)
+      and now_ms - flurry.latest_ms < flurry_gap_ms
+      and (place - flurry.place).length() < flurry_radius {
+    @flurry = Flurry { ..flurry, latest_ms: now_ms }
+  } else {
+    @flurry = Flurry { place, latest_ms: now_ms }
+    stage.send(:tap(place, x, y))
+  }
+}
 
-pub fn tap_middle() {
-  tap(stage.in_view().width / 2.0, stage.in_view().height / 2.0)
+pub fn tap_middle(now_ms: F64) {
+  tap(stage.in_view().width / 2.0, stage.in_view().height / 2.0, now_ms)
 }
 
 fn zoom_by(scale: F64) {
