@@ -1,6 +1,6 @@
 // Helpers for the tests that look at the picture. They take places on the bark, and not pixels.
 import shading { Vec2 }
-import test_tabs { BrowserTab, TestColor, css, open_blank_tab, wait }
+import test_tabs { BrowserTab, TestColor, css, open_blank_tab, open_tab, wait }
 import ./rules/world { World }
 
 pub fn open_world() -> BrowserTab {
@@ -10,6 +10,14 @@ pub fn open_world() -> BrowserTab {
   tab.set_gpu_drawing(false)
   tab.visit("/")
   tab.set_frame_rate(10)
+  tab
+}
+
+// With no GPU, which is much quicker.
+pub fn open_page() -> BrowserTab {
+  tab = open_tab("/")
+  tab.set_frame_rate(10)
+  wait(300ms)
   tab
 }
 

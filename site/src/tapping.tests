@@ -1,14 +1,8 @@
 // What the page says after a tap. None of these tests needs the picture.
-import test_tabs { BrowserTab, css, open_tab, wait }
+import test_tabs { BrowserTab, css, wait }
+import ./looking { open_page }
 
 with test_tabs
-
-fn open_page() -> BrowserTab {
-  tab = open_tab("/")
-  tab.set_frame_rate(10)
-  wait(300ms)
-  tab
-}
 
 // No bird has pecked yet, so only the tap can have put moths in the air.
 fn expect_count_of_all_that_fly(tab: BrowserTab) {

@@ -1,0 +1,33 @@
+// Making a painting, and keeping it. The notebook says how much there is of each paint.
+import shading { vec2 }
+import test_tabs { BrowserTab, css, wait }
+import ./looking { open_page, point }
+
+with test_tabs
+
+fn shares(tab: BrowserTab) -> List<Text> {
+  wait(600ms)
+  tab.texts(css(".kinds td:nth-child(2)"))
+}
+
+// Paints a band of chalk, and returns the shares with it.
+fn paint_band(tab: BrowserTab) -> List<Text> {
+  without = shares(tab)
+  tab.click("Chalk")
+  point(tab, vec2(100, 500))
+  tab.pointer_down()
+  point(tab, vec2(900, 500))
+  tab.pointer_up()
+  painted = shares(tab)
+  expect painted != without
+  painted
+}
+
+test "a slip onto the bucket doesn't lose a painting" {
+  set_time_limit(120s)
+  tab = open_page()
+  painted = paint_band(tab)
+  tab.click("Coat the whole trunk")
+  tab.press("escape")
+  expect shares(tab) == painted
+}
