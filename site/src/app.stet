@@ -8,6 +8,14 @@ import ./ui/easel { Easel }
 import ./ui/icon_button { IconButton }
 import ./ui/notebook { Notebook }
 import ./ui/paint_box
+import ./ui/stage
+
+// No one's painting is wiped out unless they've said yes.
+claim before stage.start_over() { dialog.confirm returned true }
+
+claim before stage.send(command) {
+  if command is :coat(_) and stage.has_painted { dialog.confirm returned true }
+}
 
 // A narrow window has no room for the notebook, so there it opens over the tree.
 var is_notebook_open = false

@@ -34,6 +34,9 @@ pub var lens = Zoom.new()
 pub var eyes: Species? = none
 pub var latest = Report {}
 pub var has_tapped = false
+
+// Whether the trunk has any brushwork of the visitor's own.
+pub var has_painted = false
 pub var finding: Finding? = none
 var was_gpu_lost = false
 var seed = 1
@@ -42,7 +45,15 @@ var commands: List<Command> = []
 
 pub fn mount(canvas: HTMLCanvasElement) { @screen = canvas }
 
-pub fn send(command: Command) { @commands.push(command) }
+pub fn send(command: Command) {
+  match command {
+    :paint(_) => @has_painted = true
+    :coat(_) => @has_painted = false
+    :tap(_, _, _) => {}
+  }
+
+  @commands.push(command)
+}
 
 pub fn toggle(wanted: Pace) {
   @pace = if @pace == wanted { :normal } else { wanted }
@@ -52,7 +63,9 @@ pub fn toggle_eyes(species: Species) {
   @eyes = if @eyes == species { none } else { species }
 }
 
-pub fn start_over() { (@seed, @pace, @lens) = (@seed + 1, :normal, Zoom.new()) }
+pub fn start_over() {
+  (@seed, @pace, @lens, @has_painted) = (@seed + 1, :normal, Zoom.new(), false)
+}
 
 pub fn in_view() -> Viewport {
   canvas = @screen else return Viewport { zoom: @lens, width: 1.0, height: 1.0 }
