@@ -31,3 +31,16 @@ test "a slip onto the bucket doesn't lose a painting" {
   tab.press("escape")
   expect shares(tab) == painted
 }
+
+test "the bucket covers a painting after a yes, and doesn't ask about a plain coat" {
+  set_time_limit(120s)
+  tab = open_page()
+  _ = paint_band(tab)
+  tab.click("Coat the whole trunk")
+  tab.click("Cover it up")
+  expect shares(tab) == ["0%", "0%", "0%", "0%", "100%", "0%"]
+
+  tab.click("Clay")
+  tab.click("Coat the whole trunk")
+  expect shares(tab) == ["0%", "0%", "0%", "0%", "0%", "100%"]
+}

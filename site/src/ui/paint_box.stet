@@ -1,5 +1,6 @@
 // The paints and brushes to choose from.
 import icons { Icon }
+import widgets/dialog
 import ../rules/camouflage { Pattern }
 import ./brush { Width }
 import ./icon_button { IconButton }
@@ -14,6 +15,18 @@ pub fn choose(chosen: Pattern?) { @paint = chosen }
 
 pub fn label_of(pattern: Pattern) -> Text {
   if pattern == :bark { "Wash" } else { pattern.label }
+}
+
+action ask_to_coat(pattern: Pattern) {
+  skip if running
+
+  if not stage.has_painted or await dialog.confirm(
+    "Coat the whole trunk?",
+    detail: "Your painting will be covered up.",
+    accept: "Cover it up",
+  ) {
+    stage.send(:coat(pattern))
+  }
 }
 
 pub view Paints() {
@@ -48,7 +61,7 @@ pub view Brushes() {
       label="Coat the whole trunk"
       icon={icons.paint_bucket}
       disabled={@paint is none}
-      on.click={stage.send(:coat(@paint else return))}
+      on.click={ask_to_coat(@paint else return)}
     />
   </div>
 }
