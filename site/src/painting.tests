@@ -44,3 +44,13 @@ test "the bucket covers a painting after a yes, and doesn't ask about a plain co
   tab.click("Coat the whole trunk")
   expect shares(tab) == ["0%", "0%", "0%", "0%", "0%", "100%"]
 }
+
+test "a painting outlasts a reload, and the bucket still asks about it" {
+  set_time_limit(120s)
+  tab = open_page()
+  painted = paint_band(tab)
+  tab.reload()
+  expect shares(tab) == painted
+  tab.click("Coat the whole trunk")
+  expect tab.is_visible("Cover it up")
+}
