@@ -54,3 +54,28 @@ test "a painting outlasts a reload, and the bucket still asks about it" {
   tab.click("Coat the whole trunk")
   expect tab.is_visible("Cover it up")
 }
+
+type Change = brush | bucket | start_over
+
+test "whatever was last done to the trunk, a reload shows the same, and another tab doesn't" {
+  set_time_limit(240s)
+  changes: List<Change> =
+    each([:bucket], [:bucket, :brush], [:brush, :start_over], [:start_over, :bucket])
+  tab = open_page()
+  at_first = shares(tab)
+  for change in changes {
+    match change {
+      :brush => _ = paint_band(tab)
+      :bucket => tab.click("Coat the whole trunk")
+      :start_over => {
+        tab.click("Start over")
+        tab.click("Wash it away")
+        expect shares(tab) == at_first
+      }
+    }
+  }
+
+  shown = shares(tab)
+  tab.reload()
+  expect shares(tab) == shown and shares(open_page()) == at_first
+}
