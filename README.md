@@ -49,7 +49,7 @@ Nothing about the picture is proved. site/src/app.tests looks in it for the pain
 - The young count as released. One in 16 has a pattern at random, so a lost pattern can come back.
 - Contrast is taken under the middle of a moth, from color, markings and grain. It leaves out furrows, shadows and overlapping moths.
 - Taps on about one place, less than half a second apart, are one tap. A tap also ends a pause.
-- Nothing is saved, so a reload brings back the first painting.
+- A tab keeps its painting until it's closed. A reload brings that back, on day 1, with new moths and birds. The bucket and Start over ask before they wipe out brushwork.
 
 ## The code
 

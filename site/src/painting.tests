@@ -2,6 +2,7 @@
 import shading { vec2 }
 import test_tabs { BrowserTab, css, wait }
 import ./looking { open_page, point }
+import ./rules/camouflage { Pattern }
 
 with test_tabs
 
@@ -78,4 +79,22 @@ test "whatever was last done to the trunk, a reload shows the same, and another 
   shown = shares(tab)
   tab.reload()
   expect shares(tab) == shown and shares(open_page()) == at_first
+}
+
+test "a saved painting that's damaged gives way to the first one" {
+  tab = open_page()
+  at_first = shares(tab)
+  tab.store(:tab, "painting", `{"patterns": ["soot"], "grains": [], "stripe_offsets": []}`)
+  tab.reload()
+  expect shares(tab) == at_first
+}
+
+test "painting goes on when there's no room to save it" {
+  tab = open_page()
+  tab.set_storage_full(true)
+  for paint in [Pattern.soot, :clay] {
+    tab.click(paint.label)
+    tab.click("Coat the whole trunk")
+    expect shares(tab)[Int(paint)] == "100%"
+  }
 }

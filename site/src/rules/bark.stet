@@ -1,8 +1,9 @@
 // The wall of bark, as a grid of small patches that can be painted. Places on it are measured from
 // its top left corner, in units of which a moth's wings span about twenty.
+import json { Json }
 import random { Rng }
 import shading { Vec2, noise, saturate, vec2 }
-import ./camouflage { Look, Pattern, max_shade }
+import ./camouflage { Look, Pattern, Slant, max_shade }
 import ./grain
 
 pub const columns = 216
@@ -109,4 +110,29 @@ pub fn Bark.coat(edit self, pattern: Pattern) {
 // The share of the trunk that wears a pattern, to the nearest percent.
 pub fn Bark.percent_of(self, pattern: Pattern) -> Int {
   (@patches.count(patch => patch.look.pattern == pattern) * 100 + @patches.size / 2) / @patches.size
+}
+
+// All that paint can change about each patch, in a form that's small enough to save.
+pub data Painting { patterns: List<Pattern>, grains: List<Slant>, stripe_offsets: List<F32> }
+  where patterns.size == grains.size == stripe_offsets.size == columns * rows
+
+pub Painting is Json
+
+pub fn Bark.painting(self) -> Painting {
+  Painting {
+    patterns: @patches.map(patch => patch.look.pattern),
+    grains: @patches.map(patch => patch.look.grain),
+    stripe_offsets: @patches.map(patch => patch.stripe_offset),
+  }
+}
+
+pub fn Bark.wearing(painting: Painting) -> Bark {
+  var wall = Bark.bare()
+  for k, edit patch in wall.patches {
+    patch.look.pattern = painting.patterns[k]
+    patch.look.grain = painting.grains[k]
+    patch.stripe_offset = painting.stripe_offsets[k]
+  }
+
+  wall
 }

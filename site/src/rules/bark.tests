@@ -1,3 +1,5 @@
+import ./mural
+
 expect size == vec2(columns * patch_size, rows * patch_size)
 expect Spot.near(vec2(-40, 5000)) == Spot { column: 0, row: 199 }
 
@@ -61,4 +63,12 @@ test "a stroke that turns a corner leaves the stripes behind it alone, and each 
   bark.paint(Stroke { ..level, from: level.to, to: vec2(600, 400), is_first: false })
   expect look_near(bark, 480, 300).grain == 0 and look_near(bark, 520, 320).grain == 45
   expect bark.strokes == 2
+}
+
+test "a saved painting comes back patch for patch, and the largest fits in a browser's storage" {
+  var bark = mural.painted()
+  if each(false, true) { bark.coat(:stripes) }
+  saved = json.encode(bark.painting())
+  expect saved.size * 2 < 5_000_000  // A browser may use two bytes for each character.
+  expect Bark.wearing(json.decode<Painting>(saved)).patches == bark.patches
 }

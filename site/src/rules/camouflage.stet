@@ -1,4 +1,5 @@
 // How much a moth stands out from the bark beneath it. Moths and birds both go by this one measure.
+import json { Json }
 
 // Wings and bark wear the same patterns. The color is a pattern's average on the screen, in sRGB,
 // and `lines` and `spots` say how strongly it's marked with each.
@@ -10,6 +11,8 @@ pub table Pattern | label: Str | red: u8 | green: u8 | blue: u8 | lines: u8 | sp
   chalk           | "Chalk"    | 214     | 210       | 198      | 6         | 10
   clay            | "Clay"     | 192     | 96        | 66       | 4         | 20
 }
+
+pub Pattern is Json
 
 pub const max_shade = 12
 

@@ -1,7 +1,7 @@
 // The tree and all that lives on it, from day to day. It knows nothing of the page or the GPU.
 import random { Rng }
 import shading { Vec2 }
-import ./bark { Bark }
+import ./bark { Bark, Painting }
 import ./bird { Bird, Species }
 import ./breeding
 import ./colony { Colony, only_those_flew }
@@ -32,9 +32,9 @@ pub type World {
   // Every moth that has been eaten is one bird's catch.
   claim @birds.sum(bird => bird.caught) == @colony.eaten.sum()
 
-pub fn World.new(seed: Int) -> World {
+pub fn World.new(seed: Int, painting: Painting? = none) -> World {
   var rng = random.new(seed)
-  wall = mural.painted()
+  wall = if painting is some(saved) { Bark.wearing(saved) } else { mural.painted() }
   colony = breeding.found_colony(wall, edit rng)
   birds = Species.all.map(species => Bird(species))
   World { bark: wall, history: [colony.census()], colony, birds, rng }

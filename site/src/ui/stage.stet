@@ -4,10 +4,11 @@ import browser
 import gpu
 import graphics
 import shading { Vec2 }
+import storage
 import extra/gestures { Motion }
 import extra/zoomable/zoom { Zoom }
 import ../picture/scene { Scene }
-import ../rules/bark { Stroke }
+import ../rules/bark { Painting, Stroke }
 import ../rules/bird { Species }
 import ../rules/camouflage { Pattern }
 import ../rules/world { World }
@@ -16,6 +17,7 @@ import ./viewport { Viewport }
 
 const step_seconds = 1.0 / 60.0
 const report_gap_ms = 190.0
+const save_delay_ms = 300.0
 
 // A tap's x and y are in pixels, and say where to show its count.
 pub type Command = tap(place: Vec2, x: F64, y: F64) | paint(Stroke) | coat(Pattern)
@@ -35,8 +37,12 @@ pub var eyes: Species? = none
 pub var latest = Report {}
 pub var has_tapped = false
 
-// Whether the trunk has any brushwork of the visitor's own.
-pub var has_painted = false
+// Each tab keeps its own painting, so two can't save over each other.
+live saved = storage.slot<Painting?>("painting", none, area: :tab)
+
+// Whether the trunk may have brushwork of the visitor's own.
+pub var has_painted = @saved.value is not none
+
 pub var finding: Finding? = none
 var was_gpu_lost = false
 var seed = 1
@@ -65,6 +71,7 @@ pub fn toggle_eyes(species: Species) {
 
 pub fn start_over() {
   (@seed, @pace, @lens, @has_painted) = (@seed + 1, :normal, Zoom.new(), false)
+  @saved.set(none)
 }
 
 pub fn in_view() -> Viewport {
@@ -96,11 +103,20 @@ task play {
   run while @screen is some(canvas)
   restart on @seed
 
-  var world = World(@seed), scene: Scene? = none
+  var world = World(@seed, painting: @saved.value), scene: Scene? = none
+  var save_due: F64? = none
   var last_frame = await Window.next_frame(), unspent = step_seconds / 4.0, report_due = 0.0
   loop {
     now = await Window.next_frame()
+    strokes = world.bark.strokes
     for command in replace(edit @commands, []) { obey(command, edit world) }
+
+    // Saving is too slow for every frame, so it waits for the brush to stop.
+    if world.bark.strokes != strokes { save_due = now + save_delay_ms }
+    if save_due is some(due) and now >= due {
+      @saved.set(world.bark.painting())
+      save_due = none
+    }
 
     // Steps are all the same length. A hidden tab gets no frames, so the gap is limited.
     unspent += min((now - last_frame) / 1000.0, 0.1) * @pace.speed
