@@ -98,3 +98,11 @@ test "painting goes on when there's no room to save it" {
     expect shares(tab)[Int(paint)] == "100%"
   }
 }
+
+test "the keys paint a part of the trunk" {
+  tab = open_page()
+  at_first = shares(tab)
+  for _ in 0..10 { tab.press("shift+s") }
+  painted = shares(tab)
+  expect painted != at_first and not painted.has("0%")
+}
