@@ -1,7 +1,7 @@
 // Making a painting, and keeping it. The notebook says how much there is of each paint.
 import shading { vec2 }
 import test_tabs { BrowserTab, css, wait }
-import ./looking { open_page, point }
+import ./looking { open_page, point, tap }
 import ./rules/camouflage { Pattern }
 
 with test_tabs
@@ -105,4 +105,34 @@ test "the keys paint a part of the trunk" {
   for _ in 0..10 { tab.press("shift+s") }
   painted = shares(tab)
   expect painted != at_first and not painted.has("0%")
+}
+
+// A key moves the aim by a fiftieth of the canvas's height, which is 20 on the trunk.
+test "in each direction, the keys paint and tap where a mouse does" {
+  set_time_limit(240s)
+  (letter, way) = each(("w", vec2(0, -1)), ("a", vec2(-1, 0)), ("s", vec2(0, 1)), ("d", vec2(1, 0)))
+  by_mouse = open_page()
+  by_mouse.click("Pause")
+  point(by_mouse, vec2(540, 500) + way * 100)
+  by_mouse.pointer_down()
+  point(by_mouse, vec2(540, 500) + way * 400)
+  by_mouse.pointer_up()
+  painted = shares(by_mouse)
+  tap(by_mouse, vec2(540, 500) + way * 400)
+  wait(200ms)
+  found = by_mouse.texts(css(".found"))
+  by_mouse.close()
+
+  by_keys = open_page()
+  by_keys.press("p")
+  for _ in 0..5 { by_keys.press(letter) }
+  by_keys.key_down("shift")
+  by_keys.key_down(letter)
+  for _ in 0..14 { by_keys.key_repeat(letter) }
+  by_keys.key_up(letter)
+  by_keys.key_up("shift")
+  expect shares(by_keys) == painted
+  by_keys.press("t")
+  wait(200ms)
+  expect by_keys.texts(css(".found")) == found and found.size == 1
 }
