@@ -3,21 +3,32 @@ import icons
 import widgets/dialog
 import widgets/shortcuts { Command }
 import ../rules/camouflage { Pattern }
+import ./aim { Way }
 import ./easel
 import ./icon_button { IconButton }
 import ./paint_box
 import ./stage
 
-type Action = choose(Pattern?) | tap | pause | hurry | help
+type Action = choose(Pattern?) | move(Way, is_painting: Bool) | tap | pause | hurry | help
 
 const commands: List<Command<Action>> = Pattern.all.map(pattern => Command {
   id: Action.choose(pattern),
   label: paint_box.label_of(pattern),
   keys: "{Int(pattern) + 1}",
 })
+  + [Command { id: Action.choose(none), label: "Move", keys: "m" }]
+  + Way.all.map(way => Command {
+    id: Action.move(way, false),
+    label: "Aim {way.name}",
+    keys: way.letter,
+  })
+  + Way.all.map(way => Command {
+    id: Action.move(way, true),
+    label: "Paint {way.name}",
+    keys: "shift+{way.letter}",
+  })
   + [
-    Command { id: Action.choose(none), label: "Move", keys: "m" },
-    Command { id: Action.tap, label: "Tap the middle", keys: "t" },
+    Command { id: Action.tap, label: "Tap", keys: "t" },
     Command { id: Action.pause, label: "Pause", keys: "p" },
     Command { id: Action.hurry, label: "Fast forward", keys: "f" },
     Command { id: Action.help, label: "Help", keys: "?" },
@@ -28,9 +39,10 @@ var is_help_open = false
 
 pub fn press(event: KeyEvent) {
   match @listener.press(event, commands) else return {
+    :move(way, is_painting) => easel.move_cross(way, is_painting)
     _ if event.repeat => {}
     :choose(paint) => paint_box.choose(paint)
-    :tap => easel.tap_middle(event.time_stamp)
+    :tap => easel.tap_at_cross(event.time_stamp)
     :pause => stage.toggle(:paused)
     :hurry => stage.toggle(:fast)
     :help => @is_help_open = true

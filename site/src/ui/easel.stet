@@ -1,8 +1,10 @@
-// The canvas, and what the pointer does on it.
+// The canvas, and what the pointer and the keys do on it.
 import browser
+import icons { Icon }
 import shading { Vec2 }
 import extra/gestures { Motion }
 import extra/zoomable/buttons
+import ./aim { Aim, Way }
 import ./brush { Brush }
 import ./paint_box
 import ./stage { Finding }
@@ -19,10 +21,13 @@ var pointers = gestures.Pointers.new()
 var in_hand: Brush? = none
 var flurry: Flurry? = none
 
+// It appears in the middle when a key moves it, and goes when a pointer is pressed.
+var cross: Aim? = none
+
 // One pointer paints. A second finger puts the brush down, and moves the view instead.
 fn press(event: PointerEvent) {
   @pointers.press(event)
-  @in_hand = none
+  (@in_hand, @cross) = (none, none)
   if @pointers.count() == 1 and event.button == 0 and paint_box.paint is some(pattern) {
     tip = stage.in_view().place_at(event.x, event.y)
     @in_hand = Brush { pattern, width: paint_box.width, tip }
@@ -53,8 +58,19 @@ fn tap(x: F64, y: F64, now_ms: F64) {
   }
 }
 
-pub fn tap_middle(now_ms: F64) {
-  tap(stage.in_view().width / 2.0, stage.in_view().height / 2.0, now_ms)
+pub fn tap_at_cross(now_ms: F64) {
+  (at, shown) = (@cross else Aim {}, stage.in_view())
+  tap(at.x * shown.width, at.y * shown.height, now_ms)
+}
+
+pub fn move_cross(way: Way, is_painting: Bool) {
+  (from, shown) = (@cross else Aim {}, stage.in_view())
+  to = from.moved(way, shown)
+  @cross = to
+  if is_painting and to != from and paint_box.paint is some(pattern) {
+    var held = Brush { pattern, width: paint_box.width, tip: from.place(shown) }
+    if held.pull(to.place(shown)) is some(stroke) { stage.send(:paint(stroke)) }
+  }
 }
 
 fn zoom_by(scale: F64) {
@@ -81,6 +97,11 @@ pub view Easel() {
         }
       }
     ></canvas>
+    if @cross is some(cross) {
+      <span class="cross" style.left="{cross.x * 100.0}%" style.top="{cross.y * 100.0}%">
+        <Icon name={icons.plus}/>
+      </span>
+    }
     <div role="status">
       if stage.finding is some(found) {
         <Found key={"{found.x} {found.y} {found.moths}"} found={found}/>
