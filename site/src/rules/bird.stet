@@ -123,9 +123,11 @@ pub fn Bird.step(
     }
   }
 
-  // A pounce only ever begins on a moth that it can make out.
+  // A pounce only ever begins on a moth in sight that it can make out.
   claim if @activity is :pouncing(id) and @activity != old @activity {
-    any prey in colony.moths { prey.id == id and @would_notice(prey, bark) }
+    any prey in colony.moths {
+      prey.id == id and is_perched_within(prey, old @to, sight) and @would_notice(prey, bark)
+    }
   }
 
   @elapsed += seconds
@@ -159,7 +161,7 @@ fn Bird.glance(edit self, colony: Colony, bark: Bark, edit rng: Rng) {
     glimpses.size == min(colony.moths.count(moth => is_perched_within(moth, old @to, sight)), 10)
   }
 
-  // It pounces on the moth whose glimpse was picked, and otherwise on none.
+  // It pounces on a moth that looks just like the glimpse that was picked, and otherwise on none.
   claim every Memory.pick(_, glimpses) returned picked {
     if picked is some(index) {
       any prey in colony.moths {
@@ -172,9 +174,11 @@ fn Bird.glance(edit self, colony: Colony, bark: Bark, edit rng: Rng) {
     }
   }
 
-  // It never goes for a moth that it can't make out.
+  // It never goes for a moth that it can't make out, or that's out of sight.
   claim if @activity is :pouncing(id) {
-    any prey in colony.moths { prey.id == id and @would_notice(prey, bark) }
+    any prey in colony.moths {
+      prey.id == id and is_perched_within(prey, old @to, sight) and @would_notice(prey, bark)
+    }
   }
 
   if @patience <= 0 { return @move_on(edit rng) }

@@ -148,7 +148,9 @@ pub fn Colony.wake(edit self, edit rng: Rng) {
 pub fn Colony.step(edit self, bark: Bark, seconds: F32, edit rng: Rng) {
   claim @moths.size == old @moths.size and @released == old @released
   claim Moth.step.calls.size == old @moths.size
-  claim before Moth.step(_, wall, _, _) { identical(wall, bark) }
+  claim before Moth.step(_, wall, passed, _) {
+    identical(wall, bark) and identical(passed, seconds)
+  }
 
   for edit moth in @moths { moth.step(bark, seconds, edit rng) }
 }

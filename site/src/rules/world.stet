@@ -71,6 +71,12 @@ pub fn World.step(edit self, seconds: F32) {
   claim before Bird.step(_, _, wall, _, _, _) { identical(wall, old @bark) }
   claim identical(@bark, old @bark)
 
+  // They keep the same time as the world.
+  claim before Colony.step(_, _, passed, _) { identical(passed, seconds) }
+  claim before Bird.step(_, _, _, is_day, passed, _) {
+    identical(passed, seconds) and is_day == day.phase(old @time + seconds).is_light()
+  }
+
   // No moth is ever eaten in the dark.
   claim if not day.phase(@time).is_light() { @colony.eaten == old @colony.eaten }
 
