@@ -51,6 +51,14 @@ test "a quick tap somewhere else, or a later one on the same place, has a count 
   expect tab.texts(css(".found")) == ["None here"]
 }
 
+test "a tap ends a pause, so that the moths are seen to fly" {
+  tab = open_page()
+  tab.press("p")
+  tab.press("t")
+  expect_count_of_all_that_fly(tab)
+  expect tab.attribute("Pause", "aria-pressed") == "false"
+}
+
 test "a key that's held down turns its button on, and leaves it on" {
   (letter, button) = each(("p", "Pause"), ("f", "Fast forward"))
   tab = open_page()

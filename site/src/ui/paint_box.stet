@@ -20,11 +20,12 @@ pub fn label_of(pattern: Pattern) -> Text {
 action ask_to_coat(pattern: Pattern) {
   skip if running
 
-  if not stage.has_painted or await dialog.confirm(
-    "Coat the whole trunk?",
-    detail: "Your painting will be covered up.",
-    accept: "Cover it up",
-  ) {
+  if not stage.has_painted
+      or await dialog.confirm(
+        "Coat the whole trunk?",
+        detail: "Your painting will be covered up.",
+        accept: "Cover it up",
+      ) {
     stage.send(:coat(pattern))
   }
 }
