@@ -15,6 +15,12 @@ It's written in Stet, and needs a browser with WebGPU.
     stet prove    # proves the claims
     stet test     # runs the tests, some of which need Chromium
 
+## Questions for the owner
+
+1. **Should birds judge all of the bark around a moth?** Contrast is taken from the one patch under its middle, which is 5 wide where its wings are about 20. On the first painting, 9 to 20 moths a night settle with mostly the wrong paint around them, and count as hidden. Knots, furrows and shadows don't count either. Averaging around the wings would be truer to what a child sees, but would need the birds to be tuned again.
+2. **May moths rest on top of each other?** About 70 a night take the very spot of another, and a bird can pick out the one underneath. They could instead pass over a spot that's taken, but then a moth wouldn't always settle on its best sample.
+3. **Should a painting outlast its tab?** It outlasts a reload, but closing the tab loses it, so the next child starts afresh. It could be kept on the device instead. There's no undo for a stroke.
+
 ## Its rules
 
 **Resting, flying and eaten moths add up to the number released** (colony.stet, world.stet).
@@ -27,14 +33,19 @@ It's written in Stet, and needs a browser with WebGPU.
 - Only tested: that it flies the whole way and ever arrives, how widely it ranges, and that the body which is drawn turns to the grain. So it's only tested that every moth searches at each dusk and, unless it's startled or its spots are repainted, has settled by dawn.
 
 **Birds judge only the visible contrast and their own catches** (bird.stet, memory.stet). The function that judges is given nothing but one bird's last four catches, and each moth's pattern and contrast.
+- Proved: moths and birds keep the world's time, and a bird is told that it's light just from dawn to dusk.
 - Proved: a glance gives the bird's own memory as many glimpses as there are moths resting in sight, up to ten. Each is of such a moth's wings, as they lie, against the bark that's under its body now.
 - Proved: a bird picks the most striking glimpse that it notices, and passes only if it notices none. The pattern that it caught last is the one that it knows best. At a contrast from 14 to 47, it notices that pattern, and misses any that it doesn't remember catching. A perfect match is never noticed, and less contrast never hurts. A striped moth that lies 23 degrees or more off the grain has a contrast of at least 14.
 - Proved: it pounces on a moth in sight that looks just like the glimpse that it picked. If that moth is still resting when the pounce ends, and it's still light, that's the one that's eaten, counted and remembered. Otherwise none is. Nothing else that a bird does, roosting included, changes its memory.
 - Only tested: that the ten are chosen fairly, that birds cover the whole trunk, that they set out each dawn with the last day's memories, where the beak lands and which moths it puts up, that each pattern is drawn in about the color that's judged, that a pattern is safer when it's rare, and that soot moths multiply on soot.
 
 **A tap startles the hidden moths, and says how many there were** (world.stet, stage.stet).
-- Proved: the count is the number of moths resting in the tap's reach. All of those fly, and no other moth changes. That's the count that the page is given to announce.
-- Only tested: that the reach is 130, that a pointer's pixel becomes the right place on the trunk, and the words that are shown.
+- Proved: the count is the number of moths resting in the tap's reach. All of those fly, and no other moth changes. Each tap that's passed on to the world is made, and that count is announced.
+- Only tested: that the reach is 130, that a pointer's pixel becomes the right place on the trunk, that a flurry of taps counts as one, and the words that are shown.
+
+**A painting isn't lost by accident** (app.stet, stage.stet).
+- Proved: starting over takes a yes, and so does the bucket once the page has noted any brushwork.
+- Only tested: that brushwork is noted, and that a painting comes back after a reload. It's saved 0.3 seconds after the brush stops.
 
 The claims share a few helpers with the code, so a slip in one wouldn't break a proof. These are tested instead: which patch is under a place (for all 43,200 spots), the exact sum that makes a contrast, and the hours of the day. It isn't proved that the page never panics: a few indexes and sums are checked at run time.
 
@@ -48,7 +59,9 @@ Nothing about the picture is proved. site/src/app.tests looks in it for the pain
 - Its spots are chosen by chance. If it lands on one twice, that counts once, and it tries another.
 - The first moths are put straight on the bark, with that spot as their one sample.
 - The young count as released. One in 16 has a pattern at random, so a lost pattern can come back.
-- Contrast is taken under the middle of a moth, from color, markings and grain. It leaves out furrows, shadows and overlapping moths.
+- Contrast comes from color, markings and grain.
+- The keys paint level and upright strokes, so slanting stripes take a pointer or the bucket.
+- The chart ends at the last dusk, so it leaves out today's catches.
 - Taps on about one place, less than half a second apart, are one tap. A tap also ends a pause.
 - A tab keeps its painting until it's closed. A reload brings that back, on day 1, with new moths and birds. The bucket and Start over ask before they wipe out brushwork.
 

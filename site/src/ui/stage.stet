@@ -145,7 +145,7 @@ fn obey(command: Command, edit world: World) {
   claim before World.tap(_, at) { command is :tap(place, _, _) and identical(at, place) }
   claim before announce(found) { last World.tap returned count and found.moths == count }
 
-  // No tap goes unanswered, and nothing else startles the moths.
+  // No tap goes unanswered, and no other command startles the moths.
   claim World.tap.calls.size == Int(command is :tap(_, _, _))
   claim announce.calls.size == World.tap.calls.size
 
