@@ -15,11 +15,11 @@ It's written in Stet, and needs a browser with WebGPU.
     stet prove    # proves the claims
     stet test     # runs the tests, some of which need Chromium
 
-## Questions for the owner
+## The owner's answers
 
-1. **Should birds judge all of the bark around a moth?** Contrast is taken from the one patch under its middle, which is 5 wide where its wings are about 20. On the first painting, 9 to 20 moths a night settle with mostly the wrong paint around them, and count as hidden. Knots, furrows and shadows don't count either. Averaging around the wings would be truer to what a child sees, but would need the birds to be tuned again.
-2. **May moths rest on top of each other?** About 70 a night take the very spot of another, and a bird can pick out the one underneath. They could instead pass over a spot that's taken, but then a moth wouldn't always settle on its best sample.
-3. **Should a painting outlast its tab?** It outlasts a reload, but closing the tab loses it, so the next child starts afresh. It could be kept on the device instead. There's no undo for a stroke.
+1. **Birds see the whole moth.** Its contrast is the average, rounded down, of its contrast against each patch in its *block*: the 5 by 5 patches centered on it, less any that are off the trunk. Moths, birds, the rings on sampled spots and the view through a bird's eyes all use this one measure. Knots, furrows, shadows and other moths don't count.
+2. **Moths may rest on top of each other,** and a bird may take either one.
+3. **A painting ends with its tab, and has an Undo.** That takes back one whole drag, one coat, or all that the keys painted during one hold of Shift. It goes back through the last 20, newest first, and there's no redo. It works during a pause, and ends any stroke in progress. A reload shows the painting as Undo left it, and the bucket asks before covering brushwork that Undo brought back. After a reload or Start over, there's nothing to take back.
 
 ## Its rules
 
