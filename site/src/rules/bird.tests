@@ -1,5 +1,6 @@
 import ./bark { Stroke }
 import ./camouflage { Pattern }
+import ./walls { in_from_edge, soot_beside_chalk }
 
 // Each moth has the very shade of the bark that it's put on.
 fn scatter(edit colony: Colony, wall: Bark, pattern: Pattern, count: Int) {
@@ -187,3 +188,11 @@ test "among moths that stand out equally, neither age nor place on the trunk mak
 
   for half in halves { expect 40 <= half * 100 / eaten.size <= 60 }
 }
+
+test "even a bird that has caught nothing notices a soot moth with a wing out over chalk" {
+  wall = soot_beside_chalk()
+  expect Bird(:robin).would_notice(matching_moth(wall, in_from_edge(0)), wall)
+}
+
+// It has the pattern, the shade and the grain of the patch under its middle.
+fn matching_moth(wall: Bark, spot: Spot) -> Moth { Moth.placed(0, wall.look_at(spot), wall, spot) }
