@@ -1,6 +1,6 @@
 import ./bark { Stroke }
 import ./camouflage { Pattern }
-import ./walls { in_from_edge, soot_beside_chalk }
+import ./walls { in_from_edge, scribble, soot_beside_chalk, visible_contrast }
 
 // Each moth has the very shade of the bark that it's put on.
 fn scatter(edit colony: Colony, wall: Bark, pattern: Pattern, count: Int) {
@@ -196,3 +196,18 @@ test "even a bird that has caught nothing notices a soot moth with a wing out ov
 
 // It has the pattern, the shade and the grain of the patch under its middle.
 fn matching_moth(wall: Bark, spot: Spot) -> Moth { Moth.placed(0, wall.look_at(spot), wall, spot) }
+
+test "on any painting, a bird sees all of a moth's block and nothing beyond it" (seed: Int) {
+  var wall = Bark.bare(), rng = random.new(seed)
+  var spots = List.filled_by(200, _ => Spot.anywhere(edit rng))
+  for column in [0, 1, 2, 213, 214, 215] {
+    for row in [0, 1, 2, 197, 198, 199] { spots.push(Spot { column, row }) }
+  }
+
+  scribble(edit wall, edit rng)
+  moths = spots.map(spot => matching_moth(wall, spot))
+  scribble(edit wall, edit rng)
+  for moth in moths {
+    expect glimpse(moth, wall).contrast == visible_contrast(moth.wings(), wall, moth.home)
+  }
+}

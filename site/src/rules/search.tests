@@ -1,6 +1,8 @@
+import random
 import shading { vec2 }
 import ./bark { Stroke }
 import ./camouflage { Pattern }
+import ./walls { scribble, visible_contrast }
 
 const sooty = Spot { column: 20, row: 20 }
 const striped = Spot { column: 100, row: 100 }
@@ -36,3 +38,21 @@ test "a moth turns to lie along the stripes" {
 }
 
 test "a moth with no samples can't settle" { expect settled(:soot, []).perch is none }
+
+test "on any painting, a moth judges each spot as a bird would see it there" (seed: Int) {
+  var wall = Bark.bare(), rng = random.new(seed)
+  scribble(edit wall, edit rng)
+  for k in 0..60 {
+    wings = Look { pattern: Pattern.all[k % 6] }
+    var search = Search(wings)
+    for _ in 0..5 { search.sample(wall, Spot.anywhere(edit rng)) }
+    search.settle()
+    perch = search.perch?.spot else panic("it hasn't settled")
+    for sample in search.samples {
+      turned = Look { ..wings, grain: wall.look_at(sample.spot).grain }
+      shown = visible_contrast(turned, wall, sample.spot)
+      expect sample.contrast_with(wings) == shown
+      expect visible_contrast(search.wings, wall, perch) <= shown
+    }
+  }
+}
