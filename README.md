@@ -27,15 +27,20 @@ It's written in Stet, and needs a browser with WebGPU.
 - Proved: the sum always holds, and no two moths share a number. Startling, waking or moving the moths neither adds nor loses one, nor changes its pattern. Eating removes just the moth that's named, if it's still resting, and counts it under its own pattern. The birds' catches add up to the number eaten. Hatching tops the colony up to 2,400 and leaves the survivors alone.
 - Only tested: the figures on the page, the nightly census, what the young inherit, and that a lost pattern comes back.
 
-**A moth settles on the best match among the spots that it sampled** (moth.stet, search.stet, camouflage.stet).
-- Proved: a moth's body is on each spot as it samples it, and it sees the bark as it's painted then. A flying moth settles only with samples of five different spots. Its body then rests on one of them, no other hid it better, and the wings that birds judge are turned to the grain that's there as it lands. It judges that spot as it is then, and the others as it last saw them. Taking off forgets the old samples. Lining up with the grain never makes a moth plainer, and its own pattern always hides it better than any other.
+**The paint in a moth's block counts, and no paint beyond it** (bark.stet, camouflage.stet).
+- Proved: a block has every patch of the trunk that's within two columns and two rows of its middle, and no other paint changes it. A moth that's just like all of those patches is a perfect match, and no moth hides better.
+- Proved patch by patch, and not of a whole block, which can mix patterns and grains: lining up with a patch's grain never makes a moth plainer against it. A lined-up moth hides better against a patch of its own pattern than against one of any other. A striped moth that lies 23 degrees or more off a patch's grain has a contrast of at least 14 against it.
+- Only tested, against a slow model: that the contrast is the block's average, rounded down.
+
+**A moth settles on the best match among the spots that it sampled** (moth.stet, search.stet).
+- Proved: a moth's body is on each spot as it samples it, and it sees that spot's whole block as it's painted then. A flying moth settles only with samples of five different spots. Its body then rests on one of them, no other hid it better by the measure that birds use, and the wings that birds judge are turned to the grain that's under its middle as it lands. It judges that block as it is then, and the others as it last saw them. Taking off forgets the old samples.
 - Proved: every dusk gives each resting moth a countdown of at most five seconds, and a moth takes off when its countdown ends. One that's already flying keeps no sample from before dusk.
 - Only tested: that it flies the whole way and ever arrives, how widely it ranges, and that the body which is drawn turns to the grain. So it's only tested that every moth searches at each dusk and, unless it's startled or its spots are repainted, has settled by dawn.
 
 **Birds judge only the visible contrast and their own catches** (bird.stet, memory.stet). The function that judges is given nothing but one bird's last four catches, and each moth's pattern and contrast.
 - Proved: moths and birds keep the world's time, and a bird is told that it's light just from dawn to dusk.
-- Proved: a glance gives the bird's own memory as many glimpses as there are moths resting in sight, up to ten. Each is of such a moth's wings, as they lie, against the bark that's under its body now.
-- Proved: a bird picks the most striking glimpse that it notices, and passes only if it notices none. The pattern that it caught last is the one that it knows best. At a contrast from 14 to 47, it notices that pattern, and misses any that it doesn't remember catching. A perfect match is never noticed, and less contrast never hurts. A striped moth that lies 23 degrees or more off the grain has a contrast of at least 14.
+- Proved: a glance gives the bird's own memory as many glimpses as there are moths resting in sight, up to ten. Each is of such a moth's wings, as they lie, against its block as that's painted now.
+- Proved: a bird picks the most striking glimpse that it notices, and passes only if it notices none. The pattern that it caught last is the one that it knows best. At a contrast from 14 to 47, it notices that pattern, and misses any that it doesn't remember catching. A perfect match is never noticed, and less contrast never hurts.
 - Proved: it pounces on a moth in sight that looks just like the glimpse that it picked. If that moth is still resting when the pounce ends, and it's still light, that's the one that's eaten, counted and remembered. Otherwise none is. Nothing else that a bird does, roosting included, changes its memory.
 - Only tested: that the ten are chosen fairly, that birds cover the whole trunk, that they set out each dawn with the last day's memories, where the beak lands and which moths it puts up, that each pattern is drawn in about the color that's judged, that a pattern is safer when it's rare, and that soot moths multiply on soot.
 
@@ -53,7 +58,7 @@ Nothing about the picture is proved. site/src/app.tests looks in it for the pain
 
 ## Where the brief was silent
 
-- A moth looks again when it gets back to its best spot. If paint has spoiled that, it goes on to the next best. Once it has settled, it stays put until dusk, a tap, or a peck right beside it.
+- A moth looks at the whole block again when it gets back to its best spot. If paint has spoiled that, it goes on to the next best. Once it has settled, it stays put until dusk, a tap, or a peck right beside it.
 - A moth counts as flying until it has settled, even while it stands on a sample. Birds take only resting moths.
 - A moth hurries once its search has taken 14 seconds, so that it's down by dawn. One that's already searching at dusk begins again, from its last perch.
 - Its spots are chosen by chance. If it lands on one twice, that counts once, and it tries another.

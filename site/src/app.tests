@@ -1,4 +1,4 @@
-import shading { vec2 }
+import shading { direction, vec2 }
 import test_tabs { css, open_blank_tab, open_tab, wait }
 import ./looking { color_of, draw, open_world, point, run_unseen, tap, twin_after }
 import ./rules/branches
@@ -28,15 +28,15 @@ test "the first picture has the paints, the forest, and the moths that don't mat
 test "a hunting bird is drawn on the trunk, under a bubble with its last catch" {
   set_time_limit(480s)
   tab = open_world()
-  run_unseen(tab, 7900ms)
+  run_unseen(tab, 4900ms)
   draw(tab)
-  blue_tit = twin_after(8).birds[1]
-  expect blue_tit.activity == :looking and blue_tit.memory.catches.first() == :stripes
+  great_tit = twin_after(5).birds[3]
+  expect great_tit.activity == :looking and great_tit.memory.catches.first() == :stripes
 
-  breast = color_of(tab, blue_tit.at() + vec2(12 * blue_tit.facing, 7))
+  breast = color_of(tab, great_tit.at() + vec2(12 * great_tit.facing, 7))
   expect breast.r > 200 and breast.g > 200 and breast.b < 120
-  expect color_of(tab, blue_tit.at() - vec2(0, 85)).b > 240
-  expect color_of(tab, blue_tit.at() - vec2(0, 68)).b < 130
+  expect color_of(tab, great_tit.at() - vec2(0, 85)).b > 240
+  expect color_of(tab, great_tit.at() - vec2(0, 68)).b < 130
 }
 
 test "at night the moon is out, and the birds sleep on their branches" {
@@ -182,11 +182,16 @@ test "keys choose a paint, tap the trunk and open the help" {
 test "at dusk moths fly, and the spots that one of them has tried are ringed by how well they match" {
   set_time_limit(480s)
   tab = open_world()
+
+  // In the second world, the moth that's followed tries a bad spot as well as a good one.
+  tab.click("Start over")
+  tab.click("Wash it away")
   run_unseen(tab, 31_900ms)
   draw(tab)
-  twin = twin_after(32)
+  twin = twin_after(32, seed: 2)
   followed = twin.colony.find(twin.spotlight?.id else -1) else panic("no moth is followed")
-  matches = followed.search.samples.map(sample => sample.seen.pattern == followed.wings().pattern)
+  matches =
+    followed.search.samples.map(sample => sample.seen.middle.pattern == followed.wings().pattern)
   expect matches.has(true) and matches.has(false)
   for k, sample in followed.search.samples {
     ring = color_of(tab, sample.spot.center() + vec2(0, 17))
@@ -195,8 +200,8 @@ test "at dusk moths fly, and the spots that one of them has tried are ringed by 
 
   // Nothing on the trunk is bright blue but the hindwings of soot moths, which show only in flight.
   colors =
-    List.filled_by(64, k => color_of(tab, vec2(840, 660) + vec2(F32(k % 8), F32(k / 8)) * 20))
-  expect colors.count(color => color.b > color.r + 30 and color.b > 150) >= 3
+    List.filled_by(256, k => color_of(tab, vec2(840, 660) + vec2(F32(k % 16), F32(k / 16)) * 14))
+  expect colors.count(color => color.b > color.r + 30 and color.b > 150) >= 12
 }
 
 test "through a bird's eyes, a moth that stands out is ringed, and a hidden one is gone" {

@@ -56,8 +56,8 @@ pub fn tap(tab: BrowserTab, place: Vec2) {
 }
 
 // The page always opens on the same world, so a twin of it can say where things should be.
-pub fn twin_after(seconds: Int) -> World {
-  var twin = World(1)
+pub fn twin_after(seconds: Int, seed: Int = 1) -> World {
+  var twin = World(seed)
   for _ in 0..seconds * 60 { twin.step(1.0 / 60.0) }
   twin
 }

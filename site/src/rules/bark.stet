@@ -3,13 +3,16 @@
 import json { Json }
 import random { Rng }
 import shading { Vec2, noise, saturate, vec2 }
-import ./camouflage { Look, Pattern, Slant, max_shade }
+import ./camouflage { Block, Look, Pattern, Slant, max_shade }
 import ./grain
 
 pub const columns = 216
 pub const rows = 200
 pub const patch_size = 5
 pub const size: Vec2 = vec2(1080, 1000)
+
+// A moth's block reaches this many patches each way from its middle.
+const block_reach = 2
 
 pub type Column = Int where 0 <= it < columns
 pub type Row = Int where 0 <= it < rows
@@ -30,6 +33,35 @@ pub fn Spot.anywhere(edit rng: Rng) -> Spot {
 pub fn Spot.center(self) -> Vec2 { (vec2(F32(@column), F32(@row)) + 0.5) * patch_size }
 
 pub fn Spot.index(self) -> Int { @row * columns + @column }
+
+pub spec fn is_in_block(spot: Spot, middle: Spot) -> Bool {
+  (spot.column - middle.column).abs() <= 2 and (spot.row - middle.row).abs() <= 2
+}
+
+// The 5 by 5 spots that are centered on this one, less any that are off the trunk.
+fn Spot.block(self) -> List<Spot> {
+  claim every spot: Spot { result.has(spot) == is_in_block(spot, self) }
+  claim every later in 0..result.size {
+    every earlier in 0..later { result[earlier] != result[later] }
+  }
+
+  var spots = List<Spot>()
+  for row in max(@row - block_reach, 0)..=min(@row + block_reach, rows - 1) {
+    invariant every spot: Spot {
+      spots.has(spot) == (is_in_block(spot, self) and spot.row < row)
+    }
+
+    for column in max(@column - block_reach, 0)..=min(@column + block_reach, columns - 1) {
+      invariant every spot: Spot {
+        spots.has(spot) == (is_in_block(spot, self) and (spot.row, spot.column) < (row, column))
+      }
+
+      spots.push(Spot { column, row })
+    }
+  }
+
+  spots
+}
 
 // `stripe_offset` is how far the patch lay from the middle of the brush that striped it. It lets
 // the stripes of neighboring patches join up.
@@ -87,6 +119,22 @@ pub fn Bark.bare() -> Bark {
 }
 
 pub fn Bark.look_at(self, spot: Spot) -> Look { @patches[spot.index()].look }
+
+pub fn Bark.block_at(self, middle: Spot) -> Block {
+  claim every spot: Spot {
+    if is_in_block(spot, middle) { result.looks.has(@look_at(spot)) }
+  }
+
+  Block { middle: @look_at(middle), looks: middle.block().map(spot => @look_at(spot)) }
+}
+
+pub proof fn no_paint_beyond_a_block_counts(one: Bark, other: Bark, middle: Spot) {
+  claim if every spot: Spot {
+    if is_in_block(spot, middle) { one.look_at(spot) == other.look_at(spot) }
+  } {
+    one.block_at(middle) == other.block_at(middle)
+  }
+}
 
 pub fn Bark.paint(edit self, stroke: Stroke) {
   reach = stroke.radius * (1 + stroke.fray)

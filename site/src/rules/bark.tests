@@ -2,6 +2,7 @@ import ./mural
 
 expect size == vec2(columns * patch_size, rows * patch_size)
 expect Spot.near(vec2(-40, 5000)) == Spot { column: 0, row: 199 }
+expect Bark.bare().block_at(Spot { column: 0, row: 0 }).looks.size == 9
 
 // A moth is proved to rest at the center of its perch, and a bird to judge the spot near that.
 test "every spot is the one that's found under its own center, and has a patch of its own" {

@@ -76,14 +76,14 @@ pub fn Bird.at(self) -> Vec2 { @from.mix(@to, smoothstep(0, 1, @progress())) }
 fn glimpse(moth: Moth, bark: Bark) -> Glimpse {
   claim shows(result, moth, bark)
 
-  behind = bark.look_at(Spot.near(moth.body.at))
+  behind = bark.block_at(Spot.near(moth.body.at))
   Glimpse { pattern: moth.wings().pattern, contrast: u16(contrast(moth.wings(), behind)) }
 }
 
-// The glimpse is of this moth's wings, as they lie, against what's now painted under its body.
+// The glimpse is of this moth's wings, as they lie, against what's now painted in its block.
 spec fn shows(seen: Glimpse, moth: Moth, bark: Bark) -> Bool {
   seen.pattern == moth.search.wings.pattern
-    and seen.contrast == contrast(moth.search.wings, bark.look_at(Spot.near(moth.body.at)))
+    and seen.contrast == contrast(moth.search.wings, bark.block_at(Spot.near(moth.body.at)))
 }
 
 // Whether the bird would see this moth, if its glance fell on it.

@@ -70,8 +70,8 @@ test "in the dark, birds eat nothing and go back to their branches" {
   expect birds[0].activity == :roosting and birds[0].at() == branches.roost(2)
 }
 
-// Half of them are soot moths and half are lichen. Each is on its own paint, but is the wrong shade
-// for it by 12 or more, so only a bird that has its pattern in mind can see it.
+// Half of them are soot moths and half are lichen. Each is wholly on its own paint, but is the
+// wrong shade for it by 12 or more, so only a bird that has its pattern in mind can see it.
 fn half_hidden_moths() -> (Colony, Bark) {
   var wall = Bark.bare(), colony = Colony(), rng = random.new(1)
   wall.coat(:soot)
@@ -84,11 +84,12 @@ fn half_hidden_moths() -> (Colony, Bark) {
     })
   }
 
-  for id in 0..1000 {
+  while colony.moths.size < 1000 {
     spot = Spot.anywhere(edit rng)
     under = wall.look_at(spot)
+    if wall.block_at(spot).looks.any(look => look.pattern != under.pattern) { continue }
     wings = Look { ..under, shade: if under.shade < 0 { 12 } else { -12 } }
-    colony.release(Moth.placed(id, wings, wall, spot))
+    colony.release(Moth.placed(colony.next_id(), wings, wall, spot))
   }
 
   (colony, wall)
@@ -192,6 +193,27 @@ test "among moths that stand out equally, neither age nor place on the trunk mak
 test "even a bird that has caught nothing notices a soot moth with a wing out over chalk" {
   wall = soot_beside_chalk()
   expect Bird(:robin).would_notice(matching_moth(wall, in_from_edge(0)), wall)
+}
+
+// Chalk shows against soot by about 163, and soot by about 5. The blocks by the edge have 10, 5 and
+// 0 patches of chalk, and the corner's has 9 patches in all.
+test "the further a moth is into its own paint, the fewer birds notice it" {
+  (spot, about, noticed) = each(
+    (in_from_edge(0), 67, [true, true, true, true]),
+    (in_from_edge(1), 37, [false, false, true, true]),
+    (in_from_edge(2), 6, [false, false, false, false]),
+    (Spot { column: 0, row: 0 }, 5, [false, false, false, false]),
+  )
+  wall = soot_beside_chalk()
+  moth = matching_moth(wall, spot)
+  expect (Int(glimpse(moth, wall).contrast) - about).abs() <= 2
+
+  histories: List<List<Pattern>> = [[], [:chalk, :clay], [:soot], [:soot, :soot, :soot, :soot]]
+  for k, catches in histories {
+    var robin = Bird(:robin)
+    for caught in catches { robin.memory.remember(caught) }
+    expect robin.would_notice(moth, wall) == noticed[k]
+  }
 }
 
 // It has the pattern, the shade and the grain of the patch under its middle.

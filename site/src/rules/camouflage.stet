@@ -28,6 +28,10 @@ pub type Slant = Int where 0 <= it < 180
 // All that can be seen of a pair of wings, or of a patch of bark.
 pub data Look { pattern: Pattern, shade: Shade = 0, grain: Slant = 90 }
 
+// The bark that a moth is seen against. `looks` has all of its patches, and `middle` is the one
+// under the moth's middle.
+pub data Block { middle: Look, looks: List<Look> } where looks.size >= 1
+
 pub fn angle_between(a: Slant, b: Slant) -> Int {
   claim 0 <= result <= 90
   claim (result == 0) == (a == b)
@@ -51,7 +55,7 @@ fn crossing(a: Look, b: Look) -> Int {
   angle_between(a.grain, b.grain) * min(a.pattern.lines, b.pattern.lines) / 90
 }
 
-pub fn contrast(wings: Look, bark: Look) -> Int {
+pub fn patch_contrast(wings: Look, bark: Look) -> Int {
   claim result >= outline
   claim if wings == bark { result == outline }
 
@@ -61,22 +65,32 @@ pub fn contrast(wings: Look, bark: Look) -> Int {
     + crossing(wings, bark)
 }
 
-pub fn Look.lined_up_with(self, bark: Look) -> Look { Look { ..self, grain: bark.grain } }
+// The average over the whole block, rounded down.
+pub fn contrast(wings: Look, block: Block) -> Int {
+  claim result >= outline
+  claim if block.looks.all(look => look == wings) { result == outline }
 
-pub proof fn lining_up_never_hurts(wings: Look, bark: Look) {
-  claim contrast(wings.lined_up_with(bark), bark) <= contrast(wings, bark)
+  block.looks.sum(look => patch_contrast(wings, look)) / block.looks.size
 }
 
-// This holds whatever the shades are, so a moth never prefers a paint that isn't its own.
+pub fn Look.lined_up_with(self, bark: Look) -> Look { Look { ..self, grain: bark.grain } }
+
+// These three hold patch by patch, since a block can mix patterns and grains.
+pub proof fn lining_up_never_hurts(wings: Look, bark: Look) {
+  claim patch_contrast(wings.lined_up_with(bark), bark) <= patch_contrast(wings, bark)
+}
+
+// This holds whatever the shades are.
 pub proof fn own_pattern_hides_best(wings: Look, own: Look, other: Look) {
   claim if own.pattern == wings.pattern and other.pattern != wings.pattern {
-    contrast(wings.lined_up_with(own), own) < contrast(wings.lined_up_with(other), other)
+    patch_contrast(wings.lined_up_with(own), own)
+      < patch_contrast(wings.lined_up_with(other), other)
   }
 }
 
 // A bird that has just caught a striped moth notices a contrast of 14.
 pub proof fn crossed_stripes_show(wings: Look, bark: Look) {
   claim if wings.pattern == :stripes and angle_between(wings.grain, bark.grain) >= 23 {
-    contrast(wings, bark) >= 14
+    patch_contrast(wings, bark) >= 14
   }
 }

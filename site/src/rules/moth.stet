@@ -69,7 +69,7 @@ pub fn Moth.new(id: Int, wings: Look, at: Vec2, home: Spot) -> Moth {
 // A moth that's put on the bark by hand has only that one spot to choose from.
 pub fn Moth.placed(id: Int, wings: Look, bark: Bark, home: Spot) -> Moth {
   claim result.id == id and result.is_resting()
-  claim result.search.samples == [Sample { spot: home, seen: bark.look_at(home) }]
+  claim result.search.samples == [Sample { spot: home, seen: bark.block_at(home) }]
 
   var moth = Moth(id, wings, home.center(), home)
   moth.search.sample(bark, home)
@@ -118,14 +118,14 @@ pub fn Moth.step(edit self, bark: Bark, seconds: F32, edit rng: Rng) {
   // A flying moth forgets no spot, and all that it learns is of the bark as it looks now.
   claim if not old @is_resting() { @search.samples.size >= old @search.samples.size }
   claim every index, sample in @search.samples {
-    (old @search.samples).get(index) == sample or sample.seen == bark.look_at(sample.spot)
+    (old @search.samples).get(index) == sample or sample.seen == bark.block_at(sample.spot)
   }
 
   claim if not old @is_resting() and @is_resting() { @search.samples.size == 5 }
 
   // It chooses its perch, and turns to the grain, by what's under it as it settles.
   claim if not old @is_resting() and @search.perch is some(perch) {
-    perch.seen == bark.look_at(perch.spot) and @wings().grain == bark.look_at(perch.spot).grain
+    perch.seen == bark.block_at(perch.spot) and @wings().grain == bark.look_at(perch.spot).grain
   }
 
   // A resting moth keeps its perch until it's woken, and then begins a new search.
@@ -159,7 +159,7 @@ pub fn Moth.step(edit self, bark: Bark, seconds: F32, edit rng: Rng) {
       @errand = if left > seconds { :sampling(left - seconds) } else { @next_errand(edit rng) }
     }
     :returning(spot) => if @body.approach(spot.center(), flight_time) {
-      // The spot may have been painted since, and no longer be the best.
+      // Any of the block may have been painted since, so that the spot is no longer the best.
       @search.sample(bark, spot)
       if @search.best() is some(best) and best.spot != spot {
         @errand = :returning(best.spot)

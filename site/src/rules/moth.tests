@@ -1,7 +1,8 @@
 import shading { vec2 }
-import ./camouflage { Pattern, contrast }
+import ./camouflage { Pattern }
 import ./bark { Stroke }
 import ./grain
+import ./walls { soot_beside_chalk, visible_contrast }
 
 const tick: F32 = 1.0 / 60.0
 
@@ -42,8 +43,8 @@ test "a moth ends up lying along the grain, on the best spot that its body stood
     expect moth.search.samples.all(sample => stops.has(sample.spot))
     expect direction(moth.body.heading).dot(grain.along(under.grain)) < -0.999
     for stop in stops {
-      seen = wall.look_at(stop)
-      expect contrast(moth.wings(), under) <= contrast(wings.lined_up_with(seen), seen)
+      turned = wings.lined_up_with(wall.look_at(stop))
+      expect visible_contrast(moth.wings(), wall, perch) <= visible_contrast(turned, wall, stop)
     }
   }
 }
@@ -135,7 +136,7 @@ test "a moth lies along the stripes that it lands on, and not those that were th
   var rng = random.new(1)
   (returning, striped, best) = on_its_way_back(edit rng)
   var moth = returning, wall = striped
-  wall.paint(level_dab(:stripes, best))
+  wall.paint(Stroke { ..level_dab(:stripes, best), radius: 15 })
   _ = watch(edit moth, wall, edit rng)
   expect moth.search.perch?.spot == best and moth.wings().grain == 0
   expect direction(moth.body.heading).x < -0.999
@@ -148,4 +149,34 @@ test "a moth that finds its best spot painted over goes to the next best" {
   wall.paint(level_dab(:chalk, best))
   _ = watch(edit moth, wall, edit rng)
   expect moth.is_resting() and wall.look_at(Spot.near(moth.body.at)).pattern == :stripes
+}
+
+test "a moth that finds chalk beside its best spot lands, looks, and goes on to the next best" {
+  var wall = soot_beside_chalk(), rng = random.new(1)
+  spots = List.filled_by(5, k => Spot { column: 10 + k * 20, row: 20 + k * 40 })
+  var moth = Moth(0, wall.look_at(spots[2]), vec2(900, 500), spots[2])
+  for spot in spots { moth.search.sample(wall, spot) }
+  [best, next_best, ..] = spots.sorted_by(spot => {
+    visible_contrast(moth.wings().lined_up_with(wall.look_at(spot)), wall, spot)
+  }) else panic("five spots")
+
+  moth.errand = :returning(best)
+  beside = best.center() + vec2(7.5, 0)
+  wall.paint(Stroke {
+    pattern: :chalk,
+    from: beside - vec2(0, 20),
+    to: beside + vec2(0, 20),
+    radius: 5,
+  })
+
+  expect wall.block_at(best).looks.count(look => look.pattern == :chalk) == 10
+  expect wall.look_at(best).pattern == :soot
+
+  var has_landed = false
+  while not moth.is_resting() {
+    moth.step(wall, tick, edit rng)
+    if moth.body.at == best.center() { has_landed = true }
+  }
+
+  expect has_landed and moth.search.perch?.spot == next_best
 }

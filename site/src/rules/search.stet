@@ -1,14 +1,14 @@
 // One moth's search for a perch. Other modules can't write a Search's fields, so however a moth
 // flies, it can only come to rest on the best of the spots that it has sampled.
 import ./bark { Bark, Spot }
-import ./camouflage { Look, contrast }
+import ./camouflage { Block, Look, contrast }
 
-// A spot, and how it looked when the moth last stood on it. It may have been painted over since.
-pub data Sample { spot: Spot, seen: Look }
+// A spot, and how its block looked when the moth last stood there. It may have been painted since.
+pub data Sample { spot: Spot, seen: Block }
 
-// How much these wings would show here, once they were turned to the grain.
+// How much these wings would show here, once they were turned to the grain under their middle.
 pub fn Sample.contrast_with(self, wings: Look) -> Int {
-  contrast(wings.lined_up_with(@seen), @seen)
+  contrast(wings.lined_up_with(@seen.middle), @seen)
 }
 
 // A moth that has no perch is flying.
@@ -21,7 +21,7 @@ pub type Search {
   claim if @perch is some(perch) {
     every other in @samples { perch.contrast_with(@wings) <= other.contrast_with(@wings) }
   }
-  claim if @perch is some(perch) { @wings.grain == perch.seen.grain }
+  claim if @perch is some(perch) { @wings.grain == perch.seen.middle.grain }
   // A moth has as many spots to choose from as it has samples.
   claim every later in 0..@samples.size {
     every earlier in 0..later { @samples[earlier].spot != @samples[later].spot }
@@ -42,7 +42,7 @@ pub fn Search.take_off(edit self) {
 
 // A second look at a spot takes the place of the first.
 pub fn Search.sample(edit self, bark: Bark, spot: Spot) {
-  spec now = Sample { spot, seen: bark.look_at(spot) }
+  spec now = Sample { spot, seen: bark.block_at(spot) }
   claim if (old @samples).all(was => was.spot != spot) {
     @samples == old @samples + [now]
   } else {
@@ -54,7 +54,7 @@ pub fn Search.sample(edit self, bark: Bark, spot: Spot) {
   claim @wings == old @wings and @perch is none
 
   @perch = none
-  sample = Sample { spot, seen: bark.look_at(spot) }
+  sample = Sample { spot, seen: bark.block_at(spot) }
   if @samples.find_where(was => was.spot == spot) is some(index) {
     @samples[index] = sample
   } else {
@@ -79,6 +79,6 @@ pub fn Search.settle(edit self) {
   claim @wings.pattern == old @wings.pattern and @wings.shade == old @wings.shade
 
   best = @best() else return
-  @wings = @wings.lined_up_with(best.seen)
+  @wings = @wings.lined_up_with(best.seen.middle)
   @perch = best
 }

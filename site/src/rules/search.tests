@@ -2,7 +2,7 @@ import random
 import shading { vec2 }
 import ./bark { Stroke }
 import ./camouflage { Pattern }
-import ./walls { scribble, visible_contrast }
+import ./walls { in_from_edge, scribble, soot_beside_chalk, visible_contrast }
 
 const sooty = Spot { column: 20, row: 20 }
 const striped = Spot { column: 100, row: 100 }
@@ -38,6 +38,14 @@ test "a moth turns to lie along the stripes" {
 }
 
 test "a moth with no samples can't settle" { expect settled(:soot, []).perch is none }
+
+test "by the edge of the soot, a moth settles on the spot that's furthest into it" {
+  wall = soot_beside_chalk()
+  var search = Search(wall.look_at(in_from_edge(0)))
+  for columns in [0, 1, 2, -1, -10] { search.sample(wall, in_from_edge(columns)) }
+  search.settle()
+  expect search.perch?.spot == in_from_edge(2)
+}
 
 test "on any painting, a moth judges each spot as a bird would see it there" (seed: Int) {
   var wall = Bark.bare(), rng = random.new(seed)

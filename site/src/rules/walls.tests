@@ -2,7 +2,7 @@
 import random { Rng }
 import shading { vec2 }
 import ./bark { Bark, Spot, Stroke }
-import ./camouflage { Look, Pattern, contrast }
+import ./camouflage { Look, Pattern, patch_contrast }
 
 // Soot to the left of a straight upright edge, and chalk to the right.
 pub fn soot_beside_chalk() -> Bark {
@@ -33,7 +33,7 @@ pub fn visible_contrast(wings: Look, wall: Bark, middle: Spot) -> Int {
     if (row - middle.row).abs() > 2 { continue }
     for column in 0..bark.columns {
       if (column - middle.column).abs() > 2 { continue }
-      contrasts.push(contrast(wings, wall.look_at(Spot { column, row })))
+      contrasts.push(patch_contrast(wings, wall.look_at(Spot { column, row })))
     }
   }
 

@@ -140,7 +140,7 @@ test "moths that were startled shortly before dusk still take five samples after
   world.bark.coat(:clay)
   run_until(edit world, 71.9)
   for moth in world.colony.moths {
-    expect moth.search.samples.count(sample => sample.seen.pattern == :clay) == 5
+    expect moth.search.samples.count(sample => sample.seen.middle.pattern == :clay) == 5
   }
 }
 
