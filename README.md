@@ -30,7 +30,7 @@ It's written in Stet, and needs a browser with WebGPU.
 **The paint in a moth's block counts, and no paint beyond it** (bark.stet, camouflage.stet).
 - Proved: a block has every patch of the trunk that's within two columns and two rows of its middle, and no other paint changes it. A moth that's just like all of those patches is a perfect match, and no moth hides better.
 - Proved patch by patch, and not of a whole block, which can mix patterns and grains: lining up with a patch's grain never makes a moth plainer against it. A lined-up moth hides better against a patch of its own pattern than against one of any other. A striped moth that lies 23 degrees or more off a patch's grain has a contrast of at least 14 against it.
-- Only tested, against a slow model: that the contrast is the block's average, rounded down.
+- Only tested: that the contrast is the block's average, rounded down, and that the view through a bird's eyes, which keeps its glimpses between frames, agrees with the bird.
 
 **A moth settles on the best match among the spots that it sampled** (moth.stet, search.stet).
 - Proved: a moth's body is on each spot as it samples it, and it sees that spot's whole block as it's painted then. A flying moth settles only with samples of five different spots. Its body then rests on one of them, no other hid it better by the measure that birds use, and the wings that birds judge are turned to the grain that's under its middle as it lands. It judges that block as it is then, and the others as it last saw them. Taking off forgets the old samples.

@@ -10,6 +10,7 @@ import ../rules/moth { Moth }
 import ../rules/world { World }
 import ./birds { Pose }
 import ./boughs
+import ./eyesight { Eyesight }
 import ./forest
 import ./light { Light }
 import ./marks { Ring }
@@ -18,7 +19,7 @@ import ./thoughts
 import ./trunk
 
 // The GPU keeps a copy of the bark, which is sent again only when there has been another stroke.
-pub type Scene { tiles: gpu.Buffer<trunk.Tile>, strokes: Int }
+pub type Scene { tiles: gpu.Buffer<trunk.Tile>, strokes: Int, eyesight: Eyesight = Eyesight() }
 
 pub fn Scene.new(wall: Bark) -> Scene {
   Scene { tiles: trunk.tiles_of(wall), strokes: wall.strokes }
@@ -41,7 +42,9 @@ pub fn Scene.draw(
     pass.camera = camera
     draw_tree(edit pass, @tiles, light, blur)
     if eyes is some(species) {
-      draw_as_seen_by(edit pass, world.birds[Int(species)], world, light, blur)
+      bird = world.birds[Int(species)]
+      noticed = figures(world, moth => @eyesight.makes_out(bird, moth, world.bark))
+      draw_as_seen_by(edit pass, bird, noticed, light, blur)
     } else {
       moths.draw(edit pass, figures(world, moth => moth.is_resting()), light, blur)
     }
@@ -76,9 +79,14 @@ fn figures(world: World, is_shown: fn(Moth) -> Bool) -> List<Figure> {
 }
 
 // To a bird, the trunk is a dim background, and the moths that it can't make out aren't there.
-fn draw_as_seen_by(edit pass: RenderPass, bird: Bird, world: World, light: Light, blur: F32) {
+fn draw_as_seen_by(
+  edit pass: RenderPass,
+  bird: Bird,
+  noticed: List<Figure>,
+  light: Light,
+  blur: F32,
+) {
   pass.fill_with_alpha(:multiply, _ => rgba(0.3, 0.3, 0.42, 1))
-  noticed = figures(world, moth => bird.would_notice(moth, world.bark))
   moths.draw(edit pass, noticed, light, blur)
   rings = noticed.map(moth => Ring { at: moth.at, radius: 15, width: 1.5, opacity: 0.7 })
   marks.draw(edit pass, rings + [Ring { at: Pose.of(bird, light.time).at, radius: 58 }], blur)

@@ -73,7 +73,7 @@ pub fn Bird.progress(self) -> F32 { min(@elapsed / @duration, 1) }
 pub fn Bird.at(self) -> Vec2 { @from.mix(@to, smoothstep(0, 1, @progress())) }
 
 // A bird sees a moth against the bark as it is now, and not as it was when the moth chose it.
-fn glimpse(moth: Moth, bark: Bark) -> Glimpse {
+pub fn glimpse(moth: Moth, bark: Bark) -> Glimpse {
   claim shows(result, moth, bark)
 
   behind = bark.block_at(Spot.near(moth.body.at))

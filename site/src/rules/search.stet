@@ -62,14 +62,14 @@ pub fn Search.sample(edit self, bark: Bark, spot: Spot) {
   }
 }
 
-pub fn Search.best(self) -> Sample? {
+pub fn Search.best(self) -> read Sample? {
   claim (result is none) == @samples.is_empty()
   claim if result is some(best) { @samples.has(best) }
   claim if result is some(best) {
     every other in @samples { best.contrast_with(@wings) <= other.contrast_with(@wings) }
   }
 
-  try @samples.min_by(sample => sample.contrast_with(@wings))
+  @samples.min_by(sample => sample.contrast_with(@wings))
 }
 
 // A moth that has sampled nothing stays in the air.
@@ -78,7 +78,7 @@ pub fn Search.settle(edit self) {
   claim @samples == old @samples
   claim @wings.pattern == old @wings.pattern and @wings.shade == old @wings.shade
 
-  best = @best() else return
+  best = copy (@best() else return)
   @wings = @wings.lined_up_with(best.seen.middle)
   @perch = best
 }
