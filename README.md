@@ -35,7 +35,8 @@ It's written in Stet, and needs a browser with WebGPU.
 **A moth settles on the best match among the spots that it sampled** (moth.stet, search.stet).
 - Proved: a moth's body is on each spot as it samples it, and it sees that spot's whole block as it's painted then. A flying moth settles only with samples of five different spots. Its body then rests on one of them, no other hid it better by the measure that birds use, and the wings that birds judge are turned to the grain that's under its middle as it lands. It judges that block as it is then, and the others as it last saw them. Taking off forgets the old samples.
 - Proved: every dusk gives each resting moth a countdown of at most five seconds, and a moth takes off when its countdown ends. One that's already flying keeps no sample from before dusk.
-- Only tested: that it flies the whole way and ever arrives, how widely it ranges, and that the body which is drawn turns to the grain. So it's only tested that every moth searches at each dusk and, unless it's startled or its spots are repainted, has settled by dawn.
+- Proved: from 18 to 1,000 seconds into a search, each step of up to a second counts three times over in a moth's flight.
+- Only tested: that this more than halves a long flight, that it flies the whole way and ever arrives, how widely it ranges, and that the body which is drawn turns to the grain. So it's only tested that every moth searches at each dusk and, unless it's startled or its spots are repainted, has settled by dawn.
 
 **Birds judge only the visible contrast and their own catches** (bird.stet, memory.stet). The function that judges is given nothing but one bird's last four catches, and each moth's pattern and contrast.
 - Proved: moths and birds keep the world's time, and a bird is told that it's light just from dawn to dusk.

@@ -141,6 +141,11 @@ pub fn Moth.step(edit self, bark: Bark, seconds: F32, edit rng: Rng) {
     }
   }
 
+  // From 18 seconds into a search, every flight goes at three times the pace.
+  claim before Flight.approach(_, _, flown) {
+    if 18 <= old @seconds_searching <= 1000 and 0 <= seconds <= 1 { flown == seconds * 3 }
+  }
+
   if @is_resting() { return @rest(seconds, edit rng) }
 
   @seconds_searching += seconds

@@ -180,3 +180,22 @@ test "a moth that finds chalk beside its best spot lands, looks, and goes on to 
 
   expect has_landed and moth.search.perch?.spot == next_best
 }
+
+// A moth's number gives it its own pace, and nothing else about this flight is left to chance.
+fn seconds_to_fly_800(id: Int, seconds_searching: F32, wall: Bark) -> F32 {
+  goal = Spot { column: 190, row: 100 }
+  var moth = Moth(id, Look { pattern: :bark }, goal.center() - vec2(800, 0), goal)
+  moth.seconds_searching = seconds_searching
+  var rng = random.new(id)
+  while moth.search.samples.is_empty() { moth.step(wall, tick, edit rng) }
+  moth.seconds_searching - seconds_searching
+}
+
+test "18 seconds into a search, any moth makes a long flight in less than half the time" {
+  wall = Bark.bare()
+  for id in 0..2400 {
+    unhurried = seconds_to_fly_800(id, 0, wall)
+    expect unhurried > 4
+    expect seconds_to_fly_800(id, 18, wall) < unhurried / 2
+  }
+}

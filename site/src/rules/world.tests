@@ -42,9 +42,9 @@ test "day after day, birds hunt, every moth searches at dusk, and all have settl
   }
 }
 
-// "Start over" leads to each of these worlds. In each of the last three, a moth would still be
-// flying at dawn if it didn't hurry. A change in what moths do by chance calls for new seeds.
-test "even a moth with a very long way to go has settled by dawn" {
+// "Start over" leads to each of these worlds. Whether a moth has to hurry in one is down to luck,
+// so the hurrying has its own test in moth.tests.
+test "in other worlds too, every moth has settled by dawn" {
   set_time_limit(240s)
   (seed, nights) = each(
     (6, 1),
