@@ -1,6 +1,6 @@
 import shading { direction, vec2 }
 import test_tabs { css, open_blank_tab, open_tab, wait }
-import ./looking { color_of, draw, open_world, point, run_unseen, tap, twin_after }
+import ./looking { color_of, draw, open_page, open_world, point, run_unseen, tap, twin_after }
 import ./rules/branches
 import ./rules/camouflage { Pattern }
 import ./rules/mural
@@ -136,6 +136,21 @@ test "the notebook's figures agree with each other and with the world" {
   expect numbers(tab.texts(css(".hunter .number"))).sum() == eaten
   expect tab.count(css(".catches .clay"))
     == twin.birds.sum(bird => bird.memory.catches.count(caught => caught == :clay))
+}
+
+test "the chart's right end says Last dusk, once there has been one" {
+  set_time_limit(120s)
+  tab = open_page()
+  ends = css("aside svg + small span")
+  expect tab.texts(ends) == ["At the start"]
+
+  wait(27s)
+  expect tab.texts(ends) == ["1 night ago", "Last dusk"]
+
+  tab.click("Start over")
+  tab.click("Wash it away")
+  wait(500ms)
+  expect tab.texts(ends) == ["At the start"]
 }
 
 test "the bucket coats the whole trunk in the chosen paint" {
