@@ -67,7 +67,7 @@ Nothing about the picture is proved. site/src/app.tests looks in it for the pain
 - The young count as released. One in 16 has a pattern at random, so a lost pattern can come back.
 - Contrast comes from color, markings and grain.
 - The keys paint level and upright strokes, so slanting stripes take a pointer or the bucket.
-- The chart ends at the last dusk, so it leaves out today's catches.
+- The chart ends at "Last dusk", so it leaves out today's catches. That end has no label until there has been a dusk.
 - Taps on about one place, less than half a second apart, are one tap. A tap also ends a pause.
 - A tab keeps its painting until it's closed. A reload brings that back, on day 1, with new moths and birds. The bucket and Start over ask before they wipe out brushwork.
 

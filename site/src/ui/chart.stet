@@ -43,7 +43,7 @@ pub view Chart(history: List<List<Int>>) {
           "{(history.size - 1).with_noun("night", "nights")} ago"
         }
       </span>
-      <span>"Now"</span>
+      if history.size > 1 { <span>"Last dusk"</span> }
     </small>
   </section>
 }
