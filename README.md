@@ -4,7 +4,7 @@
 
 - **Tap** to startle the moths, and learn how many were there. One is ringed, and so is each spot that it tries: green for a good match, and red for a bad one.
 - **Drag** to paint stripes, lichen, soot, chalk or clay, or to wash them off. Stripes follow your hand, and the bucket coats the whole trunk.
-- **Scroll or pinch** to look closely.
+- **Scroll or pinch** to look closely. The trunk fills the window's height at first, and Zoom out and Show all reach the whole of it, in a window of any shape.
 - **With only a keyboard,** aim with W, A, S and D, hold Shift to paint, and press T to tap. While the tree has the focus, + and - zoom, and the arrows move the view.
 - **Choose a bird** in the notebook to see only the moths that it would notice.
 - **Fast forward** through a week on a sooty trunk, and watch the chart.

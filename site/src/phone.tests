@@ -1,12 +1,19 @@
 // The page in a narrow window, with a touch screen.
-import test_tabs { BrowserTab, open_blank_tab, wait }
+import shading { Vec2, vec2 }
+import test_tabs { BrowserTab, TestColor, css, open_blank_tab, wait }
+import ./looking { draw, run_unseen, twin_after }
 
 with test_tabs
 
-fn open_phone() -> BrowserTab {
+fn open_phone(has_gpu: Bool = false) -> BrowserTab {
   tab = open_blank_tab()
   tab.add_touch_screen()
   tab.resize(390, 780)
+  if has_gpu {
+    tab.add_gpu()
+    tab.set_gpu_drawing(false)
+  }
+
   tab.visit("/")
   tab.set_frame_rate(10)
   wait(300ms)
@@ -17,4 +24,55 @@ test "a phone opens on part of the trunk, and offers to show the rest" {
   set_time_limit(120s)
   tab = open_phone()
   expect tab.is_enabled("Zoom out") and tab.is_enabled("Show all")
+}
+
+// After Show all, the trunk and 230 of forest on each side of it fill the canvas's width.
+fn pixel_in_whole(tab: BrowserTab, place: Vec2) -> (F64, F64) {
+  box = tab.bounding_box(css("canvas"))
+  scale = box.width / 1540.0
+  ((F64(place.x) + 230.0) * scale, box.height.round() / 2.0 + (F64(place.y) - 500.0) * scale)
+}
+
+fn color_in_whole(tab: BrowserTab, place: Vec2) -> TestColor {
+  (x, y) = pixel_in_whole(tab, place)
+  tab.color_at(css("canvas"), x, y)
+}
+
+test "Show all shows both sides, the top and the foot, and a drag and a tap land under the finger" {
+  set_time_limit(480s)
+  tab = open_phone(has_gpu: true)
+  tab.click("Pause")
+  tab.click("Clay")
+  tab.click("Coat the whole trunk")
+  tab.click("Show all")
+  expect tab.is_disabled("Zoom out") and tab.is_disabled("Show all")
+
+  tab.click("Lichen")
+  ((x, top), (_, bottom)) = (pixel_in_whole(tab, vec2(60, 450)), pixel_in_whole(tab, vec2(60, 700)))
+  tab.finger_down(css("canvas"), x, top)
+  tab.finger_move(css("canvas"), x, bottom)
+  tab.finger_up()
+  draw(tab)
+
+  // Moths and furrows cover some of the paint, so each place is tried at five pixels.
+  for place in [
+    vec2(30, 30), vec2(1030, 30), vec2(30, 970), vec2(1030, 970), vec2(160, 620), vec2(50, 350),
+  ] {
+    colors = List.filled_by(5, k => color_in_whole(tab, place + vec2(F32(k) * 8, 0)))
+    expect colors.count(color => color.r > color.g + 20) >= 3
+  }
+
+  along_drag = List.filled_by(5, k => color_in_whole(tab, vec2(60, 450 + F32(k) * 60)))
+  expect along_drag.count(color => color.g > color.r + 10) >= 3
+
+  for leaves in [vec2(540, -200), vec2(540, 1200), vec2(-200, 1600)] {
+    color = color_in_whole(tab, leaves)
+    expect color.g > color.r + 10
+  }
+
+  tab.finger_down(css("canvas"), x, top)
+  tab.finger_up()
+  run_unseen(tab, 200ms)
+  hiding = twin_after(0).colony.moths.count(moth => moth.rests_within(vec2(60, 450), 130))
+  expect hiding > 50 and tab.texts(css(".found")) == ["{hiding} moths!"]
 }

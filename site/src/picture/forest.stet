@@ -19,7 +19,19 @@ pub fn color_at(at: Vec2, light: Light, blur: F32) -> Rgb {
     color = color.mix(leaves, inside(distance_to_leaves(at, nearness, light.time), softness))
   }
 
-  color + rgb(1, 1.2, 0.25) * fireflies(at, light.time) * light.hour.night.powi(2)
+  color * leaf_shade(at, light.time, blur) + rgb(1, 1.2, 0.25) * fireflies(at, light.time) * light.hour.night.powi(2)
+}
+
+// Above the trunk and below it, each bank of leaves is darker than the last.
+fn leaf_shade(at: Vec2, time: F32, blur: F32) -> F32 {
+  if 0 <= at.y <= 1000 { return 1 }
+
+  var shade: F32 = 1
+  for bank in 0..3 {
+    shade *= mix(1, 0.7, inside(distance_to_leaves(at, 5 + F32(bank) * 2, time), blur))
+  }
+
+  shade
 }
 
 // There's one in each square of a grid, low down among the bushes.

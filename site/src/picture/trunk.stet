@@ -5,7 +5,7 @@ import ../rules/bark { Bark, Spot }
 import ../rules/camouflage { Pattern }
 import ../rules/grain
 import ./markings
-import ./shapes { inside }
+import ./shapes { clouds, inside }
 
 // A Patch, as the GPU needs it. `across` is a step of one unit across its grain.
 pub data Tile { pattern: Pattern, shade: F32, across: Vec2, stripe_offset: F32 }
@@ -22,7 +22,7 @@ pub fn tiles_of(wall: Bark) -> gpu.Buffer<Tile> {
 }
 
 pub fn color_at(tiles: [Tile], at: Vec2, blur: F32) -> Rgba {
-  coverage = inside(distance_to_edge(at), blur)
+  coverage = inside(max(distance_to_edge(at), distance_to_end(at)), blur)
   if coverage == 0 { return transparent }
 
   paint = paint_at(tiles, at)
@@ -37,13 +37,20 @@ pub fn color_at(tiles: [Tile], at: Vec2, blur: F32) -> Rgba {
 
 // The trunk is a little wider than the wall that moths use, and flares toward its foot.
 fn distance_to_edge(at: Vec2) -> F32 {
-  bulge = noise(at * 0.006) * 14 + noise(at * 0.05) * 4 + exp((at.y - bark.size.y) / 110) * 46
+  flare = exp(min((at.y - bark.size.y) / 110, 1)) * 46
+  bulge = noise(at * 0.006) * 14 + noise(at * 0.05) * 4 + flare
   (at.x - bark.size.x / 2).abs() - bark.size.x / 2 - 8 - bulge
 }
 
-// This is 1 over the trunk, and 0 over the open air beside it, where no shadow can fall.
+// Just past the wall's top and foot, the trunk goes into the leaves. Only a tall window shows that.
+fn distance_to_end(at: Vec2) -> F32 {
+  (at.y - bark.size.y / 2).abs() - bark.size.y / 2 - 20 - clouds(at * 0.015) * 90
+}
+
+// This is 1 over the trunk, and 0 over the open air around it, where no shadow can fall.
 pub fn solidity(at: Vec2) -> F32 {
-  smoothstep(20, 5, (at.x - bark.size.x / 2).abs() - bark.size.x / 2)
+  outside = (at - bark.size / 2).abs() - bark.size / 2
+  smoothstep(20, 5, max(outside.x, outside.y))
 }
 
 data Paint { pattern: Pattern, shade: F32, wave: F32 }

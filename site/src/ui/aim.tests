@@ -1,5 +1,3 @@
-import extra/zoomable/zoom { Zoom }
-
 test "the aim stops at the edges of the canvas" {
   (way, edge) = each(
     (Way.up, Aim { y: 0.0 }),
@@ -9,7 +7,7 @@ test "the aim stops at the edges of the canvas" {
   )
   var aim = Aim {}
   for _ in 0..60 {
-    aim = aim.moved(way, Viewport { zoom: Zoom.new(), width: 800.0, height: 400.0 })
+    aim = aim.moved(way, Viewport { width: 800.0, height: 400.0 })
   }
 
   expect aim == edge

@@ -8,7 +8,6 @@ import ./aim { Aim, Way }
 import ./brush { Brush }
 import ./paint_box
 import ./stage { Finding }
-import ./viewport
 
 // Taps that come this close together are one tap. Otherwise the second click of two would find the
 // moths gone, and say so before anyone had read the count.
@@ -29,7 +28,7 @@ fn press(event: PointerEvent) {
   @pointers.press(event)
   (@in_hand, @cross) = (none, none)
   if @pointers.count() == 1 and event.button == 0 and paint_box.paint is some(pattern) {
-    tip = stage.in_view().place_at(event.x, event.y)
+    tip = stage.in_view.place_at(event.x, event.y)
     @in_hand = Brush { pattern, width: paint_box.width, tip }
   }
 }
@@ -37,7 +36,7 @@ fn press(event: PointerEvent) {
 fn drag(event: PointerEvent) {
   motion = @pointers.move(event) else return
   var held = @in_hand else return stage.move_view(motion)
-  stroke = held.pull(stage.in_view().place_at(event.x, event.y)) else return
+  stroke = held.pull(stage.in_view.place_at(event.x, event.y)) else return
   stage.send(:paint(stroke))
   @in_hand = held
 }
@@ -47,7 +46,7 @@ fn lift(event: PointerEvent) {
 }
 
 fn tap(x: F64, y: F64, now_ms: F64) {
-  place = stage.in_view().place_at(x, y)
+  place = stage.in_view.place_at(x, y)
   if @flurry is some(flurry)
       and now_ms - flurry.latest_ms < flurry_gap_ms
       and (place - flurry.place).length() < flurry_radius {
@@ -59,12 +58,12 @@ fn tap(x: F64, y: F64, now_ms: F64) {
 }
 
 pub fn tap_at_cross(now_ms: F64) {
-  (at, shown) = (@cross else Aim {}, stage.in_view())
+  (at, shown) = (@cross else Aim {}, stage.in_view)
   tap(at.x * shown.width, at.y * shown.height, now_ms)
 }
 
 pub fn move_cross(way: Way, is_painting: Bool) {
-  (from, shown) = (@cross else Aim {}, stage.in_view())
+  (from, shown) = (@cross else Aim {}, stage.in_view)
   to = from.moved(way, shown)
   @cross = to
   if is_painting and to != from and paint_box.paint is some(pattern) {
@@ -74,7 +73,7 @@ pub fn move_cross(way: Way, is_painting: Bool) {
 }
 
 fn zoom_by(scale: F64) {
-  shown = stage.in_view()
+  shown = stage.in_view
   stage.move_view(Motion { x: shown.width / 2.0, y: shown.height / 2.0, scale })
 }
 
@@ -91,7 +90,7 @@ pub view Easel() {
       on.pointercancel={@pointers.cancel(event)}
       on.wheel.prevent={stage.move_view(gestures.wheel(event, always_zooms: true))}
       on.keydown={
-        shown = stage.in_view()
+        shown = stage.in_view
         if gestures.key(event, shown.width, shown.height) is some(motion) {
           stage.move_view(motion)
         }
@@ -108,8 +107,8 @@ pub view Easel() {
       }
     </div>
     <buttons.Buttons
-      can_zoom_in={stage.lens.scale < viewport.max_scale}
-      can_zoom_out={stage.lens.scale > 1.0}
+      can_zoom_in={stage.in_view.can_zoom_in()}
+      can_zoom_out={stage.in_view.can_zoom_out()}
       on.zoom={zoom_by(value)}
     />
     if stage.has_gpu == false {

@@ -6,7 +6,6 @@ import graphics
 import shading { Vec2 }
 import storage
 import extra/gestures { Motion }
-import extra/zoomable/zoom { Zoom }
 import ../picture/scene { Scene }
 import ../rules/bark { Painting, Stroke }
 import ../rules/bird { Species }
@@ -32,7 +31,7 @@ pub table Pace | speed: F64 {
 
 pub var pace = Pace.normal
 pub var has_gpu: Bool? = none
-pub var lens = Zoom.new()
+pub var in_view = Viewport { width: 1.0, height: 1.0 }
 pub var eyes: Species? = none
 pub var latest = Report {}
 pub var has_tapped = false
@@ -70,20 +69,16 @@ pub fn toggle_eyes(species: Species) {
 }
 
 pub fn start_over() {
-  (@seed, @pace, @lens, @has_painted) = (@seed + 1, :normal, Zoom.new(), false)
+  (@seed, @pace, @in_view.zoom, @has_painted) = (@seed + 1, :normal, none, false)
   @saved.set(none)
 }
 
-pub fn in_view() -> Viewport {
-  canvas = @screen else return Viewport { zoom: @lens, width: 1.0, height: 1.0 }
-  Viewport {
-    zoom: @lens,
-    width: F64(max(canvas.client_width, 1)),
-    height: F64(max(canvas.client_height, 1)),
-  }
-}
+pub fn move_view(motion: Motion) { @in_view.zoom = @in_view.zoom_after(motion) }
 
-pub fn move_view(motion: Motion) { @lens = in_view().zoom_after(motion) }
+fn measure(canvas: HTMLCanvasElement) {
+  @in_view.width = F64(max(canvas.client_width, 1))
+  @in_view.height = F64(max(canvas.client_height, 1))
+}
 
 // A browser may take its GPU away, as after a long sleep, and then have none for a while.
 task find_gpu {
@@ -103,11 +98,13 @@ task play {
   run while @screen is some(canvas)
   restart on @seed
 
+  measure(canvas)
   var world = World(@seed, painting: @saved.value), scene: Scene? = none
   var save_due: F64? = none
   var last_frame = await Window.next_frame(), unspent = step_seconds / 4.0, report_due = 0.0
   loop {
     now = await Window.next_frame()
+    measure(canvas)
     strokes = world.bark.strokes
     for command in replace(edit @commands, []) { obey(command, edit world) }
 
@@ -135,7 +132,7 @@ task play {
     if @has_gpu == true and scene is none { scene = Scene(world.bark) }
     if edit scene is some(ready) {
       graphics.resize_to_display(canvas, most_pixels: 2_500_000)
-      ready.draw(canvas, world, in_view().camera(), @eyes)
+      ready.draw(canvas, world, @in_view.camera(), @eyes)
     }
   }
 }

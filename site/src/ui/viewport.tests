@@ -3,7 +3,7 @@ data Shape { width: Pixels, height: Pixels }
 type Step = drag(dx: i16, dy: i16) | zoom_in(x: u8, y: u8) | zoom_out | resize(Shape)
 
 fn opened(shape: Shape) -> Viewport {
-  Viewport { zoom: Zoom.new(), width: F64(shape.width), height: F64(shape.height) }
+  Viewport { width: F64(shape.width), height: F64(shape.height) }
 }
 
 fn take_step(edit shown: Viewport, step: Step) {
@@ -29,10 +29,25 @@ test "in any window, and after any moves, both buttons reach the whole trunk" (
 ) {
   var shown = opened(shape)
   for step in steps { take_step(edit shown, step) }
+  expect shown.can_zoom_out() or has_whole_trunk(shown)
 
   show_all = Motion { x: shown.width / 2.0, y: shown.height / 2.0, scale: 0.0 }
   expect has_whole_trunk(Viewport { ..shown, zoom: shown.zoom_after(show_all) })
 
   for _ in 0..20 { take_step(edit shown, :zoom_out) }
-  expect has_whole_trunk(shown)
+  expect has_whole_trunk(shown) and not shown.can_zoom_out()
+}
+
+test "the trunk fills the height at first, can be made six times as large, and is never stretched" {
+  var shown = opened(each(Shape { width: 390, height: 617 }, Shape { width: 1600, height: 700 }))
+  expect (shown.camera().size.y - 1000).abs() < 0.01
+
+  while shown.can_zoom_in() { take_step(edit shown, :zoom_in(0, 0)) }
+  expect (shown.camera().size.y * 6 - 1000).abs() < 0.01
+
+  while shown.can_zoom_out() {
+    take_step(edit shown, :zoom_out)
+    size = shown.camera().size
+    expect (F64(size.x / size.y) - shown.width / shown.height).abs() < 0.0001
+  }
 }
