@@ -87,6 +87,23 @@ fn Stroke.covers(self, at: Vec2) -> Bool {
   (@is_first or progress >= 0) and distance <= @radius * (1 + @fray * wander)
 }
 
+fn Stroke.spots(self) -> List<Spot> {
+  reach = @radius * (1 + @fray)
+  first = Spot.near(@from.min(@to) - reach)
+  last = Spot.near(@from.max(@to) + reach)
+  var covered = List<Spot>()
+  for row in first.row..=last.row {
+    for column in first.column..=last.column {
+      spot = Spot { column, row }
+      if @covers(spot.center()) { covered.push(spot) }
+    }
+  }
+
+  covered
+}
+
+pub fn Stroke.touches_trunk(self) -> Bool { not @spots().is_empty() }
+
 // Stripes run the way that the brush moved. Other paints let the tree's own grain show through.
 fn Stroke.patch_at(self, at: Vec2) -> Patch {
   look = natural_look(@pattern, at)
@@ -137,22 +154,21 @@ pub proof fn no_paint_beyond_a_block_counts(one: Bark, other: Bark, middle: Spot
 }
 
 pub fn Bark.paint(edit self, stroke: Stroke) {
-  reach = stroke.radius * (1 + stroke.fray)
-  first = Spot.near(stroke.from.min(stroke.to) - reach)
-  last = Spot.near(stroke.from.max(stroke.to) + reach)
-  for row in first.row..=last.row {
-    for column in first.column..=last.column {
-      spot = Spot { column, row }
-      if stroke.covers(spot.center()) { @patches[spot.index()] = stroke.patch_at(spot.center()) }
-    }
-  }
-
+  for spot in stroke.spots() { @patches[spot.index()] = stroke.patch_at(spot.center()) }
   @strokes += 1
 }
 
 // Paints the whole trunk at once.
 pub fn Bark.coat(edit self, pattern: Pattern) {
   @paint(Stroke { pattern, from: vec2(size.x, 0), to: vec2(0, size.y), radius: size.x })
+}
+
+// Going back is a change too, so the count goes on up.
+pub fn Bark.restore(edit self, take earlier: Bark) {
+  claim identical(@patches, earlier.patches) and @strokes > old @strokes
+
+  @patches = earlier.patches
+  @strokes += 1
 }
 
 // The share of the trunk that wears a pattern, to the nearest percent.
