@@ -4,6 +4,7 @@
 
 - **Tap** to startle the moths, and learn how many were there. One is ringed, and so is each spot that it tries: green for a good match, and red for a bad one.
 - **Drag** to paint stripes, lichen, soot, chalk or clay, or to wash them off. Stripes follow your hand, and the bucket coats the whole trunk.
+- **Undo,** or Ctrl+Z or Cmd+Z, takes back the last thing that you painted.
 - **Scroll or pinch** to look closely. The trunk fills the window's height at first, and Zoom out and Show all reach the whole of it, in a window of any shape.
 - **With only a keyboard,** aim with W, A, S and D, hold Shift to paint, and press T to tap. While the tree has the focus, + and - zoom, and the arrows move the view.
 - **Choose a bird** in the notebook to see only the moths that it would notice.
@@ -51,7 +52,11 @@ It's written in Stet, and needs a browser with WebGPU.
 
 **A painting isn't lost by accident** (app.stet, stage.stet).
 - Proved: starting over takes a yes, and so does the bucket once the page has noted any brushwork.
-- Only tested: that brushwork is noted, and that a painting comes back after a reload. It's saved 0.3 seconds after the brush stops.
+- Only tested: that brushwork is noted, and that a painting comes back after a reload. It's saved 0.3 seconds after the brush stops, and at once after an Undo.
+
+**Undo puts the paint back exactly, and changes nothing else** (painter.stet, stage.stet).
+- Proved: the trunk is kept as it was before each coat and each new gesture, and the newest 20 are never dropped. Undo brings back every patch of the newest, and whether that had brushwork. Neither painting nor undoing changes a moth, a bird, a count or the hour, or ends a pause.
+- Only tested: that a drag or a hold of Shift is one gesture, the button and its keys, that a drag in progress ends, and that the picture, the saved painting and the bucket all follow an Undo.
 
 The claims share a few helpers with the code, so a slip in one wouldn't break a proof. These are tested instead: which patch is under a place (for all 43,200 spots), the exact sum that makes a contrast, and the hours of the day. It isn't proved that the page never panics: a few indexes and sums are checked at run time.
 
@@ -69,6 +74,8 @@ Nothing about the picture is proved. site/src/app.tests looks in it for the pain
 - The keys paint level and upright strokes, so slanting stripes take a pointer or the bucket.
 - The chart ends at "Last dusk", so it leaves out today's catches. That end has no label until there has been a dusk.
 - Taps on about one place, less than half a second apart, are one tap. A tap also ends a pause.
+- A drag that never touches the trunk leaves nothing to take back. Any other counts, even soot on soot.
+- If a coat, an Undo or another gesture comes in the middle of a hold of Shift, what the keys paint afterward is taken back separately. Holding Ctrl+Z down undoes once, since there's no redo.
 - A tab keeps its painting until it's closed. A reload brings that back, on day 1, with new moths and birds. The bucket and Start over ask before they wipe out brushwork.
 
 ## The code

@@ -21,11 +21,12 @@ claim before stage.send(command) {
 var is_notebook_open = false
 
 view Page() {
-  <main class="dark" on.keydown={controls.press(event)}>
+  <main class="dark" on.keydown={controls.press(event)} on.keyup={easel.follow_shift(event)}>
     <Caption/>
     <Easel/>
     <div class="tools">
       <paint_box.Paints/>
+      <IconButton label="Undo" icon={icons.undo_2} disabled={not stage.can_undo} on.click={easel.undo()}/>
       <paint_box.Brushes/>
       <controls.Controls/>
       <IconButton

@@ -55,6 +55,12 @@ pub fn tap(tab: BrowserTab, place: Vec2) {
   tab.pointer_up()
 }
 
+// How much there is of each paint, once the painting has had time to be saved.
+pub fn shares(tab: BrowserTab) -> List<Text> {
+  wait(600ms)
+  tab.texts(css(".kinds td:nth-child(2)"))
+}
+
 // The page always opens on the same world, so a twin of it can say where things should be.
 pub fn twin_after(seconds: Int, seed: Int = 1) -> World {
   var twin = World(seed)

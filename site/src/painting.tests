@@ -1,15 +1,10 @@
 // Making a painting, and keeping it. The notebook says how much there is of each paint.
 import shading { vec2 }
 import test_tabs { BrowserTab, css, wait }
-import ./looking { open_page, point, tap }
+import ./looking { open_page, point, shares, tap }
 import ./rules/camouflage { Pattern }
 
 with test_tabs
-
-fn shares(tab: BrowserTab) -> List<Text> {
-  wait(600ms)
-  tab.texts(css(".kinds td:nth-child(2)"))
-}
 
 // Paints a band of chalk, and returns the shares with it.
 fn paint_band(tab: BrowserTab) -> List<Text> {

@@ -32,6 +32,10 @@ pub type World {
   // Every moth that has been eaten is one bird's catch.
   claim @birds.sum(bird => bird.caught) == @colony.eaten.sum()
 
+pub spec fn only_paint_changed(was: World, now: World) -> Bool {
+  identical(now, World { ..was, bark: now.bark })
+}
+
 pub fn World.new(seed: Int, painting: Painting? = none) -> World {
   var rng = random.new(seed)
   wall = if painting is some(saved) { Bark.wearing(saved) } else { mural.painted() }

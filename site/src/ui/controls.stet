@@ -9,7 +9,7 @@ import ./icon_button { IconButton }
 import ./paint_box
 import ./stage
 
-type Action = choose(Pattern?) | move(Way, is_painting: Bool) | tap | pause | hurry | help
+type Action = choose(Pattern?) | move(Way, is_painting: Bool) | tap | undo | pause | hurry | help
 
 const commands: List<Command<Action>> = Pattern.all.map(pattern => Command {
   id: Action.choose(pattern),
@@ -29,6 +29,7 @@ const commands: List<Command<Action>> = Pattern.all.map(pattern => Command {
   })
   + [
     Command { id: Action.tap, label: "Tap", keys: "t" },
+    Command { id: Action.undo, label: "Undo", keys: "mod+z" },
     Command { id: Action.pause, label: "Pause", keys: "p" },
     Command { id: Action.hurry, label: "Fast forward", keys: "f" },
     Command { id: Action.help, label: "Help", keys: "?" },
@@ -38,11 +39,13 @@ var listener = shortcuts.Listener()
 var is_help_open = false
 
 pub fn press(event: KeyEvent) {
+  easel.follow_shift(event)
   match @listener.press(event, commands) else return {
     :move(way, is_painting) => easel.move_cross(way, is_painting)
     _ if event.repeat => {}
     :choose(paint) => paint_box.choose(paint)
     :tap => easel.tap_at_cross(event.time_stamp)
+    :undo => easel.undo()
     :pause => stage.toggle(:paused)
     :hurry => stage.toggle(:fast)
     :help => @is_help_open = true

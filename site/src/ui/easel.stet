@@ -20,6 +20,10 @@ var pointers = gestures.Pointers.new()
 var in_hand: Brush? = none
 var flurry: Flurry? = none
 
+// These number the drags and the holds of Shift, so that Undo can tell one from the next.
+var drags = 0
+var holds = 0
+
 // It appears in the middle when a key moves it, and goes when a pointer is pressed.
 var cross: Aim? = none
 
@@ -27,6 +31,7 @@ var cross: Aim? = none
 fn press(event: PointerEvent) {
   @pointers.press(event)
   (@in_hand, @cross) = (none, none)
+  @drags += 1
   if @pointers.count() == 1 and event.button == 0 and paint_box.paint is some(pattern) {
     tip = stage.in_view.place_at(event.x, event.y)
     @in_hand = Brush { pattern, width: paint_box.width, tip }
@@ -37,7 +42,7 @@ fn drag(event: PointerEvent) {
   motion = @pointers.move(event) else return
   var held = @in_hand else return stage.move_view(motion)
   stroke = held.pull(stage.in_view.place_at(event.x, event.y)) else return
-  stage.send(:paint(stroke))
+  stage.send(:paint(stroke, :drag(@drags)))
   @in_hand = held
 }
 
@@ -68,8 +73,21 @@ pub fn move_cross(way: Way, is_painting: Bool) {
   @cross = to
   if is_painting and to != from and paint_box.paint is some(pattern) {
     var held = Brush { pattern, width: paint_box.width, tip: from.place(shown) }
-    if held.pull(to.place(shown)) is some(stroke) { stage.send(:paint(stroke)) }
+    if held.pull(to.place(shown)) is some(stroke) { stage.send(:paint(stroke, :hold(@holds))) }
   }
+}
+
+// Hears each key go down and come up, since either may happen while the page hasn't the focus.
+pub fn follow_shift(event: KeyEvent) {
+  if event.key == "Shift" and not event.repeat { @holds += 1 }
+}
+
+// It forgets the pointer too, or the rest of its drag would move the view.
+pub fn undo() {
+  if not stage.can_undo { return }
+
+  if @in_hand is not none { (@in_hand, @pointers) = (none, gestures.Pointers.new()) }
+  stage.send(:undo)
 }
 
 fn zoom_by(scale: F64) {

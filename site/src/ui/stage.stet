@@ -10,7 +10,8 @@ import ../picture/scene { Scene }
 import ../rules/bark { Painting, Stroke }
 import ../rules/bird { Species }
 import ../rules/camouflage { Pattern }
-import ../rules/world { World }
+import ../rules/painter { Gesture, Painter }
+import ../rules/world { World, only_paint_changed }
 import ./report { Report }
 import ./viewport { Viewport }
 
@@ -19,7 +20,7 @@ const report_gap_ms = 190.0
 const save_delay_ms = 300.0
 
 // A tap's x and y are in pixels, and say where to show its count.
-pub type Command = tap(place: Vec2, x: F64, y: F64) | paint(Stroke) | coat(Pattern)
+pub type Command = tap(place: Vec2, x: F64, y: F64) | paint(Stroke, Gesture) | coat(Pattern) | undo
 
 pub data Finding { moths: Int, x: F64, y: F64 }
 
@@ -42,6 +43,7 @@ live saved = storage.slot<Painting?>("painting", none, area: :tab)
 // Whether the trunk may have brushwork of the visitor's own.
 pub var has_painted = @saved.value is not none
 
+pub var can_undo = false
 pub var finding: Finding? = none
 var was_gpu_lost = false
 var seed = 1
@@ -50,10 +52,13 @@ var commands: List<Command> = []
 
 pub fn mount(canvas: HTMLCanvasElement) { @screen = canvas }
 
+// A command waits for the next frame. Until then, the page assumes that it'll leave something to
+// take back, and that an Undo will bring back brushwork.
 pub fn send(command: Command) {
   match command {
-    :paint(_) => @has_painted = true
-    :coat(_) => @has_painted = false
+    :paint(_, _) => (@has_painted, @can_undo) = (true, true)
+    :coat(_) => (@has_painted, @can_undo) = (false, true)
+    :undo => @has_painted = true
     :tap(_, _, _) => {}
   }
 
@@ -69,7 +74,8 @@ pub fn toggle_eyes(species: Species) {
 }
 
 pub fn start_over() {
-  (@seed, @pace, @in_view.zoom, @has_painted) = (@seed + 1, :normal, none, false)
+  (@seed, @pace, @in_view.zoom) = (@seed + 1, :normal, none)
+  (@has_painted, @can_undo) = (false, false)
   @saved.set(none)
 }
 
@@ -100,16 +106,21 @@ task play {
 
   measure(canvas)
   var world = World(@seed, painting: @saved.value), scene: Scene? = none
-  var save_due: F64? = none
+  var painter = Painter(@saved.value is not none), save_due: F64? = none
   var last_frame = await Window.next_frame(), unspent = step_seconds / 4.0, report_due = 0.0
   loop {
     now = await Window.next_frame()
     measure(canvas)
     strokes = world.bark.strokes
-    for command in replace(edit @commands, []) { obey(command, edit world) }
+    sent = replace(edit @commands, [])
+    for command in sent { obey(command, edit world, edit painter) }
+    (@has_painted, @can_undo) = (painter.has_brushwork, painter.can_undo())
 
-    // Saving is too slow for every frame, so it waits for the brush to stop.
-    if world.bark.strokes != strokes { save_due = now + save_delay_ms }
+    // Saving is too slow for every frame, so it waits for the brush to stop. An Undo stops it.
+    if world.bark.strokes != strokes {
+      save_due = if sent.last() is some(:undo) { now } else { now + save_delay_ms }
+    }
+
     if save_due is some(due) and now >= due {
       @saved.set(world.bark.painting())
       save_due = none
@@ -137,7 +148,7 @@ task play {
   }
 }
 
-fn obey(command: Command, edit world: World) {
+fn obey(command: Command, edit world: World, edit painter: Painter) {
   // A tap is made where it was asked for, and the count that's announced is the world's own.
   claim before World.tap(_, at) { command is :tap(place, _, _) and identical(at, place) }
   claim before announce(found) { last World.tap returned count and found.moths == count }
@@ -146,13 +157,19 @@ fn obey(command: Command, edit world: World) {
   claim World.tap.calls.size == Int(command is :tap(_, _, _))
   claim announce.calls.size == World.tap.calls.size
 
+  // Painting and undoing change no moth, bird, count or hour, and don't end a pause.
+  claim if command is not :tap(_, _, _) {
+    only_paint_changed(old world, world) and @pace == old @pace
+  }
+
   match command {
     :tap(place, x, y) => {
       if @pace == :paused { @pace = :normal }
       announce(Finding { moths: world.tap(place), x, y })
     }
-    :paint(stroke) => world.bark.paint(stroke)
-    :coat(pattern) => world.bark.coat(pattern)
+    :paint(stroke, gesture) => painter.paint(edit world.bark, stroke, gesture)
+    :coat(pattern) => painter.coat(edit world.bark, pattern)
+    :undo => painter.undo(edit world.bark)
   }
 }
 
