@@ -76,3 +76,15 @@ test "Show all shows both sides, the top and the foot, and a drag and a tap land
   hiding = twin_after(0).colony.moths.count(moth => moth.rests_within(vec2(60, 450), 130))
   expect hiding > 50 and tab.texts(css(".found")) == ["{hiding} moths!"]
 }
+
+// The middle of a button, from the top of the window.
+fn level_of(tab: BrowserTab, label: Str) -> F64 {
+  box = tab.bounding_box(label)
+  (box.y + box.height / 2.0).round()
+}
+
+test "the Notebook button is on the second row of tools" {
+  set_time_limit(120s)
+  tab = open_phone()
+  expect level_of(tab, "Notebook") == level_of(tab, "Thin brush")
+}
