@@ -88,3 +88,20 @@ test "the Notebook button is on the second row of tools" {
   tab = open_phone()
   expect level_of(tab, "Notebook") == level_of(tab, "Thin brush")
 }
+
+test "in any narrow window, the tools fit in two rows, and none is cut off or too small" {
+  set_time_limit(240s)
+  tab = open_phone()
+  for width in [320, 344, 360, 375, 390, 412, 430, 450, 480, 540, 600, 700, 768, 820, 860, 896] {
+    tab.resize(width, 780)
+    tools = ["Wash", "Move", "Undo", "Thin brush", "Pause", "Help", "Notebook"]
+    levels = tools.map(label => level_of(tab, label))
+    expect levels.all(level => level == levels.first() or level == levels.last())
+    expect level_of(tab, "Notebook") == level_of(tab, "Help")
+    for label in tools {
+      box = tab.bounding_box(label)
+      expect box.x >= 0.0 and box.x + box.width <= F64(width)
+      expect box.width >= 30.0 and box.height >= 44.0
+    }
+  }
+}
