@@ -25,16 +25,20 @@ view Page() {
     <Caption/>
     <Easel/>
     <div class="tools">
-      <paint_box.Paints/>
-      <IconButton label="Undo" icon={icons.undo_2} disabled={not stage.can_undo} on.click={easel.undo()}/>
-      <paint_box.Brushes/>
-      <controls.Controls/>
-      <IconButton
-        class="open-notebook"
-        label="Notebook"
-        icon={icons.notebook_text}
-        on.click={@is_notebook_open = true}
-      />
+      <div class="shelf">
+        <paint_box.Paints/>
+        <IconButton label="Undo" icon={icons.undo_2} disabled={not stage.can_undo} on.click={easel.undo()}/>
+      </div>
+      <div class="shelf">
+        <paint_box.Brushes/>
+        <controls.Controls/>
+        <IconButton
+          class="open-notebook"
+          label="Notebook"
+          icon={icons.notebook_text}
+          on.click={@is_notebook_open = true}
+        />
+      </div>
     </div>
     <aside><Notebook/></aside>
     if @is_notebook_open {
