@@ -55,8 +55,8 @@ It's written in Stet, and needs a browser with WebGPU.
 - Only tested: that brushwork is noted, and that a painting comes back after a reload. It's saved 0.3 seconds after the brush stops, and at once after an Undo.
 
 **Undo puts the paint back exactly, and changes nothing else** (painter.stet, stage.stet).
-- Proved: the trunk is kept as it was before each coat and each new gesture, and the newest 20 are never dropped. Undo brings back every patch of the newest, and whether that had brushwork. Neither painting nor undoing changes a moth, a bird, a count or the hour, or ends a pause.
-- Only tested: that a drag or a hold of Shift is one gesture, the button and its keys, that a drag in progress ends, and that the picture, the saved painting and the bucket all follow an Undo.
+- Proved: the trunk is kept as it was before each coat and each new gesture that touches it, and the newest 20 are never dropped. Undo brings back every patch of the newest, and whether that had brushwork. Neither painting nor undoing changes a moth, a bird, a count or the hour, or ends a pause.
+- Only tested: that a drag or a hold of Shift is one gesture, which strokes touch the trunk, the button and its keys, that a drag in progress ends, and that the picture, the saved painting and the bucket all follow an Undo.
 
 The claims share a few helpers with the code, so a slip in one wouldn't break a proof. These are tested instead: which patch is under a place (for all 43,200 spots), the exact sum that makes a contrast, and the hours of the day. It isn't proved that the page never panics: a few indexes and sums are checked at run time.
 

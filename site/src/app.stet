@@ -27,7 +27,12 @@ view Page() {
     <div class="tools">
       <div class="shelf">
         <paint_box.Paints/>
-        <IconButton label="Undo" icon={icons.undo_2} disabled={not stage.can_undo} on.click={easel.undo()}/>
+        <IconButton
+          label="Undo"
+          icon={icons.undo_2}
+          disabled={not stage.can_undo}
+          on.click={easel.undo()}
+        />
       </div>
       <div class="shelf">
         <paint_box.Brushes/>

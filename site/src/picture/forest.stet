@@ -19,7 +19,8 @@ pub fn color_at(at: Vec2, light: Light, blur: F32) -> Rgb {
     color = color.mix(leaves, inside(distance_to_leaves(at, nearness, light.time), softness))
   }
 
-  color * leaf_shade(at, light.time, blur) + rgb(1, 1.2, 0.25) * fireflies(at, light.time) * light.hour.night.powi(2)
+  color * leaf_shade(at, light.time, blur)
+    + rgb(1, 1.2, 0.25) * fireflies(at, light.time) * light.hour.night.powi(2)
 }
 
 // Above the trunk and below it, each bank of leaves is darker than the last.

@@ -157,6 +157,11 @@ fn obey(command: Command, edit world: World, edit painter: Painter) {
   claim World.tap.calls.size == Int(command is :tap(_, _, _))
   claim announce.calls.size == World.tap.calls.size
 
+  // All paint goes through the painter, so that it can be taken back, and no Undo is dropped.
+  claim Painter.paint.calls.size == Int(command is :paint(_, _))
+  claim Painter.coat.calls.size == Int(command is :coat(_))
+  claim Painter.undo.calls.size == Int(command is :undo)
+
   // Painting and undoing change no moth, bird, count or hour, and don't end a pause.
   claim if command is not :tap(_, _, _) {
     only_paint_changed(old world, world) and @pace == old @pace
