@@ -142,7 +142,11 @@ pub fn Colony.wake(edit self, edit rng: Rng) {
     if moth.is_resting() { moth.wakes_in is some(left) and left <= 5 }
   }
 
-  for edit moth in @moths { moth.wake_after(F32(rng.float()) * waking_seconds) }
+  for edit moth in @moths {
+    seconds = F32(rng.float()) * waking_seconds
+    prove seconds <= waking_seconds  // Without this, the search for a proof is slow and unsteady.
+    moth.wake_after(seconds)
+  }
 }
 
 pub fn Colony.step(edit self, bark: Bark, seconds: F32, edit rng: Rng) {
