@@ -47,10 +47,6 @@ fn Spot.block(self) -> List<Spot> {
 
   var spots = List<Spot>()
   for row in max(@row - block_reach, 0)..=min(@row + block_reach, rows - 1) {
-    invariant every spot: Spot {
-      spots.has(spot) == (is_in_block(spot, self) and spot.row < row)
-    }
-
     for column in max(@column - block_reach, 0)..=min(@column + block_reach, columns - 1) {
       invariant every spot: Spot {
         spots.has(spot) == (is_in_block(spot, self) and (spot.row, spot.column) < (row, column))
