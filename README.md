@@ -2,13 +2,14 @@
 
 2,400 moths hide on a broad trunk, and six birds hunt them. At dusk each moth lands on five spots, goes back to the one that hides it best, and turns to lie along the grain. At dawn the birds set out, each thinking of the pattern that it caught last. The survivors' young replace the eaten, so the colony slowly comes to match whatever you paint. A day lasts 72 seconds.
 
-- **Tap** to startle the moths, and learn how many were there. One is ringed, and so is each spot that it tries: green for a good match, and red for a bad one.
+- **Tap** to startle the moths, and learn how many were there. One is ringed, and so is each spot that it tries: green for a good match, and red for a bad one. Each of those rings has a tick below a contrast of 14, a cross from 48, and a dash between.
 - **Drag** to paint stripes, lichen, soot, chalk or clay, or to wash them off. Stripes follow your hand, and the bucket coats the whole trunk.
 - **Undo,** or Ctrl+Z or Cmd+Z, takes back the last thing that you painted.
 - **Scroll or pinch** to look closely. The trunk fills the window's height at first, and Zoom out and Show all reach the whole of it, in a window of any shape.
 - **With only a keyboard,** aim with W, A, S and D, hold Shift to paint, and press T to tap. While the tree has the focus, + and - zoom, and the arrows move the view.
 - **Choose a bird** in the notebook to see only the moths that it would notice.
 - **Fast forward** through a week on a sooty trunk, and watch the chart.
+- **Set up a field trial** in the notebook, to test a guess about which of two moths is safer on your painting.
 
 It's written in Stet, and needs a browser with WebGPU.
 
@@ -21,6 +22,13 @@ It's written in Stet, and needs a browser with WebGPU.
 1. **Birds see the whole moth.** Its contrast is the average, rounded down, of its contrast against each patch in its *block*: the 5 by 5 patches centered on it, less any that are off the trunk. Moths, birds, the rings on sampled spots and the view through a bird's eyes all use this one measure. Knots, furrows, shadows and other moths don't count.
 2. **Moths may rest on top of each other,** and a bird may take either one.
 3. **A painting ends with its tab, and has an Undo.** That takes back one whole drag, one coat, or all that the keys painted during one hold of Shift. It goes back through the last 20, newest first, and there's no redo. It works during a pause, and ends any stroke in progress. A reload shows the painting as Undo left it, and the bucket asks before covering brushwork that Undo brought back. After a reload or Start over, there's nothing to take back.
+
+## Field trials
+
+- **Setting up.** Choose two different patterns, 50 to 1,200 of each in steps of 50, a luck number from 1 to 99, and a guess. It opens on 300 soot, 300 chalk and luck 1, and later on the last choices, but always needs a fresh guess.
+- **The trial.** The colony is put aside. Only the chosen moths fly up at a dusk, six new birds hunt from dawn, no young hatch, and it ends at the next dusk. It starts at normal speed. The painting is locked, and a drag moves the view. A tap that startles any moth disturbs it. Stop or a reload ends it, and records nothing.
+- **The result** gives each pattern's released, eaten and surviving moths, and the percent that survived, to the nearest, with halves going up. Percents that differ by 10 or more name the safer pattern, and any others are too close to call. A disturbed trial has no verdict. Try again takes the next luck number, and 1 after 99. The colony comes back as it was, at the speed that it had.
+- **The notebook** keeps the last six results, newest first, each with a picture of its painting. They outlast a reload in that tab. Start over ends any trial, and clears them.
 
 ## Its rules
 
