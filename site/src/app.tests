@@ -1,6 +1,7 @@
 import shading { direction, vec2 }
 import test_tabs { css, open_blank_tab, open_tab, wait }
 import ./looking { color_of, draw, open_page, open_world, point, run_unseen, tap, twin_after }
+import ./picture/marks
 import ./rules/branches
 import ./rules/camouflage { Pattern }
 import ./rules/mural
@@ -211,6 +212,14 @@ test "at dusk moths fly, and the spots that one of them has tried are ringed by 
   for k, sample in followed.search.samples {
     ring = color_of(tab, sample.spot.center() + vec2(0, 17))
     expect if matches[k] { ring.g > ring.r + 60 } else { ring.r > ring.g + 60 }
+  }
+
+  // A cross is pale in its middle, where a tick leaves the badge black.
+  badges = marks.badges(twin).filter(badge => badge.sign != :dash)
+  expect badges.any(badge => badge.sign == :tick) and badges.any(badge => badge.sign == :cross)
+  for badge in badges {
+    expect (color_of(tab, badge.at + vec2(-3, -3)).b > 128) == (badge.sign == :cross)
+    expect color_of(tab, badge.at + vec2(3, -2)).b > 128
   }
 
   // Nothing on the trunk is bright blue but the hindwings of soot moths, which show only in flight.

@@ -1,14 +1,18 @@
 // The rings that are drawn over the trunk, to point things out.
 import gpu
 import graphics { RenderPass }
-import shading { Quad, Rgb, Vec2, black, rgb, smoothstep, transparent }
-import ../rules/world { World, tap_radius }
-import ./shapes { circle, inside, over }
+import shading { Quad, Rgb, Rgba, Vec2, black, direction, rgb, smoothstep, transparent, vec2 }
+import ../rules/bark
+import ../rules/moth { Moth }
+import ../rules/search { Sample }
+import ../rules/world { Spotlight, World, tap_radius }
+import ./shapes { circle, inside, over, taper }
 
 const cream: Rgb = rgb(1, 0.95, 0.8)
 const good_match: Rgb = rgb(0.1, 1, 0.35)
 const bad_match: Rgb = rgb(1, 0.08, 0.25)
 const dot_spacing: F32 = 14.0
+const badge_radius: F32 = 15.0
 
 pub data Ring { at: Vec2, radius: F32, color: Rgb = cream, width: F32 = 3.0, opacity: F32 = 1.0 }
 
@@ -50,8 +54,7 @@ pub fn search(world: World) -> List<Ring> {
   for k, sample in samples {
     at = sample.spot.center()
     rings.append(dotted_line(at, samples.get(k + 1)?.spot.center() else moth.body.at))
-    exposure = smoothstep(6, 50, F32(sample.contrast_with(moth.wings())))
-    rings.push(Ring { at, radius: 17, width: 7, color: good_match.mix(bad_match, exposure) })
+    rings.push(Ring { at, radius: 17, width: 7, color: color_of(sample, moth) })
   }
 
   if moth.search.best() is some(best) {
@@ -59,8 +62,14 @@ pub fn search(world: World) -> List<Ring> {
   }
 
   rings.push(Ring { at: moth.body.at, radius: 27, width: 5 })
-  rings.map(ring => Ring { ..ring, opacity: smoothstep(0, 1, F32(spotlight.until - world.time)) })
+  rings.map(ring => Ring { ..ring, opacity: fading(spotlight, world.time) })
 }
+
+fn color_of(sample: Sample, moth: Moth) -> Rgb {
+  good_match.mix(bad_match, smoothstep(6, 50, F32(sample.contrast_with(moth.wings()))))
+}
+
+fn fading(spotlight: Spotlight, time: F64) -> F32 { smoothstep(0, 1, F32(spotlight.until - time)) }
 
 // The dots stop short of the rings at each end.
 fn dotted_line(from: Vec2, to: Vec2) -> List<Ring> {
@@ -70,4 +79,67 @@ fn dotted_line(from: Vec2, to: Vec2) -> List<Ring> {
     radius: 0,
     width: 6,
   })
+}
+
+// Tells a good spot from a bad one, for someone who can't tell green from red.
+pub type Sign = tick | dash | cross
+
+fn Sign.of(contrast: Int) -> Sign {
+  if contrast < 14 { :tick } else if contrast < 48 { :dash } else { :cross }
+}
+
+// The distance to its outline, from a place that's measured from its middle.
+fn Sign.distance(self, at: Vec2) -> F32 {
+  match self {
+    :tick => min(pen(at, vec2(-7, 1), vec2(-2, 6)), pen(at, vec2(-2, 6), vec2(6, -6)))
+    :dash => pen(at, vec2(-7, 0), vec2(7, 0))
+    :cross => pen(at.abs(), vec2(0, 0), vec2(5.5, 5.5))
+  }
+}
+
+fn pen(at: Vec2, from: Vec2, to: Vec2) -> F32 { taper(at, from, to, 2, 2) }
+
+pub data Badge { at: Vec2, sign: Sign, color: Rgb, opacity: F32 }
+
+// A badge sits on the edge of each sampled spot's ring, where it won't hide the moth.
+pub fn badges(world: World) -> List<Badge> {
+  spotlight = world.spotlight else return []
+  moth = world.colony.find(spotlight.id) else return []
+  var placed = List<Badge>()
+  for sample in moth.search.samples {
+    placed.push(Badge {
+      at: room_beside(sample.spot.center(), placed),
+      sign: Sign.of(sample.contrast_with(moth.wings())),
+      color: color_of(sample, moth),
+      opacity: fading(spotlight, world.time),
+    })
+  }
+
+  placed
+}
+
+// The side toward the trunk's middle is best, as the window's edge won't cut that off. But spots
+// can be close together, so a badge moves round its ring until it's clear of the others.
+fn room_beside(ring: Vec2, others: [Badge]) -> Vec2 {
+  inward = (bark.size / 2 - ring).normalize_or_zero() * 30
+  turns: [F32; 6] = [0, 1.05, -1.05, 2.1, -2.1, 3.15]
+  places = turns.map(turn => ring + inward.rotate(direction(turn)))
+  places.first_where(place => others.all(other => (other.at - place).length() > 24)) else places[0]
+}
+
+// The color is premultiplied.
+fn Badge.color_at(self, place: Vec2, blur: F32) -> Rgba {
+  edge = circle(place, @at, badge_radius)
+  disk = over(transparent, black, inside(edge, blur))
+  rimmed = over(disk, @color, inside((edge + 2).abs() - 1, blur))
+  over(rimmed, cream, inside(@sign.distance(place - @at), blur)) * @opacity
+}
+
+pub fn draw_badges(edit pass: RenderPass, shown: List<Badge>, blur: F32) {
+  pass.draw_quads(
+    gpu.Buffer.of(shown),
+    :premultiplied,
+    badge => Quad.square(badge.at, badge_radius + 4),
+    (pixel, badge) => badge.color_at(pixel.position_2d(), blur),
+  )
 }

@@ -51,6 +51,7 @@ pub fn Scene.draw(
 
     moths.draw(edit pass, figures(world, moth => not moth.is_resting()), light, blur)
     marks.draw(edit pass, marks.ripples(world) + marks.search(world), blur)
+    marks.draw_badges(edit pass, marks.badges(world), blur)
     birds.draw(edit pass, world.birds, light, blur)
     thoughts.draw(edit pass, world.birds, light.time, blur)
   })

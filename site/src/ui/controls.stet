@@ -92,7 +92,8 @@ view Help() {
       "Tap the tree to startle the moths. Drag to paint it, and scroll or pinch to look closely."
     </p>
     <p>
-      "Follow the ringed moth. A spot that it tries turns green if it hides it well, or red if not."
+      "Follow the ringed moth. A spot that it tries gets a green tick if it hides it well, "
+      "a red cross if it hides it badly, and a dash if it's in between."
     </p>
     <p>"A bird is quickest to see the pattern that it caught last, so rare moths often slip by."</p>
     <p>
