@@ -1,5 +1,7 @@
 import random
-import ../rules/bark
+import ../rules/bark { Bark }
+import ../rules/camouflage { Pattern }
+import ../rules/trial { Trial, plan_of }
 import ../rules/walls { scribble, visible_contrast }
 
 test "a sampled spot's ring is colored by how its whole block would hide the moth" {
@@ -19,33 +21,45 @@ test "a sampled spot's ring is colored by how its whole block would hide the mot
   expect search(world).filter(ring => ring.radius == 17).map(ring => ring.color) == colors
 }
 
-// Follows one moth after another, until it has seen the badge for each contrast that's wanted.
-fn signs_seen(edit world: World, wanted: [Int]) -> List<Sign?> {
-  var seen = Map<Int, Sign>()
-  for _ in 0..40_000 {
-    if wanted.all(contrast => seen.has(contrast)) { break }
-
-    if world.spotlight is none { _ = world.tap(bark.size / 2) }
-    world.step(1.0 / 30.0)
-    moth = world.colony.find(world.spotlight?.id else continue) else continue
-    shown = badges(world)
-    for k, badge in shown {
-      expect shown[..k].all(other => (other.at - badge.at).length() > 24)
-      spot = moth.search.samples[k].spot
-      turned = moth.wings().lined_up_with(world.bark.look_at(spot))
-      expect (badge.at - spot.center()).length() < 31
-      seen[visible_contrast(turned, world.bark, spot)] = badge.sign
-    }
+// Notes the sign on each of the followed moth's spots, under the contrast that a slow model gives.
+fn note_signs(world: World, edit seen: Map<Int, Sign>) {
+  moth = world.colony.find(world.spotlight?.id else return) else return
+  shown = badges(world)
+  for k, sample in moth.search.samples {
+    turned = moth.wings().lined_up_with(world.bark.look_at(sample.spot))
+    expect (shown[k].at - sample.spot.center()).length() < 31
+    expect shown[..k].all(other => (other.at - shown[k].at).length() > 24)
+    seen[visible_contrast(turned, world.bark, sample.spot)] = shown[k].sign
   }
-
-  wanted.map(contrast => seen.get(contrast))
 }
+
+const borderline: [Int; 4] = [13, 14, 47, 48]
 
 test "contrasts of 13, 14, 47 and 48 get a tick, a dash, a dash and a cross" {
   set_time_limit(120s)
-  var world = World(1), rng = random.new(1)
+  var world = World(1), rng = random.new(1), seen = Map<Int, Sign>()
   scribble(edit world.bark, edit rng)
-  expect signs_seen(edit world, [13, 14, 47, 48]) == [Sign.tick, :dash, :dash, :cross]
+  while not borderline.all(contrast => seen.has(contrast)) {
+    if world.spotlight is none { _ = world.tap(bark.size / 2) }
+    world.step(1.0 / 30.0)
+    note_signs(world, edit seen)
+  }
+
+  expect borderline.filter_map(contrast => seen.get(contrast)) == [Sign.tick, :dash, :dash, :cross]
+}
+
+test "they get the same signs in a trial" {
+  set_time_limit(120s)
+  var wall = Bark.bare(), rng = random.new(1), seen = Map<Int, Sign>()
+  while not borderline.all(contrast => seen.has(contrast)) {
+    scribble(edit wall, edit rng)
+    pair = rng.sample(Pattern.all, 2)
+    var trial = Trial(wall, plan_of((pair[0], 50), (pair[1], 50), rng.between(1, 99)))
+    while trial.world.time < 62.0 { trial.step() }
+    note_signs(trial.world, edit seen)
+  }
+
+  expect borderline.filter_map(contrast => seen.get(contrast)) == [Sign.tick, :dash, :dash, :cross]
 }
 
 test "each sign is drawn pale on black, and has a shape of its own" {

@@ -1,6 +1,6 @@
 // Where moths come from. The young take after the survivors, so the colony follows the paint.
 import random { Rng }
-import shading { vec2 }
+import shading { Vec2, vec2 }
 import ./bark { Bark, Spot }
 import ./camouflage { Look, Pattern, max_shade }
 import ./colony { Colony }
@@ -10,6 +10,9 @@ pub const colony_size = 2400
 
 // One egg in this many hatches with a pattern at random, so a lost pattern can come back.
 const odds_of_surprise = 16
+
+// How much lighter or darker than its parent a moth can be.
+const shade_drift = 7
 
 // The first moths take after the bark that they're put on.
 pub fn found_colony(wall: Bark, edit rng: Rng) -> Colony {
@@ -32,15 +35,34 @@ pub fn hatch(edit colony: Colony, edit rng: Rng) {
   parents = colony.moths.map(moth => (moth.wings(), moth.home))
   while colony.moths.size < colony_size {
     (wings, home) = rng.choice(parents) else (Look { pattern: :bark }, Spot.anywhere(edit rng))
-    ground = vec2(home.center().x, bark.size.y + F32(rng.between(40, 400)))
+    ground = ground_below(home, edit rng)
     colony.release(Moth(colony.next_id(), inherit(wings, edit rng), ground, home))
   }
+}
+
+// A field trial's moths fly up as the young do, but toward any spot. `counts` has one for each
+// Pattern. They're shuffled, since the first to be released is the likeliest to be followed.
+pub fn release_for_trial(counts: [Int], edit rng: Rng) -> Colony {
+  var patterns = List<Pattern>(), colony = Colony()
+  for pattern in Pattern.all { patterns.grow_by(counts[Int(pattern)], pattern) }
+  rng.shuffle(edit patterns)
+  for pattern in patterns {
+    home = Spot.anywhere(edit rng)
+    wings = Look { pattern, shade: rng.between(-shade_drift, shade_drift) }
+    colony.release(Moth(colony.next_id(), wings, ground_below(home, edit rng), home))
+  }
+
+  colony
+}
+
+fn ground_below(home: Spot, edit rng: Rng) -> Vec2 {
+  vec2(home.center().x, bark.size.y + F32(rng.between(40, 400)))
 }
 
 fn inherit(parent: Look, edit rng: Rng) -> Look {
   is_surprise = rng.below(odds_of_surprise) == 0
   Look {
     pattern: if is_surprise { Pattern.all[rng.below(Pattern.all.size)] } else { parent.pattern },
-    shade: (parent.shade + rng.between(-7, 7)).clamp(-max_shade, max_shade),
+    shade: (parent.shade + rng.between(-shade_drift, shade_drift)).clamp(-max_shade, max_shade),
   }
 }

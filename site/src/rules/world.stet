@@ -9,6 +9,7 @@ import ./day
 import ./moth { is_perched_within }
 import ./mural
 
+pub const step_seconds = 1.0 / 60.0
 pub const days_remembered = 20
 pub const tap_radius: F32 = 130.0
 const spotlight_linger = 4.0
@@ -18,7 +19,8 @@ pub data Tap { at: Vec2, time: F64 }
 // One moth is singled out so that its search can be watched, `until` a little after it settles.
 pub data Spotlight { id: Int, until: F64 }
 
-// `history` has the census that was taken at the start, and then one from each dusk.
+// `history` has the census that was taken at the start, and then one from each dusk. A field
+// trial's has none.
 pub type World {
   pub bark: Bark,
   pub readonly colony: Colony,
@@ -42,6 +44,14 @@ pub fn World.new(seed: Int, painting: Painting? = none) -> World {
   colony = breeding.found_colony(wall, edit rng)
   birds = Species.all.map(species => Bird(species))
   World { bark: wall, history: [colony.census()], colony, birds, rng }
+}
+
+// Dusk has just fallen on these moths, so no young hatch until the next. The birds are new.
+pub fn World.at_dusk(take wall: Bark, take colony: Colony, take rng: Rng) -> World {
+  proved require colony.eaten.sum() == 0
+
+  birds = Species.all.map(species => Bird(species))
+  World { bark: wall, history: [], colony, birds, time: day.Phase.dusk.begins, rng }
 }
 
 // Startles the moths around a place, and returns how many there were.

@@ -11,11 +11,10 @@ import ../rules/bark { Painting, Stroke }
 import ../rules/bird { Species }
 import ../rules/camouflage { Pattern }
 import ../rules/painter { Gesture, Painter }
-import ../rules/world { World, only_paint_changed }
+import ../rules/world { World, only_paint_changed, step_seconds }
 import ./report { Report }
 import ./viewport { Viewport }
 
-const step_seconds = 1.0 / 60.0
 const report_gap_ms = 190.0
 const save_delay_ms = 300.0
 
