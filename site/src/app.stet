@@ -5,10 +5,12 @@ import widgets/tooltips
 import ./ui/caption { Caption }
 import ./ui/controls
 import ./ui/easel { Easel }
+import ./ui/field_trial
 import ./ui/icon_button { IconButton }
 import ./ui/notebook { Notebook }
 import ./ui/paint_box
 import ./ui/stage
+import ./ui/trial_form { TrialForm }
 
 // No one's painting is wiped out unless they've said yes.
 claim before stage.start_over() { dialog.confirm returned true }
@@ -19,11 +21,15 @@ claim before stage.send(command) {
 
 // A narrow window has no room for the notebook, so there it opens over the tree.
 var is_notebook_open = false
+var is_setting_up = false
+
+fn set_up_trial() { (@is_notebook_open, @is_setting_up) = (false, true) }
 
 view Page() {
   <main class="dark" on.keydown={controls.press(event)} on.keyup={easel.follow_shift(event)}>
     <Caption/>
     <Easel/>
+    <field_trial.Card/>
     <div class="tools">
       <div class="shelf">
         <paint_box.Paints/>
@@ -45,15 +51,16 @@ view Page() {
         />
       </div>
     </div>
-    <aside><Notebook/></aside>
+    <aside><Notebook on.set_up_trial={set_up_trial()}/></aside>
     if @is_notebook_open {
       <dialog.Sheet side={:bottom} aria-label="Notebook" on.close={@is_notebook_open = false}>
         <button class="ghost icon close" aria-label="Close" on.click={@is_notebook_open = false}>
           <Icon name={icons.x}/>
         </button>
-        <Notebook/>
+        <Notebook on.set_up_trial={set_up_trial()}/>
       </dialog.Sheet>
     }
+    if @is_setting_up { <TrialForm on.close={@is_setting_up = false}/> }
     <tooltips.Tooltips/>
   </main>
 }

@@ -8,7 +8,8 @@ import ../rules/moth { Moth }
 
 data Sighting { spot: Spot, wings: Look, glimpse: Glimpse }
 
-// `sightings` goes by the moths' numbers, so an Eyesight serves just one world.
+// `sightings` goes by the moths' numbers. A trial's moths share those with the colony's, but they
+// have the same trunk, and a sighting is only used again for the same wings on the same spot.
 pub type Eyesight { sightings: Map<Int, Sighting> = Map(), strokes: Int = 0 }
 
 pub fn Eyesight.new() -> Eyesight { Eyesight {} }

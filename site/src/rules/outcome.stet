@@ -10,6 +10,13 @@ const clear_margin = 10
 // A child's guess is one of these too.
 pub type Verdict = safer(Pattern) | too_close
 
+pub fn Verdict.label(self) -> Text {
+  match self {
+    :safer(pattern) => "{pattern.label} moths are safer"
+    :too_close => "Too close to call"
+  }
+}
+
 // How one pattern's moths fared. Those that survived are resting or flying.
 pub data Score { batch: Batch, eaten: Size, surviving: Size } where eaten + surviving == batch.count
 pub Score is Json

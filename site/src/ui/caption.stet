@@ -10,6 +10,13 @@ table story(phase: Phase) -> Str {
   :night   => "The moths line up with the grain, and keep very still."
 }
 
+table trial_story(phase: Phase) -> Str {
+  :dusk    => "Your moths fly up, and each tries five spots."
+  :night   => "Your moths line up with the grain, and wait for dawn."
+  :dawn    => "Six new birds wake. They have never caught a moth."
+  :daytime => "The birds hunt until dusk. Startling a moth would disturb the trial."
+}
+
 table symbol(phase: Phase) -> icons.Drawing {
   :dawn    => icons.sunrise
   :daytime => icons.sun
@@ -22,12 +29,19 @@ pub view Caption() {
 
   <header>
     <strong>
-      <Icon name={symbol(@phase)}/>"Day {day.number(stage.latest.time)}, {@phase.name}"
+      <Icon name={symbol(@phase)}/>
+      if stage.is_trial_on {
+        "Trial, {@phase.name}"
+      } else {
+        "Day {day.number(stage.latest.time)}, {@phase.name}"
+      }
     </strong>
     <p>
       if stage.eyes is some(species) {
         "The {species.label.lower_ascii()} can only make out the ringed moths. "
         <button class="link" on.click={stage.toggle_eyes(species)}>"Use my own eyes"</button>
+      } else if stage.is_trial_on {
+        {trial_story(@phase)}
       } else if @phase == :daytime and not stage.has_tapped {
         "{stage.latest.tally.resting.with_commas()} moths are hiding on this tree. Tap it and see!"
       } else {

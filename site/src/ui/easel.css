@@ -7,6 +7,7 @@ canvas { position: absolute; inset: 0; width: 100%; height: 100%; touch-action: 
   position: absolute;
   left: clamp(6rem, var(--x), 100% - 6rem);
   top: clamp(3rem, var(--y), 100% - 2rem);
+  z-index: 2;
   translate: -50% -50%;
   margin: 0;
   padding: 0.2rem 0.9rem;

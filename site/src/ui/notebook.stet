@@ -1,4 +1,5 @@
 // The field notebook beside the tree: the count of the moths, and what each bird has caught.
+import icons { Icon }
 import extra/data_table { column }
 import ../rules/colony { Tally }
 import ./chart { Chart }
@@ -6,11 +7,14 @@ import ./report { Hunter, Kind }
 import ./stage
 import ./swatch
 
-pub view Notebook() {
+pub view Notebook(on.set_up_trial) {
   <div class="pages">
     <h1>"Moths on Painted Bark"</h1>
     <Sum tally={stage.latest.tally}/>
     <Kinds kinds={stage.latest.kinds}/>
+    <button disabled={stage.is_trial_on} on.click={on.set_up_trial()}>
+      <Icon name={icons.flask_conical}/>"Set up a field trial"
+    </button>
     <Chart history={stage.latest.history}/>
     <Hunters hunters={stage.latest.hunters}/>
   </div>

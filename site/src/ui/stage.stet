@@ -1,5 +1,5 @@
-// Runs the world and draws it. The world belongs to one task, and the rest of the page sends it
-// commands.
+// Runs the colony's world, or a field trial in its place, and draws it. Both belong to one task,
+// and the rest of the page sends it commands.
 import browser
 import gpu
 import graphics
@@ -11,6 +11,8 @@ import ../rules/bark { Painting, Stroke }
 import ../rules/bird { Species }
 import ../rules/camouflage { Pattern }
 import ../rules/painter { Gesture, Painter }
+import ../rules/plan { Plan }
+import ../rules/trial { Trial }
 import ../rules/world { World, only_paint_changed, step_seconds }
 import ./report { Report }
 import ./viewport { Viewport }
@@ -19,7 +21,13 @@ const report_gap_ms = 190.0
 const save_delay_ms = 300.0
 
 // A tap's x and y are in pixels, and say where to show its count.
-pub type Command = tap(place: Vec2, x: F64, y: F64) | paint(Stroke, Gesture) | coat(Pattern) | undo
+pub type Command =
+  | tap(place: Vec2, x: F64, y: F64)
+  | paint(Stroke, Gesture)
+  | coat(Pattern)
+  | undo
+  | begin_trial(Plan)
+  | end_trial
 
 pub data Finding { moths: Int, x: F64, y: F64 }
 
@@ -29,7 +37,15 @@ pub table Pace | speed: F64 {
   fast         | 5.0
 }
 
-pub var pace = Pace.normal
+// The plan of the trial that's showing, if there is one.
+pub var trial_plan: Plan? = none
+pub live is_trial_on = @trial_plan is not none
+
+// The colony keeps its own pace while it's put aside.
+var colony_pace = Pace.normal
+var trial_pace = Pace.normal
+pub live pace = if @is_trial_on { @trial_pace } else { @colony_pace }
+
 pub var has_gpu: Bool? = none
 pub var in_view = Viewport { width: 1.0, height: 1.0 }
 pub var eyes: Species? = none
@@ -58,6 +74,8 @@ pub fn send(command: Command) {
     :paint(_, _) => (@has_painted, @can_undo) = (true, true)
     :coat(_) => (@has_painted, @can_undo) = (false, true)
     :undo => @has_painted = true
+    :begin_trial(chosen) => (@trial_plan, @trial_pace, @finding) = (chosen, :normal, none)
+    :end_trial => (@trial_plan, @finding) = (none, none)
     :tap(_, _, _) => {}
   }
 
@@ -65,7 +83,8 @@ pub fn send(command: Command) {
 }
 
 pub fn toggle(wanted: Pace) {
-  @pace = if @pace == wanted { :normal } else { wanted }
+  next = if @pace == wanted { Pace.normal } else { wanted }
+  if @is_trial_on { @trial_pace = next } else { @colony_pace = next }
 }
 
 pub fn toggle_eyes(species: Species) {
@@ -73,7 +92,8 @@ pub fn toggle_eyes(species: Species) {
 }
 
 pub fn start_over() {
-  (@seed, @pace, @in_view.zoom) = (@seed + 1, :normal, none)
+  send(:end_trial)
+  (@seed, @colony_pace, @in_view.zoom) = (@seed + 1, :normal, none)
   (@has_painted, @can_undo) = (false, false)
   @saved.set(none)
 }
@@ -104,7 +124,7 @@ task play {
   restart on @seed
 
   measure(canvas)
-  var world = World(@seed, painting: @saved.value), scene: Scene? = none
+  var world = World(@seed, painting: @saved.value), trial: Trial? = none, scene: Scene? = none
   var painter = Painter(@saved.value is not none), save_due: F64? = none
   var last_frame = await Window.next_frame(), unspent = step_seconds / 4.0, report_due = 0.0
   loop {
@@ -112,7 +132,7 @@ task play {
     measure(canvas)
     strokes = world.bark.strokes
     sent = replace(edit @commands, [])
-    for command in sent { obey(command, edit world, edit painter) }
+    for command in sent { obey(command, edit world, edit painter, edit trial) }
     (@has_painted, @can_undo) = (painter.has_brushwork, painter.can_undo())
 
     // Saving is too slow for every frame, so it waits for the brush to stop. An Undo stops it.
@@ -129,12 +149,13 @@ task play {
     unspent += min((now - last_frame) / 1000.0, 0.1) * @pace.speed
     last_frame = now
     while unspent >= step_seconds {
-      world.step(F32(step_seconds))
+      step(edit world, edit trial)
       unspent -= step_seconds
     }
 
-    if now >= report_due {
-      (@latest, report_due) = (Report.of(world), now + report_gap_ms)
+    shown = on_show(world, trial)
+    if now >= report_due or sent.any(command => command is :begin_trial(_) | :end_trial) {
+      (@latest, report_due) = (Report.of(shown), now + report_gap_ms)
     }
 
     // A hidden tab can lose its GPU and find it again between one frame and the next.
@@ -142,35 +163,50 @@ task play {
     if @has_gpu == true and scene is none { scene = Scene(world.bark) }
     if edit scene is some(ready) {
       graphics.resize_to_display(canvas, most_pixels: 2_500_000)
-      ready.draw(canvas, world, @in_view.camera(), @eyes)
+      ready.draw(canvas, shown, @in_view.camera(), @eyes)
     }
   }
 }
 
-fn obey(command: Command, edit world: World, edit painter: Painter) {
+fn on_show(world: World, trial: Trial?) -> read World {
+  if trial is some(running) { running.world } else { world }
+}
+
+fn step(edit world: World, edit trial: Trial?) {
+  if edit trial is some(running) { running.step() } else { world.step(F32(step_seconds)) }
+}
+
+fn obey(command: Command, edit world: World, edit painter: Painter, edit trial: Trial?) {
   // A tap is made where it was asked for, and the count that's announced is the world's own.
   claim before World.tap(_, at) { command is :tap(place, _, _) and identical(at, place) }
   claim before announce(found) { last World.tap returned count and found.moths == count }
 
-  // No tap goes unanswered, and no other command startles the moths.
-  claim World.tap.calls.size == Int(command is :tap(_, _, _))
+  // No tap goes unanswered until a trial is over, and no other command startles the moths.
+  spec stands_still = old trial is some(running) and running.is_over()
+  claim World.tap.calls.size == Int(command is :tap(_, _, _) and not stands_still)
   claim announce.calls.size == World.tap.calls.size
 
   // All paint goes through the painter, so that it can be taken back, and no Undo is dropped.
-  claim Painter.paint.calls.size == Int(command is :paint(_, _))
-  claim Painter.coat.calls.size == Int(command is :coat(_))
-  claim Painter.undo.calls.size == Int(command is :undo)
+  claim Painter.paint.calls.size == Int(command is :paint(_, _) and old trial is none)
+  claim Painter.coat.calls.size == Int(command is :coat(_) and old trial is none)
+  claim Painter.undo.calls.size == Int(command is :undo and old trial is none)
 
   // Painting and undoing change no moth, bird, count or hour, and don't end a pause.
   claim if command is not :tap(_, _, _) {
-    only_paint_changed(old world, world) and @pace == old @pace
+    only_paint_changed(old world, world) and @colony_pace == old @colony_pace
   }
 
   match command {
-    :tap(place, x, y) => {
-      if @pace == :paused { @pace = :normal }
+    :begin_trial(chosen) => trial = Trial(world.bark, chosen)
+    :end_trial => trial = none
+    :tap(place, x, y) => if edit trial is some(running) {
+      if @trial_pace == :paused { @trial_pace = :normal }
+      announce(Finding { moths: running.tap(place) else return, x, y })
+    } else {
+      if @colony_pace == :paused { @colony_pace = :normal }
       announce(Finding { moths: world.tap(place), x, y })
     }
+    _ if trial is not none => {}  // A trial locks the painting.
     :paint(stroke, gesture) => painter.paint(edit world.bark, stroke, gesture)
     :coat(pattern) => painter.coat(edit world.bark, pattern)
     :undo => painter.undo(edit world.bark)

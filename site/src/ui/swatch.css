@@ -1,4 +1,6 @@
 span { display: inline-block; flex: none; vertical-align: middle; }
+.batch { vertical-align: baseline; }
+.batch .wings { margin-right: 0.3em; }
 .blob { width: 1.9rem; height: 1.9rem; border-radius: 50%; box-shadow: 0 0 0 1px #fff4; }
 
 .wings {

@@ -1,0 +1,138 @@
+// Setting up a field trial, watching it, and going back to the colony.
+import test_tabs { BrowserTab, css, role, wait }
+import ./looking { open_page, twin_after }
+import ./rules/mural
+import ./rules/plan { Plan }
+import ./rules/trial { Trial, plan_of }
+
+with test_tabs
+
+const fields: List<Text> = [
+  "First pattern",
+  "How many of the first",
+  "Second pattern",
+  "How many of the second",
+  "Luck number",
+]
+
+fn choices(tab: BrowserTab) -> List<Text> { fields.map(field => tab.value(field)) }
+
+fn choose(tab: BrowserTab, chosen: Plan) {
+  (first, second) = (chosen.first, chosen.second)
+  values: List<Text> = [
+    first.pattern.name,
+    "{first.count}",
+    second.pattern.name,
+    "{second.count}",
+    "{chosen.luck}",
+  ]
+  for k, field in fields { tab.type(field, values[k]) }
+}
+
+pub fn start_trial(tab: BrowserTab, chosen: Plan = plan.usual, guess: Str = "Too close to call") {
+  tab.click("Set up a field trial")
+  choose(tab, chosen)
+  tab.click(role(:radio, guess))
+  tab.click("Start the trial")
+}
+
+// The notebook's sum, table and birds, and the shapes in its chart.
+pub fn figures(tab: BrowserTab) -> List<Text> {
+  wait(400ms)
+  bands = List.filled_by(tab.count(css("aside polygon")), k => {
+    tab.attribute(css("aside polygon:nth-of-type({k + 1})"), "points") else ""
+  })
+
+  tab.texts(css("aside .sum dd, aside .kinds td, aside .hunter, main > header strong")) + bands
+}
+
+test "the form opens on the usual moths, later on her last choices, and always needs a guess" {
+  set_time_limit(120s)
+  tab = open_page()
+  tab.click("Set up a field trial")
+  expect choices(tab) == ["soot", "300", "chalk", "300", "1"]
+  expect tab.is_disabled("Start the trial")
+  expect tab.texts(css(".batch-fields:first-of-type label:last-child option"))
+    == List.filled_by(24, k => (50 + k * 50).with_commas())
+  expect tab.texts(css("form > label option")) == List.filled_by(99, k => "{k + 1}")
+  tab.click("Cancel")
+
+  start_trial(tab, chosen: plan_of((:clay, 1200), (:bark, 50), 99), guess: "Bark moths are safer")
+  expect tab.is_visible("1,200 clay against 50 bark, luck 99")
+  if each(true, false) { tab.click("Stop") } else { tab.reload() }
+  tab.click("Set up a field trial")
+  expect choices(tab) == ["clay", "1200", "bark", "50", "99"]
+  expect tab.count(css("input:checked")) == 0 and tab.is_disabled("Start the trial")
+}
+
+test "it won't start with one pattern twice, or with a guess about other moths" {
+  tab = open_page()
+  tab.click("Set up a field trial")
+  tab.click("Chalk moths are safer")
+  expect tab.is_enabled("Start the trial")
+
+  tab.type("Second pattern", "soot")
+  expect tab.is_visible("Choose two different patterns.") and tab.is_disabled("Start the trial")
+  tab.type("Second pattern", "clay")
+  expect tab.count(css("input:checked")) == 0 and tab.is_disabled("Start the trial")
+}
+
+test "a trial starts at normal speed, and the caption and the notebook are its own" {
+  set_time_limit(120s)
+  tab = open_page()
+  tab.click("Fast forward")
+  wait(2s)
+  start_trial(tab, chosen: plan_of((:lichen, 400), (:clay, 200), 3))
+  wait(200ms)
+  expect tab.is_visible("Trial, dusk") and tab.attribute("Fast forward", "aria-pressed") == "false"
+  expect tab.is_disabled("Set up a field trial") and tab.count(css("aside polygon")) == 0
+  expect tab.texts(css(".sum dd")) == ["0", "600", "0", "600"]
+  expect tab.texts(css(".kinds td:nth-child(3)")) == ["0", "0", "400", "0", "0", "200"]
+  expect tab.texts(css(".hunter .number")) == List.filled(6, "0")
+  expect tab.count(css(".catches .wings")) == 0
+
+  wait(25500ms)
+  expect tab.is_visible("Trial, night") and tab.texts(css(".sum dd")) == ["600", "0", "0", "600"]
+
+  tab.click("Fast forward")
+  wait(3s)
+  tab.click("Pause")
+  paused = figures(tab)
+  expect tab.is_visible("Trial, daytime") and tab.texts(css(".sum dd"))[2] != "0"
+  wait(5s)
+  expect figures(tab) == paused
+
+  tab.click("Stop")
+  expect tab.attribute("Fast forward", "aria-pressed") == "true"
+  wait(200ms)
+  expect tab.is_visible("Day 1, daytime") and tab.texts(css(".sum dd"))[3] == "2,400"
+}
+
+test "a tap just before Stop belongs to the trial, and leaves a paused colony as it was" {
+  set_time_limit(120s)
+  tab = open_page()
+  tab.click("Pause")
+  before = figures(tab)
+  start_trial(tab)
+  tab.click("Pause")
+  tab.press("t")
+  tab.click("Stop")
+  expect figures(tab) == before and tab.attribute("Pause", "aria-pressed") == "true"
+}
+
+test "a reload or Start over ends a trial, even one that has had no frame yet" {
+  set_time_limit(120s)
+  tab = open_page()
+  start_trial(tab)
+  wait(each(0s, 1s))
+  if each(true, false) {
+    tab.reload()
+  } else {
+    tab.click("Start over")
+    tab.click("Wash it away")
+  }
+
+  wait(300ms)
+  expect tab.is_visible("Day 1, daytime") and tab.count(css(".trial-card")) == 0
+  expect tab.texts(css(".sum dd")) == ["2,400", "0", "0", "2,400"]
+}
