@@ -36,7 +36,7 @@ view Page() {
         <IconButton
           label="Undo"
           icon={icons.undo_2}
-          disabled={not stage.can_undo}
+          disabled={not easel.can_undo}
           on.click={easel.undo()}
         />
       </div>

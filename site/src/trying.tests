@@ -1,9 +1,11 @@
 // Setting up a field trial, watching it, and going back to the colony.
+import shading { vec2 }
 import test_tabs { BrowserTab, css, role, wait }
-import ./looking { open_page, twin_after }
+import ./looking { open_page, shares, twin_after }
 import ./rules/mural
 import ./rules/plan { Plan }
 import ./rules/trial { Trial, plan_of }
+import ./undoing { drag, has_saved, saved }
 
 with test_tabs
 
@@ -135,4 +137,53 @@ test "a reload or Start over ends a trial, even one that has had no frame yet" {
   wait(300ms)
   expect tab.is_visible("Day 1, daytime") and tab.count(css(".trial-card")) == 0
   expect tab.texts(css(".sum dd")) == ["2,400", "0", "0", "2,400"]
+}
+
+test "in a trial, the paints, the bucket, Undo and their keys do nothing" {
+  set_time_limit(240s)
+  tab = open_page()
+  at_first = shares(tab)
+  tab.click("Clay")
+  drag(tab, [vec2(100, 200), vec2(100, 900)])
+  painting = saved(tab)
+  start_trial(tab)
+  tools = [
+    "Wash",
+    "Stripes",
+    "Lichen",
+    "Soot",
+    "Chalk",
+    "Clay",
+    "Move",
+    "Undo",
+    "Coat the whole trunk",
+  ]
+  for label in tools { expect tab.is_disabled(label) }
+
+  drag(tab, [vec2(300, 500), vec2(900, 500)])
+  for keys in ["3", "m", "shift+d", "ctrl+z"] { tab.press(keys) }
+  expect has_saved(tab, painting) and tab.count(css(".cross")) == 0
+  tab.press("d")
+  expect tab.count(css(".cross")) == 1
+
+  tab.click("Stop")
+  for label in tools { expect tab.is_enabled(label) }
+  expect has_saved(tab, painting) and tab.attribute("Clay", "aria-pressed") == "true"
+  tab.click("Undo")
+  expect shares(tab) == at_first and tab.is_disabled("Undo")
+}
+
+// The view stays where a trial left it, so a tap on the colony shows how far it has moved.
+test "in a trial, the view zooms, and a drag moves it" {
+  set_time_limit(240s)
+  tab = open_page()
+  tab.click("Pause")
+  start_trial(tab)
+  tab.click("Zoom in")
+  drag(tab, [vec2(540, 300), vec2(540, 700)])
+  tab.click("Stop")
+  tab.press("t")
+  wait(200ms)
+  hiding = twin_after(0).colony.moths.count(moth => moth.rests_within(vec2(540, 300), 130))
+  expect tab.texts(css(".found")) == ["{hiding} moths!"]
 }

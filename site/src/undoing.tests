@@ -5,15 +5,15 @@ import ./looking { color_of, draw, open_page, open_world, point, shares, tap, tw
 
 with test_tabs
 
-fn saved(tab: BrowserTab) -> Text {
+pub fn saved(tab: BrowserTab) -> Text {
   wait(600ms)
   tab.stored(:tab, "painting") else panic("nothing is saved")
 }
 
 // This keeps two whole paintings out of a failure's report.
-fn has_saved(tab: BrowserTab, painting: Str) -> Bool { saved(tab) == painting }
+pub fn has_saved(tab: BrowserTab, painting: Str) -> Bool { saved(tab) == painting }
 
-fn drag(tab: BrowserTab, path: [Vec2]) {
+pub fn drag(tab: BrowserTab, path: [Vec2]) {
   point(tab, path[0])
   tab.pointer_down()
   for place in path[1..] { point(tab, place) }

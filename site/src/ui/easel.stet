@@ -27,12 +27,13 @@ var holds = 0
 // It appears in the middle when a key moves it, and goes when a pointer is pressed.
 var cross: Aim? = none
 
-// One pointer paints. A second finger puts the brush down, and moves the view instead.
+// One pointer paints. A second finger puts the brush down, and moves the view instead, as any drag
+// does in a trial.
 fn press(event: PointerEvent) {
   @pointers.press(event)
   (@in_hand, @cross) = (none, none)
   @drags += 1
-  if @pointers.count() == 1 and event.button == 0 and paint_box.paint is some(pattern) {
+  if @pointers.count() == 1 and event.button == 0 and paint_box.paint_to_use is some(pattern) {
     tip = stage.in_view.place_at(event.x, event.y)
     @in_hand = Brush { pattern, width: paint_box.width, tip }
   }
@@ -68,6 +69,8 @@ pub fn tap_at_cross(now_ms: F64) {
 }
 
 pub fn move_cross(way: Way, is_painting: Bool) {
+  if is_painting and stage.is_trial_on { return }
+
   (from, shown) = (@cross else Aim {}, stage.in_view)
   to = from.moved(way, shown)
   @cross = to
@@ -82,9 +85,11 @@ pub fn follow_shift(event: KeyEvent) {
   if event.key == "Shift" and not event.repeat { @holds += 1 }
 }
 
+pub live can_undo = stage.can_undo and not stage.is_trial_on
+
 // It forgets the pointer too, or the rest of its drag would move the view.
 pub fn undo() {
-  if not stage.can_undo { return }
+  if not @can_undo { return }
 
   if @in_hand is not none { (@in_hand, @pointers) = (none, gestures.Pointers.new()) }
   stage.send(:undo)

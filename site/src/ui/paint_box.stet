@@ -11,7 +11,12 @@ import ./swatch
 pub var paint: Pattern? = Pattern.soot
 pub var width = Width.medium
 
-pub fn choose(chosen: Pattern?) { @paint = chosen }
+// A trial locks the painting. The paint that was chosen is still there afterward.
+pub live paint_to_use = if stage.is_trial_on { none } else { @paint }
+
+pub fn choose(chosen: Pattern?) {
+  if not stage.is_trial_on { @paint = chosen }
+}
 
 pub fn label_of(pattern: Pattern) -> Text {
   if pattern == :bark { "Wash" } else { pattern.label }
@@ -33,16 +38,21 @@ action ask_to_coat(pattern: Pattern) {
 pub view Paints() {
   <div role="group" aria-label="Paints">
     for pattern in Pattern.all {
-      <button class="ghost pot" aria-pressed={@paint == pattern} on.click={choose(pattern)}>
-        <swatch.Blob pattern={pattern}/>
-        {label_of(pattern)}
-      </button>
+      <Pot choice={pattern}><swatch.Blob pattern={pattern}/>{label_of(pattern)}</Pot>
     }
-    <button class="ghost pot" aria-pressed={@paint is none} on.click={choose(none)}>
-      <Icon name={icons.hand} class="hand"/>
-      "Move"
-    </button>
+    <Pot choice={none}><Icon name={icons.hand} class="hand"/>"Move"</Pot>
   </div>
+}
+
+view Pot(choice: Pattern?, children: view()) {
+  <button
+    class="ghost pot"
+    aria-pressed={@paint == choice}
+    disabled={stage.is_trial_on}
+    on.click={choose(choice)}
+  >
+    children()
+  </button>
 }
 
 pub view Brushes() {
@@ -61,7 +71,7 @@ pub view Brushes() {
     <IconButton
       label="Coat the whole trunk"
       icon={icons.paint_bucket}
-      disabled={@paint is none}
+      disabled={@paint_to_use is none}
       on.click={ask_to_coat(@paint else return)}
     />
   </div>
