@@ -49,3 +49,5 @@ pub fn Outcome.verdict(self) -> Verdict? {
   if lead.abs() < clear_margin { return :too_close }
   :safer(if lead > 0 { @first.batch.pattern } else { @second.batch.pattern })
 }
+
+pub fn Outcome.headline(self) -> Text { @verdict()?.label() else "Disturbed" }

@@ -30,7 +30,9 @@ pub view Caption() {
   <header>
     <strong>
       <Icon name={symbol(@phase)}/>
-      if stage.is_trial_on {
+      if stage.trial_outcome is not none {
+        "Trial over"
+      } else if stage.is_trial_on {
         "Trial, {@phase.name}"
       } else {
         "Day {day.number(stage.latest.time)}, {@phase.name}"
@@ -40,6 +42,8 @@ pub view Caption() {
       if stage.eyes is some(species) {
         "The {species.label.lower_ascii()} can only make out the ringed moths. "
         <button class="link" on.click={stage.toggle_eyes(species)}>"Use my own eyes"</button>
+      } else if stage.trial_outcome is not none {
+        "Dusk has come, and the moths have been counted."
       } else if stage.is_trial_on {
         {trial_story(@phase)}
       } else if @phase == :daytime and not stage.has_tapped {

@@ -10,6 +10,7 @@ import ../picture/scene { Scene }
 import ../rules/bark { Painting, Stroke }
 import ../rules/bird { Species }
 import ../rules/camouflage { Pattern }
+import ../rules/outcome { Outcome }
 import ../rules/painter { Gesture, Painter }
 import ../rules/plan { Plan }
 import ../rules/trial { Trial }
@@ -37,8 +38,9 @@ pub table Pace | speed: F64 {
   fast         | 5.0
 }
 
-// The plan of the trial that's showing, if there is one.
+// The plan of the trial that's showing, if there is one, and what it found, once it's over.
 pub var trial_plan: Plan? = none
+pub var trial_outcome: Outcome? = none
 pub live is_trial_on = @trial_plan is not none
 
 // The colony keeps its own pace while it's put aside.
@@ -74,12 +76,16 @@ pub fn send(command: Command) {
     :paint(_, _) => (@has_painted, @can_undo) = (true, true)
     :coat(_) => (@has_painted, @can_undo) = (false, true)
     :undo => @has_painted = true
-    :begin_trial(chosen) => (@trial_plan, @trial_pace, @finding) = (chosen, :normal, none)
-    :end_trial => (@trial_plan, @finding) = (none, none)
+    :begin_trial(chosen) => switch_to(chosen)
+    :end_trial => switch_to(none)
     :tap(_, _, _) => {}
   }
 
   @commands.push(command)
+}
+
+fn switch_to(chosen: Plan?) {
+  (@trial_plan, @trial_outcome, @trial_pace, @finding) = (chosen, none, :normal, none)
 }
 
 pub fn toggle(wanted: Pace) {
@@ -151,6 +157,10 @@ task play {
     while unspent >= step_seconds {
       step(edit world, edit trial)
       unspent -= step_seconds
+    }
+
+    if trial is some(running) and running.is_over() and @trial_outcome is none {
+      (@trial_outcome, report_due) = (Outcome.of(running), now)
     }
 
     shown = on_show(world, trial)

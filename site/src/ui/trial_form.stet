@@ -15,9 +15,10 @@ pub view TrialForm(on.close) {
   live is_pair = @first.pattern != @second.pattern
 
   fn start() {
-    if not @is_pair or @guess is none { return }
+    guessed = @guess else return
+    if not @is_pair { return }
 
-    field_trial.start(Plan { first: @first, second: @second, luck: @luck })
+    field_trial.start(Plan { first: @first, second: @second, luck: @luck }, guessed)
     on.close()
   }
 
