@@ -11,6 +11,13 @@
   --clay: #c85e3e;
 }
 
+svg .bark { fill: var(--bark); }
+svg .stripes { fill: var(--stripes); }
+svg .lichen { fill: var(--lichen); }
+svg .soot { fill: var(--soot); }
+svg .chalk { fill: var(--chalk); }
+svg .clay { fill: var(--clay); }
+
 html, body { margin: 0; height: 100%; overflow: hidden; }
 
 main {

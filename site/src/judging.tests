@@ -176,6 +176,8 @@ test "a tap disturbs a trial only if it startles a moth, and then there's no ver
   tab.click("Try again")
   hurry_to_result(tab)
   expect verdict(tab) == ["Soot moths are safer", right]
+  expect tab.texts(css(".results strong"))
+    == ["Soot moths are safer", "Disturbed", "Soot moths are safer"]
 }
 
 test "a child who guessed that it's too close to call can be right" {

@@ -1,10 +1,3 @@
 h2 { margin: 0 0 0.4rem; font-size: 1rem; }
 svg { display: block; width: 100%; height: clamp(5rem, 100dvh - 40rem, 12rem); border-radius: 6px; }
 small { display: flex; justify-content: space-between; }
-
-.bark { fill: var(--bark); }
-.stripes { fill: var(--stripes); }
-.lichen { fill: var(--lichen); }
-.soot { fill: var(--soot); }
-.chalk { fill: var(--chalk); }
-.clay { fill: var(--clay); }

@@ -57,7 +57,7 @@ action ask_to_start_over() {
 
   if await dialog.confirm(
     "Start over?",
-    detail: "Your painting will be washed away.",
+    detail: "Your painting will be washed away. Any trial will end, and all trial results will be cleared.",
     accept: "Wash it away",
   ) {
     stage.start_over()

@@ -4,6 +4,7 @@ import extra/data_table { column }
 import ../rules/colony { Tally }
 import ./chart { Chart }
 import ./report { Hunter, Kind }
+import ./results { Results }
 import ./stage
 import ./swatch
 
@@ -15,6 +16,7 @@ pub view Notebook(on.set_up_trial) {
     <button disabled={stage.is_trial_on} on.click={on.set_up_trial()}>
       <Icon name={icons.flask_conical}/>"Set up a field trial"
     </button>
+    <Results entries={stage.results}/>
     <Chart history={stage.latest.history}/>
     <Hunters hunters={stage.latest.hunters}/>
   </div>

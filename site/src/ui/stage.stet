@@ -10,6 +10,7 @@ import ../picture/scene { Scene }
 import ../rules/bark { Painting, Stroke }
 import ../rules/bird { Species }
 import ../rules/camouflage { Pattern }
+import ../rules/journal { Entry, Journal, Sketch }
 import ../rules/outcome { Outcome }
 import ../rules/painter { Gesture, Painter }
 import ../rules/plan { Plan }
@@ -57,6 +58,9 @@ pub var has_tapped = false
 // Each tab keeps its own painting, so two can't save over each other.
 live saved = storage.slot<Painting?>("painting", none, area: :tab)
 
+live saved_journal = storage.slot<Journal>("trials", Journal {}, area: :tab)
+pub live results = @saved_journal.value.entries
+
 // Whether the trunk may have brushwork of the visitor's own.
 pub var has_painted = @saved.value is not none
 
@@ -102,6 +106,7 @@ pub fn start_over() {
   (@seed, @colony_pace, @in_view.zoom) = (@seed + 1, :normal, none)
   (@has_painted, @can_undo) = (false, false)
   @saved.set(none)
+  @saved_journal.set(Journal {})
 }
 
 pub fn move_view(motion: Motion) { @in_view.zoom = @in_view.zoom_after(motion) }
@@ -160,7 +165,8 @@ task play {
     }
 
     if trial is some(running) and running.is_over() and @trial_outcome is none {
-      (@trial_outcome, report_due) = (Outcome.of(running), now)
+      record(running)
+      report_due = now
     }
 
     shown = on_show(world, trial)
@@ -184,6 +190,12 @@ fn on_show(world: World, trial: Trial?) -> read World {
 
 fn step(edit world: World, edit trial: Trial?) {
   if edit trial is some(running) { running.step() } else { world.step(F32(step_seconds)) }
+}
+
+fn record(trial: Trial) {
+  entry = Entry { outcome: Outcome.of(trial), sketch: Sketch.of(trial.world.bark) }
+  @trial_outcome = entry.outcome
+  @saved_journal.change(it => it.add(entry))
 }
 
 fn obey(command: Command, edit world: World, edit painter: Painter, edit trial: Trial?) {
