@@ -5,6 +5,9 @@ import ./picture/marks
 import ./rules/branches
 import ./rules/camouflage { Pattern }
 import ./rules/mural
+import ./rules/plan
+import ./rules/trial { Trial, coated }
+import ./trying { start_trial }
 
 with test_tabs
 
@@ -192,6 +195,8 @@ test "keys choose a paint, tap the trunk and open the help" {
   expect flying > 50 and tab.is_visible("{flying} moths!")
 
   tab.press("?")
+  expect tab.has_text(css("dialog"), "soot against chalk on a sooty trunk")
+  expect tab.has_text(css("dialog"), "900 lichen against 100 clay on bare bark, and then the other")
   tab.click("Back to the tree")
 }
 
@@ -278,4 +283,27 @@ test "on a phone, two fingers zoom without painting, and the notebook opens over
   wall = mural.painted()
   unchanged = Pattern.all.map(pattern => "{wall.percent_of(pattern)}%")
   expect tab.texts(css("dialog .kinds td:nth-child(2)")) == unchanged
+}
+
+test "the picture shows a trial's moths, and a bird's eyes work on them" {
+  set_time_limit(480s)
+  tab = open_world()
+  tab.click("Coat the whole trunk")
+  start_trial(tab)
+  tab.press("f")
+  run_unseen(tab, 5100ms)
+  tab.press("p")
+  draw(tab)
+  var twin = Trial(coated(:soot), plan.usual)
+  while twin.world.time < 71.5 { twin.step() }
+  in_middle = twin.world.colony.moths.filter(moth => moth.rests_within(vec2(540, 500), 200))
+  chalk = in_middle.filter(moth => moth.wings().pattern == :chalk)
+  expect chalk.size > 20
+  expect chalk.count(moth => color_of(tab, moth.body.at).g > 100) > chalk.size * 3 / 4
+
+  tab.click(css(".hunter", showing: "Robin"))
+  draw(tab)
+  ringed = in_middle.filter(moth => color_of(tab, moth.body.at + vec2(0, 15)).r > 110)
+  expect ringed.count(moth => moth.wings().pattern == :chalk) > chalk.size * 3 / 4
+  expect ringed.count(moth => moth.wings().pattern == :soot) < (in_middle.size - chalk.size) / 4
 }

@@ -1,7 +1,10 @@
 // The page in a narrow window, with a touch screen.
 import shading { Vec2, vec2 }
-import test_tabs { BrowserTab, TestColor, css, open_blank_tab, wait }
+import test_tabs { BrowserTab, TestColor, becomes_true, css, open_blank_tab, role, wait }
+import ./judging { hurry_to_result }
 import ./looking { draw, run_unseen, twin_after }
+import ./rules/trial { plan_of }
+import ./trying { choose }
 
 with test_tabs
 
@@ -104,4 +107,55 @@ test "in any narrow window, the tools fit in two rows, and none is cut off or to
       expect box.width >= 30.0 and box.height >= 44.0
     }
   }
+}
+
+// Every match is in the window and in its container, and no words spill out of that.
+fn expect_whole(tab: BrowserTab, container: Str, parts: Str) {
+  frame = tab.bounding_box(css(container))
+  expect frame.x >= 0.0 and frame.x + frame.width <= 390.0
+  expect frame.y >= 0.0 and frame.y + frame.height <= 780.5
+  expect not tab.overflows_horizontally(css(container))
+  boxes = tab.bounding_boxes(css("{container} :is({parts})"))
+  expect boxes.size > 1
+  for box in boxes {
+    expect box.x >= frame.x and box.x + box.width <= frame.x + frame.width
+    expect box.y >= frame.y and box.y + box.height <= frame.y + frame.height
+  }
+}
+
+test "with a finger, a trial is set up, watched, stopped and read, and nothing is cut off" {
+  set_time_limit(480s)
+  tab = open_phone()
+  for is_stopped in [true, false] {
+    tab.tap(role(:button, "Notebook"))
+    tab.tap(css("dialog button", showing: "Set up a field trial"))
+    choose(tab, plan_of((:stripes, 1200), (:lichen, 1200), 99))
+    tab.tap("Stripes moths are safer")
+    expect_whole(tab, "dialog", "select, label, button")
+    tab.tap("Start the trial")
+    expect tab.count(css("dialog")) == 0
+    expect_whole(tab, ".under-way", "p, button")
+    if is_stopped { tab.tap("Stop") }
+  }
+
+  tab.press("f")
+  for phase in ["dusk", "night", "dawn", "daytime"] {
+    expect becomes_true(3s, () => tab.is_visible("Trial, {phase}"))
+    expect_whole(tab, "main > header", "strong, p")
+  }
+
+  tab.press("f")
+  hurry_to_result(tab)
+  expect_whole(tab, ".result", "h2, p, strong, progress, small, button")
+  tab.tap("Back to the colony")
+  tab.tap(role(:button, "Notebook"))
+  wait(500ms)
+  expect_whole(tab, "dialog .results", "svg, strong, small, span")
+}
+
+test "the whole of the help fits" {
+  set_time_limit(120s)
+  tab = open_phone()
+  tab.press("?")
+  expect_whole(tab, "dialog", "h2, p, button")
 }

@@ -2,7 +2,6 @@
 import shading { vec2 }
 import test_tabs { BrowserTab, css, role, wait }
 import ./looking { open_page, shares, twin_after }
-import ./rules/mural
 import ./rules/plan { Plan }
 import ./rules/trial { Trial, plan_of }
 import ./undoing { drag, has_saved, saved }
@@ -19,7 +18,7 @@ const fields: List<Text> = [
 
 fn choices(tab: BrowserTab) -> List<Text> { fields.map(field => tab.value(field)) }
 
-fn choose(tab: BrowserTab, chosen: Plan) {
+pub fn choose(tab: BrowserTab, chosen: Plan) {
   (first, second) = (chosen.first, chosen.second)
   values: List<Text> = [
     first.pattern.name,
@@ -186,4 +185,22 @@ test "in a trial, the view zooms, and a drag moves it" {
   wait(200ms)
   hiding = twin_after(0).colony.moths.count(moth => moth.rests_within(vec2(540, 300), 130))
   expect tab.texts(css(".found")) == ["{hiding} moths!"]
+}
+
+test "a trial can be set up, started and stopped with only the keys" {
+  set_time_limit(120s)
+  tab = open_page()
+  _ = tab.bounding_box(css("aside"))  // This takes a real browser, whose fields hear the arrows.
+  tab.press_in("Set up a field trial", "enter")
+  expect tab.is_focused("First pattern")
+  for keys in [
+    "up", "tab", "down", "tab", "down", "tab", "up", "tab", "down", "tab", "space", "enter",
+  ] {
+    tab.press(keys)
+  }
+
+  expect tab.is_visible("350 lichen against 250 clay, luck 2")
+  tab.press_in("Stop", "enter")
+  tab.press("p")
+  expect tab.count(css(".trial-card")) == 0 and tab.attribute("Pause", "aria-pressed") == "true"
 }

@@ -25,7 +25,7 @@ table symbol(phase: Phase) -> icons.Drawing {
 }
 
 pub view Caption() {
-  live phase = day.phase(stage.latest.time)
+  live phase = if stage.trial_outcome is none { day.phase(stage.latest.time) } else { Phase.dusk }
 
   <header>
     <strong>

@@ -100,6 +100,10 @@ view Help() {
       "At dusk, young moths replace the ones that were eaten. Most of them look like their parents. "
       "Coat the trunk in soot, fast forward through a week, and see who's left!"
     </p>
+    <p>
+      "Test a guess with a field trial, from the notebook. Try soot against chalk on a sooty trunk. "
+      "Or try 900 lichen against 100 clay on bare bark, and then the other way round."
+    </p>
     <details><summary>"Keys"</summary><shortcuts.Sheet commands={commands}/></details>
     <button class="primary" autofocus on.click={@is_help_open = false}>"Back to the tree"</button>
   </dialog.Dialog>

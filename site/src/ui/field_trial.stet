@@ -18,6 +18,7 @@ pub fn start(chosen: Plan, guessed: Verdict) {
 
 pub view Card() {
   running = stage.trial_plan else return
+
   if stage.trial_outcome is some(found) {
     <Result found={found} on.try_again={start(running.with_next_luck(), @guess)}/>
   } else {
