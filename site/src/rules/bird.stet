@@ -5,7 +5,7 @@ import shading { Vec2, smoothstep, vec2 }
 import ./bark { Bark, Spot }
 import ./branches
 import ./camouflage { Look, contrast }
-import ./colony { Colony, counts_one_more_eaten }
+import ./colony { Colony, counts_one_more_eaten, has_same_releases }
 import ./memory { Glimpse, Memory }
 import ./moth { Moth, is_perched_within }
 
@@ -109,7 +109,7 @@ pub fn Bird.step(
     and any prey in old colony.moths { old @activity == :pouncing(prey.id) and prey.is_resting() }
   claim @caught == old @caught + Int(is_catch)
   claim colony.eaten.sum() == old colony.eaten.sum() + Int(is_catch)
-  claim colony.released == old colony.released
+  claim colony.released == old colony.released and has_same_releases(old colony, colony)
   claim if not is_catch { identical(colony, old colony) }
 
   // The moth that it pounced on is the one that's gone, counted and remembered.

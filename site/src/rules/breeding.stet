@@ -3,7 +3,7 @@ import random { Rng }
 import shading { Vec2, vec2 }
 import ./bark { Bark, Spot }
 import ./camouflage { Look, Pattern, max_shade }
-import ./colony { Colony }
+import ./colony { Colony, released_of }
 import ./moth { Moth }
 
 pub const colony_size = 2400
@@ -43,10 +43,28 @@ pub fn hatch(edit colony: Colony, edit rng: Rng) {
 // A field trial's moths fly up as the young do, but toward any spot. `counts` has one for each
 // Pattern. They're shuffled, since the first to be released is the likeliest to be followed.
 pub fn release_for_trial(counts: [Int], edit rng: Rng) -> Colony {
+  require counts.size == Pattern.all.size and counts.all(count => count >= 0)
+  claim every pattern: Pattern { released_of(result, pattern) == counts[Int(pattern)] }
+  claim result.eaten.sum() == 0
+  claim every moth in result.moths { not moth.is_resting() and moth.search.samples.is_empty() }
+
   var patterns = List<Pattern>(), colony = Colony()
-  for pattern in Pattern.all { patterns.grow_by(counts[Int(pattern)], pattern) }
+  for done, pattern in Pattern.all {
+    invariant every kind: Pattern {
+      patterns.count(other => other == kind)
+        == (if Int(kind) < done { counts[Int(kind)] } else { 0 })
+    }
+
+    patterns.grow_by(counts[Int(pattern)], pattern)
+  }
+
   rng.shuffle(edit patterns)
-  for pattern in patterns {
+  prove every kind: Pattern { patterns.count(other => other == kind) == counts[Int(kind)] }
+  for done, pattern in patterns {
+    invariant every kind: Pattern {
+      released_of(colony, kind) == patterns[..done].count(other => other == kind)
+    }
+
     home = Spot.anywhere(edit rng)
     wings = Look { pattern, shade: rng.between(-shade_drift, shade_drift) }
     colony.release(Moth(colony.next_id(), wings, ground_below(home, edit rng), home))

@@ -25,6 +25,16 @@ pub type Colony {
   }
   // Only releasing and eating change which moths there are, or the counts.
   claim every method except [release, eat] { has_same_moths(old self, self) }
+  claim every method except [release] { has_same_releases(old self, self) }
+
+// All the moths of one pattern: resting, flying or eaten.
+pub spec fn released_of(colony: Colony, pattern: Pattern) -> Int {
+  colony.moths.count(moth => moth.wings().pattern == pattern) + colony.eaten[Int(pattern)]
+}
+
+pub spec fn has_same_releases(a: Colony, b: Colony) -> Bool {
+  every pattern: Pattern { released_of(a, pattern) == released_of(b, pattern) }
+}
 
 pub spec fn has_same_moths(a: Colony, b: Colony) -> Bool {
   a.released == b.released
@@ -123,6 +133,7 @@ pub fn Colony.startle(edit self, center: Vec2, radius: F32, edit rng: Rng) -> In
   claim @moths.size == old @moths.size and @released == old @released
   claim result == (old @moths).count(moth => is_perched_within(moth, center, radius))
   claim only_those_flew(old self, self, center, radius)
+  claim if result == 0 { identical(self, old self) and identical(rng, old rng) }
 
   var startled = 0
   for edit moth in @moths {

@@ -4,7 +4,7 @@ import shading { Vec2 }
 import ./bark { Bark, Painting }
 import ./bird { Bird, Species }
 import ./breeding
-import ./colony { Colony, only_those_flew }
+import ./colony { Colony, has_same_releases, only_those_flew }
 import ./day
 import ./moth { is_perched_within }
 import ./mural
@@ -38,6 +38,11 @@ pub spec fn only_paint_changed(was: World, now: World) -> Bool {
   identical(now, World { ..was, bark: now.bark })
 }
 
+// Moths, birds, the hour and all of the chance to come are as they were.
+pub spec fn only_marks_changed(was: World, now: World) -> Bool {
+  identical(now, World { ..was, last_tap: now.last_tap, spotlight: now.spotlight })
+}
+
 pub fn World.new(seed: Int, painting: Painting? = none) -> World {
   var rng = random.new(seed)
   wall = if painting is some(saved) { Bark.wearing(saved) } else { mural.painted() }
@@ -59,6 +64,8 @@ pub fn World.tap(edit self, at: Vec2) -> Int {
   claim result == (old @colony).moths.count(moth => is_perched_within(moth, at, tap_radius))
   claim only_those_flew(old @colony, @colony, at, tap_radius)
   claim identical(@birds, old @birds) and identical(@bark, old @bark)
+  claim has_same_releases(old @colony, @colony)
+  claim if result == 0 { only_marks_changed(old self, self) }
 
   // Someone who counts the moths in the air finds just as many more as they were told of.
   claim @colony.tally().flying == old @colony.tally().flying + result
@@ -77,7 +84,9 @@ pub fn World.step(edit self, seconds: F32) {
   claim if day.phase(old @time).is_light() and not day.phase(@time).is_light() {
     Colony.wake called and @colony.moths.size >= 2400
   } else {
-    Colony.wake never called and @colony.released == old @colony.released
+    Colony.wake never called
+      and @colony.released == old @colony.released
+      and has_same_releases(old @colony, @colony)
   }
 
   // Moths and birds are given the trunk as it's painted now, and can't change it.

@@ -76,13 +76,18 @@ pub fn mount(canvas: HTMLCanvasElement) { @screen = canvas }
 // A command waits for the next frame. Until then, the page assumes that it'll leave something to
 // take back, and that an Undo will bring back brushwork.
 pub fn send(command: Command) {
+  // Only a tap on the colony itself can end the colony's pause.
+  claim if command is not :tap(_, _, _) or old @trial_plan is not none {
+    @colony_pace == old @colony_pace
+  }
+
   match command {
     :paint(_, _) => (@has_painted, @can_undo) = (true, true)
     :coat(_) => (@has_painted, @can_undo) = (false, true)
     :undo => @has_painted = true
     :begin_trial(chosen) => switch_to(chosen)
     :end_trial => switch_to(none)
-    :tap(_, _, _) => {}
+    :tap(_, _, _) => if @pace == :paused { toggle(:paused) }
   }
 
   @commands.push(command)
@@ -93,6 +98,8 @@ fn switch_to(chosen: Plan?) {
 }
 
 pub fn toggle(wanted: Pace) {
+  claim if old @trial_plan is not none { @colony_pace == old @colony_pace }
+
   next = if @pace == wanted { Pace.normal } else { wanted }
   if @is_trial_on { @trial_pace = next } else { @colony_pace = next }
 }
@@ -189,10 +196,17 @@ fn on_show(world: World, trial: Trial?) -> read World {
 }
 
 fn step(edit world: World, edit trial: Trial?) {
+  // Time stands still for the colony just while there's a trial.
+  claim if old trial is not none { identical(world, old world) and Trial.step.calls.size == 1 }
+  claim if old trial is none { World.step.calls.size == 1 }
+  claim (trial is none) == (old trial is none)
+
   if edit trial is some(running) { running.step() } else { world.step(F32(step_seconds)) }
 }
 
 fn record(trial: Trial) {
+  proved require trial.is_over()
+
   entry = Entry { outcome: Outcome.of(trial), sketch: Sketch.of(trial.world.bark) }
   @trial_outcome = entry.outcome
   @saved_journal.change(it => it.add(entry))
@@ -218,14 +232,22 @@ fn obey(command: Command, edit world: World, edit painter: Painter, edit trial: 
     only_paint_changed(old world, world) and @colony_pace == old @colony_pace
   }
 
+  // From its beginning to its end, a trial changes nothing about the colony, or about Undo.
+  claim if old trial is not none or command is :begin_trial(_) | :end_trial {
+    identical(world, old world) and identical(painter, old painter)
+  }
+
+  // All that a trial takes from the colony is the trunk.
+  claim if command is :begin_trial(chosen) { identical(trial, some(Trial(world.bark, chosen))) }
+  claim if command is :end_trial { trial is none }
+  claim if command is :paint(_, _) | :coat(_) | :undo { identical(trial, old trial) }
+
   match command {
     :begin_trial(chosen) => trial = Trial(world.bark, chosen)
     :end_trial => trial = none
     :tap(place, x, y) => if edit trial is some(running) {
-      if @trial_pace == :paused { @trial_pace = :normal }
       announce(Finding { moths: running.tap(place) else return, x, y })
     } else {
-      if @colony_pace == :paused { @colony_pace = :normal }
       announce(Finding { moths: world.tap(place), x, y })
     }
     _ if trial is not none => {}  // A trial locks the painting.
