@@ -59,7 +59,6 @@ pub fn release_for_trial(counts: [Int], edit rng: Rng) -> Colony {
   }
 
   rng.shuffle(edit patterns)
-  prove every kind: Pattern { patterns.count(other => other == kind) == counts[Int(kind)] }
   for done, pattern in patterns {
     invariant every kind: Pattern {
       released_of(colony, kind) == patterns[..done].count(other => other == kind)

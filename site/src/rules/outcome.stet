@@ -62,6 +62,7 @@ spec fn kept_more(a: Score, b: Score) -> Bool {
 proof fn a_higher_percent_kept_more(a: Score, b: Score) {
   claim if a.percent() > b.percent() { kept_more(a, b) }
 
+  // Rounding moves each share by half a percent at most, so it can't change their order.
   prove 200 * a.surviving * b.batch.count >= (2 * a.percent() - 1) * a.batch.count * b.batch.count
   prove 200 * b.surviving * a.batch.count < (2 * b.percent() + 1) * a.batch.count * b.batch.count
 }
@@ -87,6 +88,7 @@ pub fn Outcome.verdict(self) -> Verdict? {
 
   if @is_disturbed { return none }
 
+  // Either pattern may be ahead.
   proof a_higher_percent_kept_more(@first, @second)
   proof a_higher_percent_kept_more(@second, @first)
   lead = @first.percent() - @second.percent()
