@@ -55,7 +55,7 @@ It's written in Stet, and needs a browser with WebGPU.
 - Only tested: that the ten are chosen fairly, that birds cover the whole trunk, that they set out each dawn with the last day's memories, where the beak lands and which moths it puts up, that each pattern is drawn in about the color that's judged, that a pattern is safer when it's rare, and that soot moths multiply on soot.
 
 **A tap startles the hidden moths, and says how many there were** (world.stet, stage.stet).
-- Proved: the count is the number of moths resting in the tap's reach. All of those fly, and no other moth changes. Each tap that's passed on to the world is made, and that count is announced.
+- Proved: the count is the number of moths resting in the tap's reach. All of those fly, and no other moth changes. Each tap that's passed on to the world is made, and that count is announced, unless a trial is standing still at its result.
 - Only tested: that the reach is 130, that a pointer's pixel becomes the right place on the trunk, that a flurry of taps counts as one, and the words that are shown.
 
 **A painting isn't lost by accident** (app.stet, stage.stet).
@@ -66,9 +66,22 @@ It's written in Stet, and needs a browser with WebGPU.
 - Proved: the trunk is kept as it was before each coat and each new gesture that touches it, and the newest 20 are never dropped. Undo brings back every patch of the newest, and whether that had brushwork. Neither painting nor undoing changes a moth, a bird, a count or the hour, or ends a pause.
 - Only tested: that a drag or a hold of Shift is one gesture, which strokes touch the trunk, the button and its keys, that a drag in progress ends, and that the picture, the saved painting and the bucket all follow an Undo.
 
+**A trial leaves the colony exactly as it was** (stage.stet).
+- Proved: from a trial's beginning to its end, no command and no step changes a moth, a bird, a memory, a count, the hour, the chart, the chance to come, the painting or what Undo can take back. Nor does a tap, Pause or Fast forward change the colony's speed.
+- Only tested: the loop that passes on each frame's commands and steps, that the trial is what's shown, that the tools are disabled, and that a drag moves the view.
+
+**The same painting, moths and luck number give the same figures** (trial.stet).
+- Proved: a trial is made from the trunk and her choices alone, and is never given her guess. It begins just the same whichever pattern is listed first. Its steps are all one length, and its trunk never changes. A tap disturbs it just if it startles a moth, and until one does, taps change only the ripple and which moth is followed. Once it's over, nothing changes it.
+- Only tested: that which moth is followed changes no figure, and that a painting gives the same figures after a reload. Browsers may round sines differently, so two kinds of browser could disagree. That hasn't been tried.
+
+**In a trial, each pattern's moths add up to the number released** (trial.stet, outcome.stet, journal.stet). A trial has a World of its own, so what's proved above of moths and birds holds there too.
+- Proved: each pattern's resting, flying and eaten moths always add up to the number that she chose, so no young hatch. It begins at dusk, with every moth in the air and six birds who have caught nothing.
+- Proved: the result has the trial's own counts, and only a trial that's over is recorded. Percents are rounded to the nearest, halves up. A pattern is named just if the trial is undisturbed and its percent leads by 10 or more, and it then did keep the larger share of its moths. A new result goes in front of the five that were newest.
+- Only tested: that a trial ends at the next dusk, the form, the figures and words on the page, judging her guess, the small pictures, and that results outlast a reload but not Start over.
+
 The claims share a few helpers with the code, so a slip in one wouldn't break a proof. These are tested instead: which patch is under a place (for all 43,200 spots), the exact sum that makes a contrast, and the hours of the day. It isn't proved that the page never panics: a few indexes and sums are checked at run time.
 
-Nothing about the picture is proved. site/src/app.tests looks in it for the paints, the moths, the birds, their thoughts and the rings. Those tests use a software GPU, and it hasn't been tried on a real one.
+Nothing about the picture is proved. site/src/app.tests looks in it for the paints, the moths, the birds, their thoughts, the rings and their signs. Those tests use a software GPU, and it hasn't been tried on a real one.
 
 ## Where the brief was silent
 
@@ -85,9 +98,15 @@ Nothing about the picture is proved. site/src/app.tests looks in it for the pain
 - A drag that never touches the trunk leaves nothing to take back. Any other counts, even soot on soot.
 - If a coat, an Undo or another gesture comes in the middle of a hold of Shift, what the keys paint afterward is taken back separately. Holding Ctrl+Z down undoes once, since there's no redo.
 - A tab keeps its painting until it's closed. A reload brings that back, on day 1, with new moths and birds. The bucket and Start over ask before they wipe out brushwork.
+- A ring's sign is on a small badge at its edge, so that it doesn't hide the moth.
+- A trial's moths fly up from the foot of the tree as the young do, each toward a spot at random. They vary in shade as much as the young of one parent do.
+- "Her last choices" are those of the last trial that she started, including the luck number that Try again moved on to. They outlast a reload and Start over. Cancel forgets what was on the form, and changing a pattern clears the guess.
+- The chart is the colony's, so it's put away during a trial. The zoom and the choice of a bird's eyes carry over, both ways.
+- Move is locked with the paints, so that she gets back the one that she had. A tap does nothing once the result is showing, and a new trial can be set up only from the colony.
+- The notebook's pictures show one patch in 16, in flat colors, so they don't show which way stripes run.
 
 ## The code
 
-In site/src, rules/ is the world, with no page or GPU in it, and begins at world.stet. picture/ has the shaders, and begins at scene.stet. ui/ is the page, and begins at stage.stet. There are no images, since every shape is cut out of a quad.
+In site/src, rules/ is the world, with no page or GPU in it, and begins at world.stet, or for field trials at trial.stet. picture/ has the shaders, and begins at scene.stet. ui/ is the page, and begins at stage.stet. There are no images, since every shape is cut out of a quad.
 
-The page uses Stet's look, icons, data table, dialogs, tooltips, shortcuts and gestures. It takes the rules and buttons of extra/zoomable, but not its frame, which pans on a drag where this paints. It leaves out toasts, since a tap's count belongs at the place that was tapped.
+The page uses Stet's look, icons, data table, dialogs, tooltips, shortcuts and gestures. It takes the rules and buttons of extra/zoomable, but not its frame, which pans on a drag where this paints. It leaves out toasts, since a tap's count belongs at the place that was tapped. A trial's form has the browser's own selects and not those of widgets/menus, since its options are plain words and numbers. Its result is a card and not a dialog, so that the notebook can be read beside it. Results are bars and a list of pictures, with no columns for a data table.
