@@ -9,6 +9,6 @@ h2 { margin: 0 0 0.3rem; font-size: 1.35rem; color: var(--primary-text); }
 .score { display: grid; grid-template-columns: 1fr auto; gap: 0.3rem; }
 progress, .score small { grid-column: 1 / -1; width: 100%; }
 progress { height: 0.9rem; }
-progress::-webkit-progress-value { height: 100%; }
+progress::-webkit-progress-bar, progress::-webkit-progress-value { height: 0.9rem; }
 footer { display: flex; flex-wrap: wrap; align-items: center; justify-content: end; gap: 0.5rem; }
 footer small { margin-right: auto; }
