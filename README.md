@@ -4,9 +4,10 @@
 
 - **Tap** to startle the moths, and learn how many were there. One is ringed, and so is each spot that it tries: green for a good match, and red for a bad one. Each of those rings has a tick below a contrast of 14, a cross from 48, and a dash between.
 - **Drag** to paint stripes, lichen, soot, chalk or clay, or to wash them off. Stripes follow your hand, and the bucket coats the whole trunk.
+- **Press and hold** on a moth, with Move chosen, to pick it up and put it somewhere else.
 - **Undo,** or Ctrl+Z or Cmd+Z, takes back the last thing that you painted.
 - **Scroll or pinch** to look closely. The trunk fills the window's height at first, and Zoom out and Show all reach the whole of it, in a window of any shape.
-- **With only a keyboard,** aim with W, A, S and D, hold Shift to paint, and press T to tap. While the tree has the focus, + and - zoom, and the arrows move the view.
+- **With only a keyboard,** aim with W, A, S and D, hold Shift to paint, and press T to tap. C picks up a moth, and puts it down. While the tree has the focus, + and - zoom, and the arrows move the view.
 - **Choose a bird** in the notebook to see only the moths that it would notice.
 - **Fast forward** through a week on a sooty trunk, and watch the chart.
 - **Set up a field trial** in the notebook, to test a guess about which of two moths is safer on your painting.
@@ -23,12 +24,20 @@ It's written in Stet, and needs a browser with WebGPU.
 2. **Moths may rest on top of each other,** and a bird may take either one.
 3. **A painting ends with its tab, and has an Undo.** That takes back one whole drag, one coat, or all that the keys painted during one hold of Shift. It goes back through the last 20, newest first, and there's no redo. It works during a pause, and ends any stroke in progress. A reload shows the painting as Undo left it, and the bucket asks before covering brushwork that Undo brought back. After a reload or Start over, there's nothing to take back.
 
+## Carrying a moth
+
+- **Picking up.** With Move chosen, a press that holds still for half a second picks up the nearest resting moth within 20. That press isn't a tap, and doesn't move the view. With no moth in reach, it's still a tap or a drag. With any tool, C picks up the nearest within 20 of the cross, W, A, S and D carry it, and C puts it down.
+- **In her hand,** it follows the pointer or the cross, and no bird can eat it. It's the ringed moth then, and for a few seconds afterward.
+- **Letting go.** It lands on the spot under her hand, which gets its tick, dash or cross. It turns to the grain, and rests until dusk, a tap or a peck beside it. If she lets go off the trunk, or dusk falls first, it flies off and searches as usual.
+- It works during a pause, and doesn't end the pause. Undo doesn't take it back.
+
 ## Field trials
 
 - **Setting up.** Choose two different patterns, 50 to 1,200 of each in steps of 50, a luck number from 1 to 99, and a guess. It opens on 300 soot, 300 chalk and luck 1, and later on the last choices, but always needs a fresh guess.
 - **The trial.** The colony is put aside. Only the chosen moths fly up at a dusk, six new birds hunt from dawn, no young hatch, and it ends at the next dusk. It starts at normal speed. The painting is locked, and a drag moves the view. A tap that startles any moth disturbs it. Stop or a reload ends it, and records nothing.
-- **The result** gives each pattern's released, eaten and surviving moths, and the percent that survived, to the nearest, with halves going up. Percents that differ by 10 or more name the safer pattern, and any others are too close to call. A disturbed trial has no verdict. Try again takes the next luck number, and 1 after 99. The colony comes back as it was, at the speed that it had.
+- **The result** gives each pattern's released, eaten and surviving moths, and the percent that survived, to the nearest, with halves going up. Percents that differ by 10 or more name the safer pattern, and any others are too close to call. It shows her guess, and whether that was right. A disturbed trial has no verdict, and shows no guess. Try again takes the next luck number, and 1 after 99. The colony comes back as it was, at the speed that it had.
 - **The notebook** keeps the last six results, newest first, each with a picture of its painting. They outlast a reload in that tab. Start over ends any trial, and clears them.
+- **Two kinds of browser may give different figures** for the same painting, moths and luck number, since they may round sines differently. The owner accepts that.
 
 ## Its rules
 
@@ -85,11 +94,11 @@ Nothing about the picture is proved. site/src/app.tests looks in it for the pain
 
 ## Where the brief was silent
 
-- A moth looks at the whole block again when it gets back to its best spot. If paint has spoiled that, it goes on to the next best. Once it has settled, it stays put until dusk, a tap, or a peck right beside it.
-- A moth counts as flying until it has settled, even while it stands on a sample. Birds take only resting moths.
+- A moth looks at the whole block again when it gets back to its best spot. If paint has spoiled that, it goes on to the next best. Once it has settled, it stays put until dusk, a tap or a peck right beside it, or until she picks it up.
+- A moth counts as flying until it has settled, even while it stands on a sample or is carried. Birds take only resting moths.
 - A moth hurries once its search has taken 14 seconds, so that it's down by dawn. One that's already searching at dusk begins again, from its last perch.
 - Its spots are chosen by chance. If it lands on one twice, that counts once, and it tries another.
-- The first moths are put straight on the bark, with that spot as their one sample.
+- The first moths are put straight on the bark, with that spot as their one sample. So is a moth that she puts down.
 - The young count as released. One in 16 has a pattern at random, so a lost pattern can come back.
 - Contrast comes from color, markings and grain.
 - The keys paint level and upright strokes, so slanting stripes take a pointer or the bucket.
@@ -103,6 +112,8 @@ Nothing about the picture is proved. site/src/app.tests looks in it for the pain
 - "Her last choices" are those of the last trial that she started, including the luck number that Try again moved on to. They outlast a reload and Start over. Cancel forgets what was on the form, and changing a pattern clears the guess.
 - The chart is the colony's, so it's put away during a trial. The zoom and the choice of a bird's eyes carry over, both ways.
 - Move is locked with the paints, so that she gets back the one that she had. A tap does nothing once the result is showing, and a new trial can be set up only from the colony.
+- No moth can be picked up in a trial, where Move is locked and the figures must depend on her choices alone. C does nothing there, and a long press is still a tap. Starting a trial first lets go of a moth that she's carrying.
+- A peck misses a moth that she has moved to another spot since the pounce began, as she can during a pause.
 - The notebook's pictures show one patch in 16, in flat colors, so they don't show which way stripes run.
 
 ## The code
