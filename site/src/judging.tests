@@ -22,6 +22,8 @@ pub fn hurry_to_result(tab: BrowserTab) {
 
 fn verdict(tab: BrowserTab) -> List<Text> { tab.texts(css(".result h2, .remark")) }
 
+fn guesses(tab: BrowserTab) -> List<Text> { tab.texts(css(".result .guess")) }
+
 fn scores(tab: BrowserTab) -> List<Text> { tab.texts(css(".score .percent, .score small")) }
 
 // What the card should say, by a twin of the page's trial.
@@ -58,6 +60,20 @@ test "on a sooty trunk, soot is named as safer, a guess of chalk was wrong, and 
   wait(2s)
   expect figures(tab) == at_end and tab.count(css(".found")) == 0
   expect verdict(tab) == ["Soot moths are safer", wrong]
+}
+
+test "the result shows what she guessed, and shows it after Try again too" {
+  set_time_limit(240s)
+  tab = open_page()
+  tab.click("Coat the whole trunk")
+  start_trial(tab, guess: "Chalk moths are safer")
+  for chalk in ["15% survived", "14% survived"] {
+    hurry_to_result(tab)
+    expect verdict(tab) == ["Soot moths are safer", wrong]
+    expect tab.texts(css(".score .percent")) == ["100% survived", chalk]
+    expect guesses(tab) == ["Your guess: Chalk moths are safer"]
+    tab.click("Try again")
+  }
 }
 
 test "the order, the guess, the speed, the colony and a bird's eyes change no figure" {
@@ -167,6 +183,7 @@ test "a tap disturbs a trial only if it startles a moth, and then there's no ver
   expect tap_by_night(tab, 540) == ["{tab.texts(css(".sum dd"))[1]} moths!"]
   hurry_to_result(tab)
   expect verdict(tab) == ["Disturbed", "A tap startled some moths, so this wasn't a fair test."]
+  expect guesses(tab).is_empty()
   eaten = tab.texts(css(".sum dd"))[2].to_int() else panic("a count")
   expect tab.texts(css(".score small")) == [
     "300 released, 0 eaten, 300 surviving",
@@ -176,6 +193,7 @@ test "a tap disturbs a trial only if it startles a moth, and then there's no ver
   tab.click("Try again")
   hurry_to_result(tab)
   expect verdict(tab) == ["Soot moths are safer", right]
+  expect guesses(tab) == ["Your guess: Soot moths are safer"]
   expect tab.texts(css(".results strong"))
     == ["Soot moths are safer", "Disturbed", "Soot moths are safer"]
 }
@@ -187,4 +205,5 @@ test "a child who guessed that it's too close to call can be right" {
   start_trial(tab, chosen: plan_of((:clay, 50), (:chalk, 50), 1))
   hurry_to_result(tab)
   expect verdict(tab) == ["Too close to call", right]
+  expect guesses(tab) == ["Your guess: Too close to call"]
 }

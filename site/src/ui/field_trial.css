@@ -5,7 +5,7 @@ p { margin: 0; }
 
 .result { place-self: center; display: grid; gap: 1rem; width: 25rem; max-height: calc(100% - 1rem); padding: 1rem; overflow-y: auto; outline: none; }
 h2 { margin: 0 0 0.3rem; font-size: 1.35rem; color: var(--primary-text); }
-.remark { color: var(--foreground); }
+.guess, .remark { color: var(--foreground); }
 .score { display: grid; grid-template-columns: 1fr auto; gap: 0.3rem; }
 progress, .score small { grid-column: 1 / -1; width: 100%; }
 progress { height: 0.9rem; }

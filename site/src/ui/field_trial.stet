@@ -41,6 +41,7 @@ view Result(found: Outcome, on.try_again) {
   <section class="trial-card result" aria-label="The trial's result" tabindex="-1" autofocus>
     <hgroup>
       <h2>{found.headline()}</h2>
+      if not found.is_disturbed { <p class="guess">"Your guess: "<b>{@guess.label()}</b></p> }
       <p class="remark">
         match found.verdict() {
           none => "A tap startled some moths, so this wasn't a fair test."
