@@ -26,6 +26,8 @@ pub fn Spot.near(at: Vec2) -> Spot {
   }
 }
 
+pub fn is_on_trunk(at: Vec2) -> Bool { 0 <= at.x <= size.x and 0 <= at.y <= size.y }
+
 pub fn Spot.anywhere(edit rng: Rng) -> Spot {
   Spot { column: rng.below(columns), row: rng.below(rows) }
 }

@@ -11,11 +11,12 @@ const waking_seconds: F32 = 5.0
 
 pub data Tally { resting: Int = 0, flying: Int = 0, eaten: Int = 0, released: Int = 0 }
 
-// `eaten` has a count for each Pattern.
+// `eaten` has a count for each Pattern. `held` is the number of the moth that a child is carrying.
 pub type Colony {
   pub readonly moths: List<Moth> = [],
   pub readonly released: Size = 0,
   pub readonly eaten: List<Size>,
+  pub readonly held: Int? = none,
 } where eaten.size == Pattern.all.size
   claim @moths.size + @eaten.sum() == @released
   // No two moths ever share a number, so a bird that pounces on one can't get another.
@@ -146,6 +147,28 @@ pub fn Colony.startle(edit self, center: Vec2, radius: F32, edit rng: Rng) -> In
   startled
 }
 
+// Returns the number of the nearest resting moth in reach. She can hold only one at a time.
+pub fn Colony.pick_up(edit self, hand: Vec2, reach: F32) -> Int? {
+  if @held is not none { return none }
+
+  in_reach = @resting_near(hand, reach)
+  nearest = try in_reach.min_by(index => (@moths[index].body.at - hand).length_squared())
+  @moths[nearest].hold(hand)
+  @held = @moths[nearest].id
+  @held
+}
+
+pub fn Colony.carry(edit self, hand: Vec2) {
+  index = @moths.find_where(moth => moth.is_held()) else return
+  @moths[index].hold(hand)
+}
+
+pub fn Colony.let_go(edit self, bark: Bark, hand: Vec2) {
+  index = @moths.find_where(moth => moth.is_held()) else return
+  @moths[index].let_go(bark, hand)
+  @held = none
+}
+
 // Every moth has a whole search ahead of it afterward, whatever it was doing.
 pub fn Colony.wake(edit self, edit rng: Rng) {
   claim every moth in @moths { moth.is_resting() or moth.search.samples.is_empty() }
@@ -158,6 +181,8 @@ pub fn Colony.wake(edit self, edit rng: Rng) {
     prove seconds <= waking_seconds  // Without this, the search for a proof is slow and unsteady.
     moth.wake_after(seconds)
   }
+
+  @held = none
 }
 
 pub fn Colony.step(edit self, bark: Bark, seconds: F32, edit rng: Rng) {

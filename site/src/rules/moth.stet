@@ -2,7 +2,7 @@
 import math { tau }
 import random { Rng }
 import shading { Vec2, direction, smoothstep }
-import ./bark { Bark, Spot }
+import ./bark { Bark, Spot, is_on_trunk }
 import ./camouflage { Look }
 import ./flight { Flight }
 import ./search { Sample, Search }
@@ -14,7 +14,7 @@ const sampling_seconds: F32 = 0.45
 const unhurried_seconds: F32 = 14.0
 
 // What a moth is doing while it has no perch.
-type Errand = fleeing(Vec2) | visiting(Spot) | sampling(seconds_left: F32) | returning(Spot)
+type Errand = fleeing(Vec2) | visiting(Spot) | sampling(seconds_left: F32) | returning(Spot) | held
 
 // `home` is where it last rested.
 pub type Moth {
@@ -32,7 +32,7 @@ pub type Moth {
   }
   claim if @search.perch is none {
     match @errand {
-      :fleeing(_) => @search.samples.is_empty()
+      :fleeing(_) | :held => @search.samples.is_empty()
       :visiting(_) => @search.samples.size < samples_per_search
       :sampling(_) => @search.samples.size <= samples_per_search
       :returning(spot) =>
@@ -72,15 +72,24 @@ pub fn Moth.placed(id: Int, wings: Look, bark: Bark, home: Spot) -> Moth {
   claim result.search.samples == [Sample { spot: home, seen: bark.block_at(home) }]
 
   var moth = Moth(id, wings, home.center(), home)
-  moth.search.sample(bark, home)
-  moth.search.settle()
-  moth.body.stand(moth.wings().grain, 1)
+  moth.land(bark, home)
   moth
+}
+
+// It takes no time, so that it can be seen during a pause.
+fn Moth.land(edit self, bark: Bark, spot: Spot) {
+  @take_off()
+  (@body.at, @home) = (spot.center(), spot)
+  @search.sample(bark, spot)
+  @search.settle()
+  @body.stand(@wings().grain, 1)
 }
 
 pub fn Moth.wings(self) -> Look { @search.wings }
 
 pub fn Moth.is_resting(self) -> Bool { @search.perch is not none }
+
+pub fn Moth.is_held(self) -> Bool { @errand == :held }
 
 // The claims go by the perch that a moth chose, where the code goes by its body.
 pub spec fn is_perched_within(moth: Moth, center: Vec2, radius: F32) -> Bool {
@@ -94,11 +103,27 @@ pub fn Moth.rests_within(self, center: Vec2, radius: F32) -> Bool {
   @is_resting() and (@body.at - center).length_squared() <= radius * radius
 }
 
-// A moth that's partway through a search begins it again at once.
+// A moth that's partway through a search begins it again at once, and one that's held gets away.
 pub fn Moth.wake_after(edit self, seconds: F32) {
   claim if @is_resting() { identical(@wakes_in, some(seconds)) }
 
-  if @is_resting() { @wakes_in = seconds } else if not @search.samples.is_empty() { @take_off() }
+  if @is_resting() {
+    @wakes_in = seconds
+  } else if @is_held() or not @search.samples.is_empty() {
+    @take_off()
+  }
+}
+
+// Lifts it off its perch if it has one. It stays at the hand until that moves or lets go.
+pub fn Moth.hold(edit self, hand: Vec2) {
+  @take_off()
+  @errand = :held
+  @body.dangle(hand, 0)
+}
+
+pub fn Moth.let_go(edit self, bark: Bark, hand: Vec2) {
+  @hold(hand)
+  if is_on_trunk(hand) { @land(bark, Spot.near(hand)) } else { @take_off() }
 }
 
 pub fn Moth.flee(edit self, danger: Vec2, edit rng: Rng) {
@@ -151,6 +176,7 @@ pub fn Moth.step(edit self, bark: Bark, seconds: F32, edit rng: Rng) {
   @seconds_searching += seconds
   flight_time = seconds * (1 + 2 * smoothstep(0, 4, @seconds_searching - unhurried_seconds))
   match @errand {
+    :held => @body.dangle(@body.at, seconds)
     :fleeing(goal) => {
       _ = @body.approach(goal, flight_time)
       if (goal - @body.at).length() < 40 { @errand = @next_errand(edit rng) }

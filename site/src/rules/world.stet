@@ -12,6 +12,7 @@ import ./mural
 pub const step_seconds = 1.0 / 60.0
 pub const days_remembered = 20
 pub const tap_radius: F32 = 130.0
+const hand_reach: F32 = 20.0
 const spotlight_linger = 4.0
 
 pub data Tap { at: Vec2, time: F64 }
@@ -72,9 +73,20 @@ pub fn World.tap(edit self, at: Vec2) -> Int {
 
   @last_tap = Tap { at, time: @time }
   startled = @colony.startle(at, tap_radius, edit @rng)
-  @single_out_near(at)
+  if @colony.held is none { @single_out_near(at) }
   startled
 }
+
+// Returns false if no moth is resting in reach, or she already has one.
+pub fn World.pick_up(edit self, hand: Vec2) -> Bool {
+  id = @colony.pick_up(hand, hand_reach) else return false
+  @spotlight = Spotlight { id, until: @time + spotlight_linger }
+  true
+}
+
+pub fn World.carry(edit self, hand: Vec2) { @colony.carry(hand) }
+
+pub fn World.let_go(edit self, hand: Vec2) { @colony.let_go(@bark, hand) }
 
 pub fn World.step(edit self, seconds: F32) {
   claim identical(@time, old @time + seconds)
