@@ -57,7 +57,10 @@ pub fn Pose.of(bird: Bird, time: F32) -> Pose {
     :roosting => Pose { ..pose, tilt: sin(own_time * 2) * 0.04 - 0.25, is_asleep: true }
     :looking => Pose { ..pose, tilt: sin(own_time * 7) * 0.12 - 0.1 }
     :swallowing(_) => Pose { ..pose, tilt: mix(0.45, -0.2, bird.progress()) }
-    :pouncing(_) => Pose { ..pose.in_flight(bird, own_time), tilt: bird.progress().powi(3) * 0.45 }
+    :pouncing(_, _) => Pose {
+      ..pose.in_flight(bird, own_time),
+      tilt: bird.progress().powi(3) * 0.45,
+    }
     :moving_on | :going_home => pose.in_flight(bird, own_time)
   }
 }

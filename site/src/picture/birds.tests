@@ -3,7 +3,7 @@ import ../rules/world { World }
 test "a caught moth appears in the bird's beak, just where it was resting" {
   var world = World(1), last_seen = vec2(0, 0)
   while world.birds[2].caught == 0 {
-    if world.birds[2].activity is :pouncing(id) and world.colony.find(id) is some(prey) {
+    if world.birds[2].activity is :pouncing(id, _) and world.colony.find(id) is some(prey) {
       last_seen = prey.body.at
     }
 

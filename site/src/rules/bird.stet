@@ -37,7 +37,7 @@ pub type Activity =
   | going_home
   | moving_on
   | looking
-  | pouncing(id: Int)
+  | pouncing(id: Int, spot: Spot)
   | swallowing(Look)
 
 // Each activity takes the bird `from` one place `to` another, and lasts for `duration` seconds.
@@ -95,6 +95,11 @@ pub fn Bird.would_notice(self, moth: Moth, bark: Bark) -> Bool {
   moth.is_resting() and @memory.notices(glimpse(moth, bark))
 }
 
+// The pounce is aimed at this moth, and at the spot where it's now resting.
+spec fn is_pounce_on(activity: Activity, prey: Moth) -> Bool {
+  prey.search.perch is some(perch) and activity == :pouncing(prey.id, perch.spot)
+}
+
 pub fn Bird.step(
   edit self,
   edit colony: Colony,
@@ -103,10 +108,10 @@ pub fn Bird.step(
   seconds: F32,
   edit rng: Rng,
 ) {
-  // It makes a catch just when a pounce ends, by daylight, on a moth that's still resting.
+  // It makes a catch just when a pounce ends, by daylight, on a moth that's resting where it was.
   spec is_catch = is_light
     and not (old @elapsed + seconds < old @duration)
-    and any prey in old colony.moths { old @activity == :pouncing(prey.id) and prey.is_resting() }
+    and any prey in old colony.moths { is_pounce_on(old @activity, prey) }
   claim @caught == old @caught + Int(is_catch)
   claim colony.eaten.sum() == old colony.eaten.sum() + Int(is_catch)
   claim colony.released == old colony.released and has_same_releases(old colony, colony)
@@ -114,7 +119,7 @@ pub fn Bird.step(
 
   // The moth that it pounced on is the one that's gone, counted and remembered.
   claim every prey in old colony.moths {
-    if is_catch and old @activity == :pouncing(prey.id) {
+    if is_catch and is_pounce_on(old @activity, prey) {
       colony.moths.all(moth => moth.id != prey.id)
         and counts_one_more_eaten(old colony, colony, prey.wings().pattern)
         and @memory.catches
@@ -124,9 +129,11 @@ pub fn Bird.step(
   }
 
   // A pounce only ever begins on a moth in sight that it can make out.
-  claim if @activity is :pouncing(id) and @activity != old @activity {
+  claim if @activity is :pouncing(_, _) and @activity != old @activity {
     any prey in colony.moths {
-      prey.id == id and is_perched_within(prey, old @to, sight) and @would_notice(prey, bark)
+      is_pounce_on(@activity, prey)
+        and is_perched_within(prey, old @to, sight)
+        and @would_notice(prey, bark)
     }
   }
 
@@ -142,7 +149,7 @@ pub fn Bird.step(
     _ if not is_light => @fly(:going_home, branches.roost(Int(@species)))
     :moving_on | :swallowing(_) => @stay(:looking, glance_seconds)
     :looking => @glance(colony, bark, edit rng)
-    :pouncing(id) => @peck(id, edit colony, edit rng)
+    :pouncing(id, spot) => @peck(id, spot, edit colony, edit rng)
   }
 }
 
@@ -165,7 +172,7 @@ fn Bird.glance(edit self, colony: Colony, bark: Bark, edit rng: Rng) {
   claim every Memory.pick(_, glimpses) returned picked {
     if picked is some(index) {
       any prey in colony.moths {
-        @activity == :pouncing(prey.id)
+        is_pounce_on(@activity, prey)
           and is_perched_within(prey, old @to, sight)
           and shows(glimpses[index], prey, bark)
       }
@@ -175,9 +182,11 @@ fn Bird.glance(edit self, colony: Colony, bark: Bark, edit rng: Rng) {
   }
 
   // It never goes for a moth that it can't make out, or that's out of sight.
-  claim if @activity is :pouncing(id) {
+  claim if @activity is :pouncing(_, _) {
     any prey in colony.moths {
-      prey.id == id and is_perched_within(prey, old @to, sight) and @would_notice(prey, bark)
+      is_pounce_on(@activity, prey)
+        and is_perched_within(prey, old @to, sight)
+        and @would_notice(prey, bark)
     }
   }
 
@@ -193,17 +202,18 @@ fn Bird.glance(edit self, colony: Colony, bark: Bark, edit rng: Rng) {
 
   prey = colony.moths[in_view[picked]]
   side: F32 = if prey.body.at.x < @to.x { -1 } else { 1 }
-  @fly(:pouncing(prey.id), prey.body.at - beak_reach * vec2(side, 1))
+  @fly(:pouncing(prey.id, prey.home), prey.body.at - beak_reach * vec2(side, 1))
   @facing = side
 }
 
-// A peck also puts up any moth that's touching the prey.
-fn Bird.peck(edit self, id: Int, edit colony: Colony, edit rng: Rng) {
+// A peck misses a moth that has been carried to another spot. A catch also puts up any moth that's
+// touching the prey.
+fn Bird.peck(edit self, id: Int, spot: Spot, edit colony: Colony, edit rng: Rng) {
   claim @caught - old @caught == old colony.moths.size - colony.moths.size
   claim if @caught == old @caught { @memory == old @memory }
 
   prey = colony.find(id)?.search.wings
-  if prey is some(wings) and colony.eat(id) {
+  if prey is some(wings) and colony.find(id)?.home == spot and colony.eat(id) {
     @memory.remember(wings.pattern)
     @caught += 1
     _ = colony.startle(@to + beak_reach * vec2(@facing, 1), 7, edit rng)

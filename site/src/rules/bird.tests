@@ -53,7 +53,7 @@ test "when six birds hunt one moth, one gets it, and only that one learns" {
   wall = Bark.bare()
   var colony = Colony(), birds = Species.all.map(species => Bird(species))
   scatter(edit colony, wall, :chalk, 1)
-  for edit bird in birds { bird.stay(:pouncing(0), 0.5) }
+  for edit bird in birds { bird.stay(:pouncing(0, colony.moths[0].home), 0.5) }
   hunt(edit birds, edit colony, wall, 2)
   expect birds.map(bird => bird.caught) == [1, 0, 0, 0, 0, 0]
   expect birds.map(bird => bird.memory.catches.size) == [1, 0, 0, 0, 0, 0]
@@ -142,7 +142,7 @@ fn pounce(wall: Bark, side: F32) -> (List<Bird>, Colony) {
   robin.move_on(edit rng)
   robin.to = colony.moths[0].body.at + vec2(side * 75, 0)
   robin.glance(colony, wall, edit rng)
-  expect robin.activity == :pouncing(0)
+  expect robin.activity == :pouncing(0, Spot { column: 100, row: 100 })
   ([robin], colony)
 }
 

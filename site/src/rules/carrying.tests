@@ -113,6 +113,56 @@ test "a moth that she put down rests there until a tap or the next dusk" {
   expect not numbered(world, moth.id).is_resting()
 }
 
+// Returns the robin's prey, just as its second pounce begins.
+fn await_pounce(edit world: World) -> Moth {
+  loop {
+    world.step(1.0 / 60.0)
+    robin = world.birds[0]
+    if robin.caught > 0 and robin.activity is :pouncing(id, _) { return numbered(world, id) }
+  }
+}
+
+fn await_peck(edit world: World) {
+  while world.birds[0].activity is :pouncing(_, _) { world.step(1.0 / 60.0) }
+}
+
+test "a peck at a moth that she has picked up catches nothing, and teaches the robin nothing" {
+  var world = World(1)
+  prey = await_pounce(edit world)
+  robin = copy world.birds[0]
+  expect world.pick_up(prey.body.at) and world.colony.held == prey.id
+  two_seconds_on = world.time + 2.0
+  await_peck(edit world)
+  expect world.birds[0].caught == robin.caught and world.birds[0].memory == robin.memory
+  run_until(edit world, two_seconds_on)
+  expect numbered(world, prey.id).is_held()
+}
+
+// She can do all this during a pause.
+test "a peck misses a moth that she has put down elsewhere, but not one that she has put back" {
+  (moved_by, is_eaten) = each((vec2(0, 0), true), (vec2(5, 0), false), (vec2(0, 200), false))
+  var world = World(1)
+  prey = await_pounce(edit world)
+  robin = copy world.birds[0]
+  expect world.pick_up(prey.body.at)
+  world.let_go(prey.body.at + moved_by)
+  expect numbered(world, prey.id).is_resting()
+  await_peck(edit world)
+  expect (world.colony.find(prey.id) is none) == is_eaten
+  expect world.birds[0].caught == robin.caught + Int(is_eaten)
+  expect is_eaten or world.birds[0].memory == robin.memory
+}
+
+test "a peck beside a moth that she put down puts it up" {
+  var world = World(1)
+  prey = await_pounce(edit world)
+  id = pick_up_stranded(edit world).id
+  world.let_go(prey.body.at + vec2(0, 5))
+  expect numbered(world, id).is_resting()
+  await_peck(edit world)
+  expect world.colony.find(prey.id) is none and not numbered(world, id).is_resting()
+}
+
 test "the trunk's very edges count as on it" {
   var world = two_moths()
   expect world.pick_up(vec2(502, 502))
