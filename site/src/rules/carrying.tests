@@ -12,10 +12,12 @@ import ./world { World }
 
 pub const mid_chalk: Vec2 = vec2(922, 262)
 
-// The first of the chalk moths that rest well inside the soot.
+// A chalk moth that rests well inside the soot, with no other moth on top of it.
 pub fn stranded(world: World) -> Moth {
   world.colony.moths.first_where(moth => {
-    moth.wings().pattern == :chalk and moth.rests_within(vec2(920, 800), 100)
+    moth.wings().pattern == :chalk
+      and moth.rests_within(vec2(920, 800), 100)
+      and world.colony.resting_near(moth.body.at, 14).size == 1
   }) else panic("no chalk moth is on the soot")
 }
 

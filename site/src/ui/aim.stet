@@ -15,6 +15,10 @@ pub table Way | letter: Str | dx: F64 | dy: F64 {
 // resize.
 pub data Aim { x: F64 = 0.5, y: F64 = 0.5 }
 
+pub fn Aim.of_pixel(x: F64, y: F64, shown: Viewport) -> Aim {
+  Aim { x: x / shown.width, y: y / shown.height }
+}
+
 pub fn Aim.moved(self, way: Way, shown: Viewport) -> Aim {
   pixels = shown.height / steps_from_top_to_bottom
   Aim {

@@ -6,6 +6,7 @@ import extra/gestures { Motion }
 import extra/zoomable/buttons
 import ./aim { Aim, Way }
 import ./brush { Brush }
+import ./hand
 import ./paint_box
 import ./stage { Finding }
 
@@ -14,11 +15,18 @@ import ./stage { Finding }
 const flurry_gap_ms = 500.0
 const flurry_radius: F32 = 45.0
 
+const hold_time = 500ms
+
+type Touch = press | hold | drag | lift | cancel
+
 data Flurry { place: Vec2, latest_ms: F64 }
 
 var pointers = gestures.Pointers.new()
 var in_hand: Brush? = none
 var flurry: Flurry? = none
+
+// The pointer that picked up a moth. Until it lifts it does nothing else, even if the moth has gone.
+var carrier: Int? = none
 
 // These number the drags and the holds of Shift, so that Undo can tell one from the next.
 var drags = 0
@@ -27,20 +35,56 @@ var holds = 0
 // It appears in the middle when a key moves it, and goes when a pointer is pressed.
 var cross: Aim? = none
 
+// Only the next frame can tell whether a hold found a moth. What the pointer does meanwhile waits
+// for that, since it's a tap or a drag if there was none.
+action hear(touch: Touch, event: PointerEvent) {
+  queue if running
+
+  match touch {
+    :press => press(event)
+    :hold => {
+      hand.pick_up(aim_of(event))
+      if await stage.finds_a_moth() { @carrier = event.id }
+    }
+    :drag => drag(event)
+    :lift => lift(event)
+    :cancel => cancel(event)
+  }
+}
+
+action time_hold(event: PointerEvent) {
+  restart if running
+
+  await sleep(hold_time)
+  hear(:hold, event)
+}
+
+fn aim_of(event: PointerEvent) -> Aim { Aim.of_pixel(event.x, event.y, stage.in_view) }
+
 // One pointer paints. A second finger puts the brush down, and moves the view instead, as any drag
-// does in a trial.
+// does in a trial. It's ignored while the first carries a moth.
 fn press(event: PointerEvent) {
+  if @carrier is some(id) and id != event.id { return }
+
+  let_go()
   @pointers.press(event)
   (@in_hand, @cross) = (none, none)
   @drags += 1
-  if @pointers.count() == 1 and event.button == 0 and paint_box.paint_to_use is some(pattern) {
+  time_hold.stop()
+  if @pointers.count() != 1 or event.button != 0 { return }
+
+  if paint_box.paint is none { time_hold(event) }
+  if paint_box.paint_to_use is some(pattern) {
     tip = stage.in_view.place_at(event.x, event.y)
     @in_hand = Brush { pattern, width: paint_box.width, tip }
   }
 }
 
 fn drag(event: PointerEvent) {
+  if @carrier == event.id { return hand.move_to(aim_of(event)) }
+
   motion = @pointers.move(event) else return
+  time_hold.stop()
   var held = @in_hand else return stage.move_view(motion)
   stroke = held.pull(stage.in_view.place_at(event.x, event.y)) else return
   stage.send(:paint(stroke, :drag(@drags)))
@@ -48,7 +92,25 @@ fn drag(event: PointerEvent) {
 }
 
 fn lift(event: PointerEvent) {
-  if @pointers.lift(event) { tap(event.x, event.y, event.time_stamp) }
+  time_hold.stop()
+  is_tap = @pointers.lift(event)
+  if @carrier == event.id {
+    hand.move_to(aim_of(event))
+    let_go()
+  } else if is_tap {
+    tap(event.x, event.y, event.time_stamp)
+  }
+}
+
+fn cancel(event: PointerEvent) {
+  time_hold.stop()
+  @pointers.cancel(event)
+  if @carrier == event.id { let_go() }
+}
+
+fn let_go() {
+  hand.let_go()
+  @carrier = none
 }
 
 fn tap(x: F64, y: F64, now_ms: F64) {
@@ -107,10 +169,11 @@ pub view Easel() {
       aria-label="A painted tree trunk, where moths hide and birds hunt them."
       tabindex="0"
       on.mount={stage.mount(element)}
-      on.pointerdown={press(event)}
-      on.pointermove={drag(event)}
-      on.pointerup={lift(event)}
-      on.pointercancel={@pointers.cancel(event)}
+      on.pointerdown={hear(:press, event)}
+      on.pointermove={hear(:drag, event)}
+      on.pointerup={hear(:lift, event)}
+      on.pointercancel={hear(:cancel, event)}
+      on.contextmenu={if time_hold.running or @carrier is not none { event.prevent_default() }}
       on.wheel.prevent={stage.move_view(gestures.wheel(event, always_zooms: true))}
       on.keydown={
         shown = stage.in_view

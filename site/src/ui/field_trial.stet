@@ -2,6 +2,7 @@
 import storage
 import ../rules/outcome { Outcome, Score, Verdict }
 import ../rules/plan { Plan }
+import ./hand
 import ./stage
 import ./swatch
 
@@ -13,6 +14,7 @@ var guess = Verdict.too_close
 pub fn start(chosen: Plan, guessed: Verdict) {
   @saved_choices.set(chosen)
   @guess = guessed
+  hand.let_go()
   stage.send(:begin_trial(chosen))
 }
 

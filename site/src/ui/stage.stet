@@ -28,6 +28,9 @@ pub type Command =
   | paint(Stroke, Gesture)
   | coat(Pattern)
   | undo
+  | pick_up(Vec2)
+  | carry(Vec2)
+  | let_go(Vec2)
   | begin_trial(Plan)
   | end_trial
 
@@ -64,6 +67,9 @@ pub live results = @saved_journal.value.entries
 // Whether the trunk may have brushwork of the visitor's own.
 pub var has_painted = @saved.value is not none
 
+// Whether she has picked up a moth, and has yet to let go.
+pub var is_hand_closed = false
+
 pub var can_undo = false
 pub var finding: Finding? = none
 var was_gpu_lost = false
@@ -74,7 +80,7 @@ var commands: List<Command> = []
 pub fn mount(canvas: HTMLCanvasElement) { @screen = canvas }
 
 // A command waits for the next frame. Until then, the page assumes that it'll leave something to
-// take back, and that an Undo will bring back brushwork.
+// take back, that an Undo will bring back brushwork, and that a hand will find a moth.
 pub fn send(command: Command) {
   // Only a tap on the colony itself can end the colony's pause.
   claim if command is not :tap(_, _, _) or old @trial_plan is not none {
@@ -85,12 +91,21 @@ pub fn send(command: Command) {
     :paint(_, _) => (@has_painted, @can_undo) = (true, true)
     :coat(_) => (@has_painted, @can_undo) = (false, true)
     :undo => @has_painted = true
+    :pick_up(_) => @is_hand_closed = true
+    :carry(_) => {}
+    :let_go(_) => @is_hand_closed = false
     :begin_trial(chosen) => switch_to(chosen)
     :end_trial => switch_to(none)
     :tap(_, _, _) => if @pace == :paused { toggle(:paused) }
   }
 
   @commands.push(command)
+}
+
+// Waits for the frame that settles whether the hand found a moth.
+pub fn finds_a_moth() -> Bool {
+  while @commands.any(command => command is :pick_up(_)) { _ = await Window.next_frame() }
+  @is_hand_closed
 }
 
 fn switch_to(chosen: Plan?) {
@@ -171,6 +186,8 @@ task play {
       unspent -= step_seconds
     }
 
+    if world.colony.held is none { @is_hand_closed = false }
+
     if trial is some(running) and running.is_over() and @trial_outcome is none {
       record(running)
       report_due = now
@@ -228,7 +245,7 @@ fn obey(command: Command, edit world: World, edit painter: Painter, edit trial: 
   claim Painter.undo.calls.size == Int(command is :undo and old trial is none)
 
   // Painting and undoing change no moth, bird, count or hour, and don't end a pause.
-  claim if command is not :tap(_, _, _) {
+  claim if command is not :tap(_, _, _) | :pick_up(_) | :carry(_) | :let_go(_) {
     only_paint_changed(old world, world) and @colony_pace == old @colony_pace
   }
 
@@ -250,10 +267,16 @@ fn obey(command: Command, edit world: World, edit painter: Painter, edit trial: 
     } else {
       announce(Finding { moths: world.tap(place), x, y })
     }
-    _ if trial is not none => {}  // A trial locks the painting.
+    _ if trial is not none => {}  // A trial locks the painting, and keeps her hand off the moths.
     :paint(stroke, gesture) => painter.paint(edit world.bark, stroke, gesture)
     :coat(pattern) => painter.coat(edit world.bark, pattern)
     :undo => painter.undo(edit world.bark)
+    :pick_up(place) => @is_hand_closed = world.pick_up(place)
+    :carry(place) => world.carry(place)
+    :let_go(place) => {
+      world.let_go(place)
+      @is_hand_closed = false
+    }
   }
 }
 

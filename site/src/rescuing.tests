@@ -1,0 +1,205 @@
+// Carrying a moth with the mouse.
+import shading { Vec2, vec2 }
+import test_tabs { BrowserTab, css, wait }
+import ./looking { color_of, draw, open_page, open_world, point, shares, twin_after }
+import ./picture/marks
+import ./rules/carrying { mid_chalk, stranded }
+import ./rules/trial { plan_of }
+import ./rules/world { World }
+import ./trying { start_trial }
+
+with test_tabs
+
+pub fn flying(tab: BrowserTab) -> Int {
+  wait(300ms)
+  tab.texts(css(".sum dd"))[1].replace(",", "").to_int() else panic("a count")
+}
+
+// T taps the middle of the view, so its count tells where that is, and what's resting there.
+pub fn expect_tap_like(tab: BrowserTab, twin: World, place: Vec2) {
+  tab.press("t")
+  wait(200ms)
+  hiding = twin.colony.moths.count(moth => moth.rests_within(place, 130))
+  expect tab.texts(css(".found")) == ["{hiding} moths!"]
+}
+
+// The page's world, once the stranded moth has been put somewhere.
+pub fn twin_with_moth_at(place: Vec2) -> World {
+  var twin = twin_after(0)
+  _ = twin.pick_up(stranded(twin).body.at)
+  twin.let_go(place)
+  twin
+}
+
+const middle: Vec2 = vec2(540, 500)
+
+fn open_paused() -> BrowserTab {
+  tab = open_page()
+  tab.press("p")
+  tab.click("Move")
+  tab
+}
+
+fn press_on_stranded(tab: BrowserTab) {
+  point(tab, stranded(twin_after(0)).body.at)
+  tab.pointer_down()
+}
+
+fn is_ringed(tab: BrowserTab, place: Vec2) -> Bool {
+  [vec2(0, -27), vec2(27, 0), vec2(0, 27)].all(side => color_of(tab, place + side).r > 235)
+}
+
+test "a chalk moth is carried from the soot to the chalk, where it's ringed and gets its sign" {
+  set_time_limit(480s)
+  tab = open_world()
+  tab.press("p")
+  tab.click("Move")
+  painting = shares(tab)
+  (perch, on_the_way) = (stranded(twin_after(0)).body.at, vec2(700, 400))
+  draw(tab)
+  expect color_of(tab, perch).g > 100 and not is_ringed(tab, on_the_way)
+
+  tab.set_gpu_drawing(false)
+  press_on_stranded(tab)
+  wait(500ms)
+  point(tab, on_the_way)
+  expect flying(tab) == 1
+  draw(tab)
+  expect color_of(tab, perch).g < 70 and is_ringed(tab, on_the_way)
+
+  point(tab, mid_chalk)
+  tab.pointer_up()
+  draw(tab)
+  expect is_ringed(tab, mid_chalk) and not is_ringed(tab, on_the_way)
+  [badge] = marks.badges(twin_with_moth_at(mid_chalk)) else panic("one sign")
+  expect badge.sign != :cross
+  expect color_of(tab, badge.at + vec2(0, -7)).b < 100
+    and color_of(tab, badge.at + vec2(2, 0)).b > 128
+
+  tab.set_gpu_drawing(false)
+  expect flying(tab) == 0 and tab.count(css(".found")) == 0 and shares(tab) == painting
+  expect tab.attribute("Pause", "aria-pressed") == "true" and tab.is_disabled("Undo")
+}
+
+test "half a second is enough, even if she carries it and lets go before the next frame" {
+  set_time_limit(120s)
+  tab = open_paused()
+  press_on_stranded(tab)
+  wait(400ms)
+  tab.set_frame_rate(1)
+  wait(101ms)
+  point(tab, middle)
+  tab.pointer_up()
+  tab.set_frame_rate(10)
+  wait(2s)
+  expect flying(tab) == 0 and tab.count(css(".found")) == 0
+  expect_tap_like(tab, twin_with_moth_at(middle), middle)
+}
+
+test "a click on a moth that's quicker than that is a tap" {
+  set_time_limit(120s)
+  tab = open_paused()
+  press_on_stranded(tab)
+  wait(each(0ms, 480ms))
+  tab.pointer_up()
+  startled = flying(tab)
+  expect startled > 50 and tab.texts(css(".found")) == ["{startled} moths!"]
+}
+
+// A place on the trunk whose nearest moth is 21 away.
+pub fn out_of_reach(twin: World) -> Vec2 {
+  for y in 300..700 {
+    for x in 300..800 {
+      place = vec2(F32(x), F32(y))
+      if not twin.colony.moths.any(moth => moth.rests_within(place, 21)) { return place }
+    }
+  }
+
+  panic("moths are everywhere")
+}
+
+test "with no moth in reach, a long press picks up nothing, and is still a tap" {
+  set_time_limit(240s)
+  tab = open_paused()
+  point(tab, out_of_reach(twin_after(0)))
+  tab.pointer_down()
+  wait(501ms)
+  if each(true, false) { expect flying(tab) == 0 }
+  tab.pointer_up()
+  startled = flying(tab)
+  expect startled > 50 and tab.texts(css(".found")) == ["{startled} moths!"]
+}
+
+// Zoomed in twice over, a place is drawn twice as far from the middle.
+test "a drag moves the view if it sets off at once from a moth, or after a wait from no moth" {
+  set_time_limit(240s)
+  twin = twin_after(0)
+  moth = twin.colony.moths.first_where(it => it.rests_within(middle, 60)) else panic("none")
+  (from, pause) = each((moth.body.at, 0ms), (out_of_reach(twin), 700ms))
+  tab = open_paused()
+  tab.click("Zoom in")
+  point(tab, from * 2 - middle)
+  tab.pointer_down()
+  wait(pause)
+  point(tab, from * 2 - middle + vec2(0, 400))
+  wait(1s)
+  expect flying(tab) == 0
+  tab.pointer_up()
+  expect_tap_like(tab, twin, middle - vec2(0, 200))
+}
+
+test "with Soot chosen, a long press on a moth and then a drag paints, and picks up nothing" {
+  set_time_limit(120s)
+  tab = open_page()
+  tab.press("p")
+  before = shares(tab)
+  press_on_stranded(tab)
+  wait(1s)
+  point(tab, middle)
+  expect flying(tab) == 0
+  tab.pointer_up()
+  expect shares(tab)[3] != before[3] and tab.is_enabled("Undo")
+  expect_tap_like(tab, twin_after(0), middle)
+}
+
+test "a moth that's let go in the forest is left flying" {
+  set_time_limit(120s)
+  tab = open_page()
+  tab.click("Move")
+  tab.press("p")
+  press_on_stranded(tab)
+  wait(600ms)
+  point(tab, vec2(-60, 500))
+  tab.pointer_up()
+  expect flying(tab) == 1 and tab.count(css(".found")) == 0
+}
+
+test "once dusk has taken the moth from her, letting go is no tap, and puts nothing down" {
+  set_time_limit(240s)
+  tab = open_paused()
+  press_on_stranded(tab)
+  wait(600ms)
+  tab.press("f")
+  wait(each(5400ms, 10200ms))
+  tab.press("p")
+  before = flying(tab)
+  expect tab.is_visible("Day 1, dusk") or tab.is_visible("Day 1, night") and before == 0
+  tab.pointer_up()
+  expect flying(tab) == before and tab.count(css(".found")) == 0
+  expect tab.attribute("Pause", "aria-pressed") == "true"
+}
+
+test "in a trial, a long press picks up nothing" {
+  set_time_limit(240s)
+  tab = open_paused()
+  start_trial(tab, chosen: plan_of((:soot, 1200), (:chalk, 1200), 1))
+  tab.press("f")
+  wait(5100ms)
+  tab.press("p")
+  point(tab, middle)
+  tab.pointer_down()
+  wait(1s)
+  expect flying(tab) == 0
+  tab.pointer_up()
+  expect flying(tab) > 50
+}
