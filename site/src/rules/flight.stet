@@ -44,11 +44,8 @@ pub fn Flight.stand(edit self, grain: Slant, seconds: F32) {
   @turn_to(F32(grain).to_radians() + pi, saturate(seconds * 5))
 }
 
-// Hangs from a hand, a little off the bark, with its wings open and beating slowly.
-pub fn Flight.dangle(edit self, hand: Vec2, seconds: F32) {
-  (@at, @velocity, @height) = (hand, Vec2.zero(), 0.6)
-  @seconds_flown += seconds / 3
-}
+// Hangs just off the bark, so that its wings are still the ones that she saw at rest.
+pub fn Flight.dangle(edit self, hand: Vec2) { (@at, @velocity, @height) = (hand, Vec2.zero(), 0.1) }
 
 fn Flight.turn_to(edit self, heading: F32, share: F32) {
   @heading += (modulo(heading - @heading + pi, tau) - pi) * share

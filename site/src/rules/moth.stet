@@ -118,7 +118,7 @@ pub fn Moth.wake_after(edit self, seconds: F32) {
 pub fn Moth.hold(edit self, hand: Vec2) {
   @take_off()
   @errand = :held
-  @body.dangle(hand, 0)
+  @body.dangle(hand)
 }
 
 pub fn Moth.let_go(edit self, bark: Bark, hand: Vec2) {
@@ -176,7 +176,7 @@ pub fn Moth.step(edit self, bark: Bark, seconds: F32, edit rng: Rng) {
   @seconds_searching += seconds
   flight_time = seconds * (1 + 2 * smoothstep(0, 4, @seconds_searching - unhurried_seconds))
   match @errand {
-    :held => @body.dangle(@body.at, seconds)
+    :held => {}
     :fleeing(goal) => {
       _ = @body.approach(goal, flight_time)
       if (goal - @body.at).length() < 40 { @errand = @next_errand(edit rng) }
