@@ -197,6 +197,8 @@ test "keys choose a paint, tap the trunk and open the help" {
   tab.press("?")
   expect tab.has_text(css("dialog"), "soot against chalk on a sooty trunk")
   expect tab.has_text(css("dialog"), "900 lichen against 100 clay on bare bark, and then the other")
+  expect tab.has_text(css("dialog"), "To rescue a moth, choose Move and hold still on it.")
+  expect tab.has_text(css("dialog"), "press C to pick it up, carry it with W, A, S and D")
   tab.click("Back to the tree")
 }
 

@@ -1,4 +1,4 @@
-// Carrying a moth with the mouse.
+// Carrying a moth with the mouse, and with the keys.
 import shading { Vec2, vec2 }
 import test_tabs { BrowserTab, css, wait }
 import ./looking { color_of, draw, open_page, open_world, point, shares, twin_after }
@@ -43,6 +43,19 @@ fn open_paused() -> BrowserTab {
 fn press_on_stranded(tab: BrowserTab) {
   point(tab, stranded(twin_after(0)).body.at)
   tab.pointer_down()
+}
+
+// The cross starts in the middle, and each key moves it by 20.
+fn aim(tab: BrowserTab, from: Vec2, to: Vec2) {
+  steps = ((to - from) / 20).map(x => x.round())
+  (right, down) = (steps.x.to_int_clamped(-99, 99), steps.y.to_int_clamped(-99, 99))
+  for _ in 0..right.abs() {
+    tab.press(if right > 0 { "d" } else { "a" })
+  }
+
+  for _ in 0..down.abs() {
+    tab.press(if down > 0 { "s" } else { "w" })
+  }
 }
 
 fn is_ringed(tab: BrowserTab, place: Vec2) -> Bool {
@@ -202,4 +215,135 @@ test "in a trial, a long press picks up nothing" {
   expect flying(tab) == 0
   tab.pointer_up()
   expect flying(tab) > 50
+}
+
+test "with only the keys, and Soot chosen, the same moth is rescued and the view stays still" {
+  set_time_limit(480s)
+  tab = open_world()
+  tab.press("p")
+  painting = shares(tab)
+  perch = stranded(twin_after(0)).body.at
+  (beside, on_the_way, goal) = (vec2(900, 740), vec2(700, 400), vec2(920, 260))
+  aim(tab, middle, beside)
+  tab.key_down("c")
+  tab.key_repeat("c")
+  tab.key_up("c")
+  aim(tab, beside, on_the_way)
+  expect flying(tab) == 1
+  draw(tab)
+  expect color_of(tab, perch).g < 70 and is_ringed(tab, on_the_way)
+
+  tab.set_gpu_drawing(false)
+  aim(tab, on_the_way, goal)
+  tab.press("c")
+  aim(tab, goal, middle)
+  draw(tab)
+
+  // The cross was just where four patches meet, and the moth is in the middle of one.
+  corners = [vec2(1, 1), vec2(1, -1), vec2(-1, 1), vec2(-1, -1)]
+  expect corners.any(corner => is_ringed(tab, goal + corner * 2.5))
+
+  tab.set_gpu_drawing(false)
+  expect flying(tab) == 0 and tab.count(css(".found")) == 0 and shares(tab) == painting
+  expect tab.attribute("Pause", "aria-pressed") == "true" and tab.is_disabled("Undo")
+  aim(tab, middle, goal)
+  expect_tap_like(tab, twin_with_moth_at(goal), goal)
+}
+
+test "C picks up nothing where the nearest moth is just over 21 away, and works at the next try" {
+  set_time_limit(120s)
+  twin = twin_after(0)
+  bare = vec2(540, 440)
+  expect twin.colony.resting_near(bare, 21).is_empty()
+  expect not twin.colony.resting_near(bare, 22).is_empty()
+
+  tab = open_paused()
+  aim(tab, middle, bare)
+  tab.press("c")
+  expect flying(tab) == 0
+  aim(tab, bare, middle)
+  tab.press("c")
+  expect flying(tab) == 1
+}
+
+test "a moth stays under the cross when the arrows move the view" {
+  set_time_limit(240s)
+  tab = open_paused()
+  tab.click("Zoom in")
+  tab.press("c")
+  expect flying(tab) == 1
+  for _ in 0..4 { tab.press_in(css("canvas"), "down") }
+  tab.press("c")
+  expect flying(tab) == 0
+
+  var twin = twin_after(0)
+  expect twin.pick_up(middle)
+  twin.let_go(vec2(540, 700))
+  expect_tap_like(tab, twin, vec2(540, 700))
+}
+
+test "once dusk has taken the moth, the C that lets go does nothing, and a later one picks up" {
+  set_time_limit(120s)
+  tab = open_page()
+  tab.press("c")
+  tab.press("f")
+  wait(5300ms)
+  tab.press("p")
+  at_dusk = flying(tab)
+  expect tab.is_visible("Day 1, dusk") and at_dusk < 600
+  if each(true, false) {
+    tab.press("c")
+    expect flying(tab) == at_dusk
+  }
+
+  tab.press("f")
+  wait(4900ms)
+  tab.press("p")
+  expect flying(tab) == 0
+  aim(tab, middle, vec2(540, 460))
+  tab.press("c")
+  expect flying(tab) == 1
+}
+
+test "starting a trial puts her moth down, and C does nothing until the trial is over" {
+  set_time_limit(120s)
+  tab = open_paused()
+  tab.press("c")
+  expect flying(tab) == 1
+  start_trial(tab, chosen: plan_of((:soot, 1200), (:chalk, 1200), 1))
+  tab.press("f")
+  wait(5100ms)
+  tab.press("p")
+  tab.press("c")
+  expect flying(tab) == 0
+  tab.click("Stop")
+  expect flying(tab) == 0
+  tab.press("c")
+  expect flying(tab) == 1
+}
+
+test "after Start over, her hand is empty" {
+  set_time_limit(120s)
+  tab = open_paused()
+  tab.press("c")
+  expect flying(tab) == 1
+  tab.click("Start over")
+  tab.click("Wash it away")
+  expect flying(tab) == 0
+  tab.press("c")
+  expect flying(tab) == 1
+}
+
+test "the mouse and the keys never hold two moths" {
+  set_time_limit(120s)
+  tab = open_paused()
+  tab.press("c")
+  expect flying(tab) == 1
+  press_on_stranded(tab)
+  expect flying(tab) == 0
+  wait(300ms)
+  for keys in ["c", "w"] { tab.press(keys) }
+  expect flying(tab) == 1
+  tab.pointer_up()
+  expect flying(tab) == 0
 }

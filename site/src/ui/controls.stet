@@ -9,7 +9,7 @@ import ./icon_button { IconButton }
 import ./paint_box
 import ./stage
 
-type Action = choose(Pattern?) | move(Way, is_painting: Bool) | tap | undo | pause | hurry | help
+type Action = choose(Pattern?) | move(Way, is_painting: Bool) | tap | carry | undo | pause | hurry | help
 
 const commands: List<Command<Action>> = Pattern.all.map(pattern => Command {
   id: Action.choose(pattern),
@@ -29,6 +29,7 @@ const commands: List<Command<Action>> = Pattern.all.map(pattern => Command {
   })
   + [
     Command { id: Action.tap, label: "Tap", keys: "t" },
+    Command { id: Action.carry, label: "Pick up or put down a moth", keys: "c" },
     Command { id: Action.undo, label: "Undo", keys: "mod+z" },
     Command { id: Action.pause, label: "Pause", keys: "p" },
     Command { id: Action.hurry, label: "Fast forward", keys: "f" },
@@ -45,6 +46,7 @@ pub fn press(event: KeyEvent) {
     _ if event.repeat => {}
     :choose(paint) => paint_box.choose(paint)
     :tap => easel.tap_at_cross(event.time_stamp)
+    :carry => easel.pick_up_or_put_down()
     :undo => easel.undo()
     :pause => stage.toggle(:paused)
     :hurry => stage.toggle(:fast)
@@ -90,6 +92,10 @@ view Help() {
     <h2>"How it works"</h2>
     <p>
       "Tap the tree to startle the moths. Drag to paint it, and scroll or pinch to look closely."
+    </p>
+    <p>
+      "To rescue a moth, choose Move and hold still on it. Carry it to a better spot, and let go. "
+      "Or press C to pick it up, carry it with W, A, S and D, and press C again."
     </p>
     <p>
       "Follow the ringed moth. A spot that it tries gets a green tick if it hides it well, "

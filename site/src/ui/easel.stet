@@ -32,7 +32,7 @@ var carrier: Int? = none
 var drags = 0
 var holds = 0
 
-// It appears in the middle when a key moves it, and goes when a pointer is pressed.
+// It appears in the middle when a key moves it or reaches for a moth, and goes when a pointer is pressed.
 var cross: Aim? = none
 
 // Only the next frame can tell whether a hold found a moth. What the pointer does meanwhile waits
@@ -130,12 +130,22 @@ pub fn tap_at_cross(now_ms: F64) {
   tap(at.x * shown.width, at.y * shown.height, now_ms)
 }
 
+pub fn pick_up_or_put_down() {
+  if @carrier is not none { return }
+  if stage.is_hand_closed { return hand.let_go() }
+
+  at = @cross else Aim {}
+  @cross = at
+  hand.pick_up(at)
+}
+
 pub fn move_cross(way: Way, is_painting: Bool) {
   if is_painting and stage.is_trial_on { return }
 
   (from, shown) = (@cross else Aim {}, stage.in_view)
   to = from.moved(way, shown)
   @cross = to
+  if @carrier is none { hand.move_to(to) }
   if is_painting and to != from and paint_box.paint is some(pattern) {
     var held = Brush { pattern, width: paint_box.width, tip: from.place(shown) }
     if held.pull(to.place(shown)) is some(stroke) { stage.send(:paint(stroke, :hold(@holds))) }

@@ -10,6 +10,7 @@ import ../picture/scene { Scene }
 import ../rules/bark { Painting, Stroke }
 import ../rules/bird { Species }
 import ../rules/camouflage { Pattern }
+import ../rules/day
 import ../rules/journal { Entry, Journal, Sketch }
 import ../rules/outcome { Outcome }
 import ../rules/painter { Gesture, Painter }
@@ -186,7 +187,8 @@ task play {
       unspent -= step_seconds
     }
 
-    if world.colony.held is none { @is_hand_closed = false }
+    // Dusk may take a moth just before she lets go, and her C mustn't then pick up another.
+    if world.colony.held is none and day.phase(world.time) != :dusk { @is_hand_closed = false }
 
     if trial is some(running) and running.is_over() and @trial_outcome is none {
       record(running)
