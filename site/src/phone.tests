@@ -1,10 +1,13 @@
 // The page in a narrow window, with a touch screen.
 import shading { Vec2, vec2 }
 import test_tabs { BrowserTab, TestColor, becomes_true, css, open_blank_tab, role, wait }
+import extra/gestures { Motion }
 import ./judging { hurry_to_result }
 import ./looking { draw, run_unseen, twin_after }
+import ./rules/carrying { mid_chalk, stranded }
 import ./rules/trial { plan_of }
 import ./trying { choose }
+import ./ui/viewport { Viewport }
 
 with test_tabs
 
@@ -158,4 +161,90 @@ test "the whole of the help fits" {
   tab = open_phone()
   tab.press("?")
   expect_whole(tab, "dialog", "h2, p, button")
+}
+
+// Spreads two fingers and drags, so that the chalk and the soot fill the canvas. Returns the view.
+fn zoom_in_on_the_right(tab: BrowserTab) -> Viewport {
+  tab.click("Pause")
+  tab.click("Move")
+  tab.finger_down(css("canvas"), 100.0, 300.0)
+  tab.finger_down(css("canvas"), 200.0, 300.0, finger: 2)
+  tab.finger_move(css("canvas"), 250.0, 300.0, finger: 2)
+  tab.finger_up(finger: 2)
+  tab.finger_up()
+  tab.finger_down(css("canvas"), 385.0, 300.0)
+  tab.finger_move(css("canvas"), 15.0, 300.0)
+  tab.finger_up()
+
+  var shown = Viewport { width: 390.0, height: tab.bounding_box(css("canvas")).height.round() }
+  shown.zoom = shown.zoom_after(Motion { x: 175.0, y: 300.0, dx: 25.0, scale: 1.5 })
+  shown.zoom = shown.zoom_after(Motion { x: 15.0, y: 300.0, dx: -370.0 })
+  shown
+}
+
+fn pixel_in(shown: Viewport, place: Vec2) -> (F64, F64) {
+  share = (place - shown.camera().top_left) / shown.camera().size
+  (F64(share.x) * shown.width, F64(share.y) * shown.height)
+}
+
+fn color_in(tab: BrowserTab, shown: Viewport, place: Vec2) -> TestColor {
+  (x, y) = pixel_in(shown, place)
+  tab.color_at(css("canvas"), x, y)
+}
+
+// The caption counts them, since the notebook is closed.
+fn expect_resting(tab: BrowserTab, count: Str) {
+  run_unseen(tab, 300ms)
+  expect tab.is_visible("{count} moths are hiding on this tree. Tap it and see!")
+}
+
+test "zoomed in, a finger rescues the moth, and neither it nor a second finger moves the view" {
+  set_time_limit(480s)
+  tab = open_phone(has_gpu: true)
+  shown = zoom_in_on_the_right(tab)
+  perch = stranded(twin_after(0)).body.at
+  ((x, y), (to_x, to_y)) = (pixel_in(shown, perch), pixel_in(shown, mid_chalk))
+  draw(tab)
+  expect color_in(tab, shown, perch).g > 100
+
+  tab.set_gpu_drawing(false)
+  tab.finger_down(css("canvas"), x, y)
+  tab.finger_move(css("canvas"), x + 2.0, y + 2.0)  // No finger is quite still.
+  wait(600ms)
+  for slide in [0.0, 80.0] {
+    tab.finger_down(css("canvas"), 50.0, 300.0, finger: 2)
+    tab.finger_move(css("canvas"), 50.0 + slide, 300.0, finger: 2)
+    tab.finger_up(finger: 2)
+  }
+
+  tab.finger_move(css("canvas"), to_x, to_y)
+  expect_resting(tab, "2,399")
+  tab.finger_up()
+  draw(tab)
+  expect color_in(tab, shown, perch).g < 70
+  for side in [vec2(0, -27), vec2(27, 0), vec2(0, 27)] {
+    expect color_in(tab, shown, mid_chalk + side).r > 235
+  }
+
+  ring = color_in(tab, shown, mid_chalk + vec2(0, -17))
+  expect ring.g > ring.r + 60
+  expect_resting(tab, "2,400")
+  expect tab.attribute("Pause", "aria-pressed") == "true" and tab.is_disabled("Undo")
+}
+
+test "two fingers that hold still pick up nothing, and a touch that's canceled puts its moth down" {
+  set_time_limit(240s)
+  tab = open_phone(has_gpu: true)
+  (x, y) = pixel_in(zoom_in_on_the_right(tab), stranded(twin_after(0)).body.at)
+  tab.finger_down(css("canvas"), x, y)
+  tab.finger_down(css("canvas"), x + 5.0, y, finger: 2)
+  wait(600ms)
+  expect_resting(tab, "2,400")
+  tab.cancel_touch()
+
+  tab.finger_down(css("canvas"), x, y)
+  wait(600ms)
+  expect_resting(tab, "2,399")
+  tab.cancel_touch()
+  expect_resting(tab, "2,400")
 }
