@@ -4,7 +4,7 @@ import random { Rng }
 import shading { Vec2 }
 import ./bark { Bark }
 import ./camouflage { Pattern }
-import ./moth { Moth, is_perched_within, is_same_moth }
+import ./moth { Moth, is_perched_within, is_same_moth, was_let_go }
 
 // Moths wake over this many seconds, and not all at once.
 const waking_seconds: F32 = 5.0
@@ -24,6 +24,13 @@ pub type Colony {
   claim every later in 0..@moths.size {
     every earlier in 0..later { @moths[earlier].id < @moths[later].id }
   }
+  // The moth that she holds is alive, and she holds no other.
+  claim every moth in @moths { moth.is_held() == (@held == moth.id) }
+  claim if @held is some(id) {
+    any moth in @moths { moth.id == id }
+  }
+  // It stays in her hand until she lets go or dusk falls, so no bird can eat it.
+  claim every method except [pick_up, let_go, wake] { @held == old @held }
   // Only releasing and eating change which moths there are, or the counts.
   claim every method except [release, eat] { has_same_moths(old self, self) }
   claim every method except [release] { has_same_releases(old self, self) }
@@ -68,7 +75,7 @@ pub fn Colony.census(self) -> List<Int> {
 pub fn Colony.next_id(self) -> Int { @released }
 
 pub fn Colony.release(edit self, take moth: Moth) {
-  proved require moth.id == @next_id()
+  proved require moth.id == @next_id() and not moth.is_held()
   claim @released == old @released + 1 and @eaten == old @eaten
   claim identical(@moths, old @moths + [moth])
 
@@ -147,23 +154,62 @@ pub fn Colony.startle(edit self, center: Vec2, radius: F32, edit rng: Rng) -> In
   startled
 }
 
-// Returns the number of the nearest resting moth in reach. She can hold only one at a time.
+// Every moth has its pattern and its shade, and any but this one hasn't changed at all.
+pub spec fn no_other_changed(was: Colony, now: Colony, id: Int?) -> Bool {
+  has_same_moths(was, now)
+    and every index, moth in was.moths { id == moth.id or identical(now.moths[index], moth) }
+}
+
+spec fn is_nearest(colony: Colony, moth: Moth, hand: Vec2, reach: F32) -> Bool {
+  is_perched_within(moth, hand, reach) and every other in colony.moths {
+    if is_perched_within(other, hand, reach) {
+      (moth.body.at - hand).length_squared() <= (other.body.at - hand).length_squared()
+    }
+  }
+}
+
+// She now holds the nearest moth that was resting in reach, and no other has changed.
+pub spec fn was_picked_up(was: Colony, now: Colony, hand: Vec2, reach: F32) -> Bool {
+  no_other_changed(was, now, now.held)
+    and any moth in was.moths { now.held == moth.id and is_nearest(was, moth, hand, reach) }
+}
+
+// Returns the moth's number. She can hold only one at a time.
 pub fn Colony.pick_up(edit self, hand: Vec2, reach: F32) -> Int? {
+  claim (result is not none)
+    == (old @held is none and (old @moths).any(moth => is_perched_within(moth, hand, reach)))
+  claim if result is none {
+    identical(self, old self)
+  } else {
+    result == @held and was_picked_up(old self, self, hand, reach)
+  }
+
   if @held is not none { return none }
 
   in_reach = @resting_near(hand, reach)
   nearest = try in_reach.min_by(index => (@moths[index].body.at - hand).length_squared())
+  prove is_nearest(self, @moths[nearest], hand, reach)
   @moths[nearest].hold(hand)
   @held = @moths[nearest].id
   @held
 }
 
 pub fn Colony.carry(edit self, hand: Vec2) {
+  claim no_other_changed(old self, self, @held)
+  claim every moth in @moths {
+    if @held == moth.id { identical(moth.body.at, hand) }
+  }
+
   index = @moths.find_where(moth => moth.is_held()) else return
   @moths[index].hold(hand)
 }
 
 pub fn Colony.let_go(edit self, bark: Bark, hand: Vec2) {
+  claim @held is none and no_other_changed(old self, self, old @held)
+  claim every moth in @moths {
+    if old @held == moth.id { was_let_go(moth, bark, hand) }
+  }
+
   index = @moths.find_where(moth => moth.is_held()) else return
   @moths[index].let_go(bark, hand)
   @held = none
@@ -171,6 +217,7 @@ pub fn Colony.let_go(edit self, bark: Bark, hand: Vec2) {
 
 // Every moth has a whole search ahead of it afterward, whatever it was doing.
 pub fn Colony.wake(edit self, edit rng: Rng) {
+  claim @held is none
   claim every moth in @moths { moth.is_resting() or moth.search.samples.is_empty() }
   claim every moth in @moths {
     if moth.is_resting() { moth.wakes_in is some(left) and left <= 5 }

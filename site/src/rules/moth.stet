@@ -30,6 +30,10 @@ pub type Moth {
   claim if @search.perch is some(perch) {
     identical(@body.at, perch.spot.center()) and @home == perch.spot
   }
+  claim if @is_held() { @search.perch is none }
+  claim every method except [hold] {
+    if @is_held() { old @is_held() }
+  }
   claim if @search.perch is none {
     match @errand {
       :fleeing(_) | :held => @search.samples.is_empty()
@@ -78,6 +82,8 @@ pub fn Moth.placed(id: Int, wings: Look, bark: Bark, home: Spot) -> Moth {
 
 // It takes no time, so that it can be seen during a pause.
 fn Moth.land(edit self, bark: Bark, spot: Spot) {
+  proved require @search.samples.is_empty()
+
   @take_off()
   (@body.at, @home) = (spot.center(), spot)
   @search.sample(bark, spot)
@@ -106,6 +112,7 @@ pub fn Moth.rests_within(self, center: Vec2, radius: F32) -> Bool {
 // A moth that's partway through a search begins it again at once, and one that's held gets away.
 pub fn Moth.wake_after(edit self, seconds: F32) {
   claim if @is_resting() { identical(@wakes_in, some(seconds)) }
+  claim not @is_held()
 
   if @is_resting() {
     @wakes_in = seconds
@@ -116,12 +123,32 @@ pub fn Moth.wake_after(edit self, seconds: F32) {
 
 // Lifts it off its perch if it has one. It stays at the hand until that moves or lets go.
 pub fn Moth.hold(edit self, hand: Vec2) {
+  claim @is_held() and identical(@body.at, hand)
+
   @take_off()
   @errand = :held
   @body.dangle(hand)
 }
 
+// On the trunk, it rests on the spot under the hand, along the grain, with no countdown. Anywhere
+// else, it's in the air there, with a whole search ahead of it.
+pub spec fn was_let_go(moth: Moth, bark: Bark, hand: Vec2) -> Bool {
+  spot = Spot.near(hand)
+  not moth.is_held()
+    and if 0 <= hand.x <= 1080 and 0 <= hand.y <= 1000 {
+      moth.search.perch == Sample { spot, seen: bark.block_at(spot) }
+        and moth.search.samples.size == 1
+        and moth.wings().grain == bark.look_at(spot).grain
+        and moth.wakes_in is none
+    } else {
+      not moth.is_resting() and moth.search.samples.is_empty() and identical(moth.body.at, hand)
+    }
+}
+
 pub fn Moth.let_go(edit self, bark: Bark, hand: Vec2) {
+  proved require @is_held()
+  claim was_let_go(self, bark, hand)
+
   @hold(hand)
   if is_on_trunk(hand) { @land(bark, Spot.near(hand)) } else { @take_off() }
 }
@@ -152,6 +179,9 @@ pub fn Moth.step(edit self, bark: Bark, seconds: F32, edit rng: Rng) {
   claim if not old @is_resting() and @search.perch is some(perch) {
     perch.seen == bark.block_at(perch.spot) and @wings().grain == bark.look_at(perch.spot).grain
   }
+
+  // A moth that's held stays just where the hand put it.
+  claim if old @is_held() { @is_held() and identical(@body, old @body) }
 
   // A resting moth keeps its perch until it's woken, and then begins a new search.
   claim if old @is_resting() and @search != old @search {

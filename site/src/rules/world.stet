@@ -4,9 +4,9 @@ import shading { Vec2 }
 import ./bark { Bark, Painting }
 import ./bird { Bird, Species }
 import ./breeding
-import ./colony { Colony, has_same_releases, only_those_flew }
+import ./colony { Colony, has_same_releases, no_other_changed, only_those_flew, was_picked_up }
 import ./day
-import ./moth { is_perched_within }
+import ./moth { is_perched_within, was_let_go }
 import ./mural
 
 pub const step_seconds = 1.0 / 60.0
@@ -34,6 +34,8 @@ pub type World {
 }
   // Every moth that has been eaten is one bird's catch.
   claim @birds.sum(bird => bird.caught) == @colony.eaten.sum()
+  // The moth that she holds is the ringed one.
+  claim if @colony.held is some(id) { @spotlight?.id == id }
 
 pub spec fn only_paint_changed(was: World, now: World) -> Bool {
   identical(now, World { ..was, bark: now.bark })
@@ -42,6 +44,11 @@ pub spec fn only_paint_changed(was: World, now: World) -> Bool {
 // Moths, birds, the hour and all of the chance to come are as they were.
 pub spec fn only_marks_changed(was: World, now: World) -> Bool {
   identical(now, World { ..was, last_tap: now.last_tap, spotlight: now.spotlight })
+}
+
+// The paint, the birds, the hour and all of the chance to come are as they were.
+pub spec fn only_moths_changed(was: World, now: World) -> Bool {
+  identical(now, World { ..was, colony: now.colony, spotlight: now.spotlight })
 }
 
 pub fn World.new(seed: Int, painting: Painting? = none) -> World {
@@ -54,7 +61,7 @@ pub fn World.new(seed: Int, painting: Painting? = none) -> World {
 
 // Dusk has just fallen on these moths, so no young hatch until the next. The birds are new.
 pub fn World.at_dusk(take wall: Bark, take colony: Colony, take rng: Rng) -> World {
-  proved require colony.eaten.sum() == 0
+  proved require colony.eaten.sum() == 0 and colony.held is none
 
   birds = Species.all.map(species => Bird(species))
   World { bark: wall, history: [], colony, birds, time: day.Phase.dusk.begins, rng }
@@ -65,7 +72,7 @@ pub fn World.tap(edit self, at: Vec2) -> Int {
   claim result == (old @colony).moths.count(moth => is_perched_within(moth, at, tap_radius))
   claim only_those_flew(old @colony, @colony, at, tap_radius)
   claim identical(@birds, old @birds) and identical(@bark, old @bark)
-  claim has_same_releases(old @colony, @colony)
+  claim has_same_releases(old @colony, @colony) and @colony.held == old @colony.held
   claim if result == 0 { only_marks_changed(old self, self) }
 
   // Someone who counts the moths in the air finds just as many more as they were told of.
@@ -73,20 +80,46 @@ pub fn World.tap(edit self, at: Vec2) -> Int {
 
   @last_tap = Tap { at, time: @time }
   startled = @colony.startle(at, tap_radius, edit @rng)
-  if @colony.held is none { @single_out_near(at) }
+  @single_out_near(at)
   startled
 }
 
 // Returns false if no moth is resting in reach, or she already has one.
 pub fn World.pick_up(edit self, hand: Vec2) -> Bool {
+  spec has_moth_in_reach = (old @colony).moths.any(moth => is_perched_within(moth, hand, 20))
+  claim result == (old @colony.held is none and has_moth_in_reach)
+  claim if result {
+    was_picked_up(old @colony, @colony, hand, 20)
+  } else {
+    identical(self, old self)
+  }
+
+  claim only_moths_changed(old self, self)
+
   id = @colony.pick_up(hand, hand_reach) else return false
   @spotlight = Spotlight { id, until: @time + spotlight_linger }
   true
 }
 
-pub fn World.carry(edit self, hand: Vec2) { @colony.carry(hand) }
+pub fn World.carry(edit self, hand: Vec2) {
+  claim only_moths_changed(old self, self) and @colony.held == old @colony.held
+  claim no_other_changed(old @colony, @colony, @colony.held)
+  claim every moth in @colony.moths {
+    if @colony.held == moth.id { identical(moth.body.at, hand) }
+  }
 
-pub fn World.let_go(edit self, hand: Vec2) { @colony.let_go(@bark, hand) }
+  @colony.carry(hand)
+}
+
+pub fn World.let_go(edit self, hand: Vec2) {
+  claim only_moths_changed(old self, self) and @colony.held is none
+  claim no_other_changed(old @colony, @colony, old @colony.held)
+  claim every moth in @colony.moths {
+    if old @colony.held == moth.id { was_let_go(moth, @bark, hand) }
+  }
+
+  @colony.let_go(@bark, hand)
+}
 
 pub fn World.step(edit self, seconds: F32) {
   claim identical(@time, old @time + seconds)
@@ -99,6 +132,13 @@ pub fn World.step(edit self, seconds: F32) {
     Colony.wake never called
       and @colony.released == old @colony.released
       and has_same_releases(old @colony, @colony)
+  }
+
+  // Dusk takes a moth out of her hand, and nothing else does.
+  claim if day.phase(old @time).is_light() and not day.phase(@time).is_light() {
+    @colony.held is none
+  } else {
+    @colony.held == old @colony.held
   }
 
   // Moths and birds are given the trunk as it's painted now, and can't change it.
@@ -134,8 +174,10 @@ fn World.begin_dusk(edit self) {
   if @history.size > days_remembered { _ = @history.remove(0) }
 }
 
-// Chooses a moth that has only just taken off, if there is one.
+// Chooses a moth that has only just taken off, if there is one. A moth in her hand keeps its ring.
 fn World.single_out_near(edit self, at: Vec2) {
+  if @colony.held is not none { return }
+
   chosen = @colony.moths.first_where(moth => {
     moth.search.samples.is_empty() and (moth.body.at - at).length() <= tap_radius
   }) else return

@@ -9,7 +9,15 @@ import ./icon_button { IconButton }
 import ./paint_box
 import ./stage
 
-type Action = choose(Pattern?) | move(Way, is_painting: Bool) | tap | carry | undo | pause | hurry | help
+type Action =
+  | choose(Pattern?)
+  | move(Way, is_painting: Bool)
+  | tap
+  | carry
+  | undo
+  | pause
+  | hurry
+  | help
 
 const commands: List<Command<Action>> = Pattern.all.map(pattern => Command {
   id: Action.choose(pattern),

@@ -25,14 +25,16 @@ var pointers = gestures.Pointers.new()
 var in_hand: Brush? = none
 var flurry: Flurry? = none
 
-// The pointer that picked up a moth. Until it lifts it does nothing else, even if the moth has gone.
+// The pointer that picked up a moth. Until it lifts it does nothing else, even if the moth has
+// gone.
 var carrier: Int? = none
 
 // These number the drags and the holds of Shift, so that Undo can tell one from the next.
 var drags = 0
 var holds = 0
 
-// It appears in the middle when a key moves it or reaches for a moth, and goes when a pointer is pressed.
+// It appears in the middle when a key moves it or reaches for a moth, and goes when a pointer is
+// pressed.
 var cross: Aim? = none
 
 // Only the next frame can tell whether a hold found a moth. What the pointer does meanwhile waits

@@ -16,7 +16,7 @@ import ../rules/outcome { Outcome }
 import ../rules/painter { Gesture, Painter }
 import ../rules/plan { Plan }
 import ../rules/trial { Trial }
-import ../rules/world { World, only_paint_changed, step_seconds }
+import ../rules/world { World, only_moths_changed, only_paint_changed, step_seconds }
 import ./report { Report }
 import ./viewport { Viewport }
 
@@ -249,6 +249,20 @@ fn obey(command: Command, edit world: World, edit painter: Painter, edit trial: 
   // Painting and undoing change no moth, bird, count or hour, and don't end a pause.
   claim if command is not :tap(_, _, _) | :pick_up(_) | :carry(_) | :let_go(_) {
     only_paint_changed(old world, world) and @colony_pace == old @colony_pace
+  }
+
+  // Her hand goes where it was sent. It changes no paint and nothing about Undo, and ends no pause.
+  claim before World.pick_up(_, at) { command is :pick_up(place) and identical(at, place) }
+  claim before World.carry(_, at) { command is :carry(place) and identical(at, place) }
+  claim before World.let_go(_, at) { command is :let_go(place) and identical(at, place) }
+  claim World.pick_up.calls.size == Int(command is :pick_up(_) and old trial is none)
+  claim World.carry.calls.size == Int(command is :carry(_) and old trial is none)
+  claim World.let_go.calls.size == Int(command is :let_go(_) and old trial is none)
+  claim if command is :pick_up(_) | :carry(_) | :let_go(_) {
+    only_moths_changed(old world, world)
+      and identical(painter, old painter)
+      and identical(trial, old trial)
+      and @colony_pace == old @colony_pace
   }
 
   // From its beginning to its end, a trial changes nothing about the colony, or about Undo.
