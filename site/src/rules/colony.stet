@@ -141,6 +141,8 @@ pub fn Colony.startle(edit self, center: Vec2, radius: F32, edit rng: Rng) -> In
   claim @moths.size == old @moths.size and @released == old @released
   claim result == (old @moths).count(moth => is_perched_within(moth, center, radius))
   claim only_those_flew(old self, self, center, radius)
+  claim @moths.count(moth => moth.search.perch is none)
+    == (old @moths).count(moth => moth.search.perch is none) + result
   claim if result == 0 { identical(self, old self) and identical(rng, old rng) }
 
   var startled = 0
