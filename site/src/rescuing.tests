@@ -347,3 +347,14 @@ test "the mouse and the keys never hold two moths" {
   tab.pointer_up()
   expect flying(tab) == 0
 }
+
+test "a hold that comes due just after C leaves no moth hanging in the air" {
+  set_time_limit(120s)
+  tab = open_paused()
+  press_on_stranded(tab)
+  tab.press("c")
+  wait(600ms)
+  expect flying(tab) == 1
+  tab.pointer_up()
+  expect flying(tab) == 0 and tab.count(css(".found")) == 0
+}

@@ -11,6 +11,7 @@ pub fn move_to(aim: Aim) { @at = aim }
 pub fn pick_up(aim: Aim) {
   if stage.is_trial_on { return }
 
+  let_go()
   @at = aim
   stage.send(:pick_up(@place))
 }
