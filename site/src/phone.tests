@@ -161,6 +161,8 @@ test "the whole of the help fits" {
   tab = open_phone()
   tab.press("?")
   expect_whole(tab, "dialog", "h2, p, button")
+  (frame, button) = (tab.bounding_box(css("dialog")), tab.bounding_box("Back to the tree"))
+  expect button.y + button.height < frame.y + frame.height - 16.0  // It didn't scroll to get there.
 }
 
 // Spreads two fingers and drags, so that the chalk and the soot fill the canvas. Returns the view.

@@ -196,7 +196,8 @@ pub view Easel() {
     ></canvas>
     if @cross is some(cross) {
       <span class="cross" style.left="{cross.x * 100.0}%" style.top="{cross.y * 100.0}%">
-        <Icon name={icons.plus}/>
+        // It opens into a frame, so that it doesn't hide the moth that it carries.
+        <Icon name={if stage.is_hand_closed { icons.scan } else { icons.plus }}/>
       </span>
     }
     <div role="status">
