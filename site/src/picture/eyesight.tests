@@ -1,11 +1,17 @@
 import random
+import ../rules/carrying { mid_chalk, stranded }
 import ../rules/walls { scribble }
 import ../rules/world { World }
 
-test "it shows just what each bird would notice, through painting, a tap and a night" {
+test "it shows just what each bird would notice, through painting, a tap, a rescue and a night" {
   var world = World(1), eyesight = Eyesight(), rng = random.new(1)
   for second in 0..60 {
     if second is 3 | 30 { scribble(edit world.bark, edit rng) }
+    if second == 1 {
+      expect world.pick_up(stranded(world).body.at)
+      world.let_go(mid_chalk)
+    }
+
     if second == 5 { expect world.tap(bark.size / 2) > 0 }
 
     hunter = world.birds[second % 6]
