@@ -42,7 +42,7 @@ It's written in Stet, and needs a browser with WebGPU.
 ## Its rules
 
 **Resting, flying and eaten moths add up to the number released** (colony.stet, world.stet).
-- Proved: the sum always holds, and no two moths share a number. Startling, waking or moving the moths neither adds nor loses one, nor changes its pattern. Eating removes just the moth that's named, if it's still resting, and counts it under its own pattern. The birds' catches add up to the number eaten. Hatching tops the colony up to 2,400 and leaves the survivors alone.
+- Proved: the sum always holds, and no two moths share a number. Startling, waking, carrying or moving the moths neither adds nor loses one, nor changes its pattern. Eating removes just the moth that's named, if it's still resting, and counts it under its own pattern. The birds' catches add up to the number eaten. Hatching tops the colony up to 2,400 and leaves the survivors alone.
 - Only tested: the figures on the page, the nightly census, what the young inherit, and that a lost pattern comes back.
 
 **The paint in a moth's block counts, and no paint beyond it** (bark.stet, camouflage.stet).
@@ -51,21 +51,27 @@ It's written in Stet, and needs a browser with WebGPU.
 - Only tested: that the contrast is the block's average, rounded down, and that the view through a bird's eyes, which keeps its glimpses between frames, agrees with the bird.
 
 **A moth settles on the best match among the spots that it sampled** (moth.stet, search.stet).
-- Proved: a moth's body is on each spot as it samples it, and it sees that spot's whole block as it's painted then. A flying moth settles only with samples of five different spots. Its body then rests on one of them, no other hid it better by the measure that birds use, and the wings that birds judge are turned to the grain that's under its middle as it lands. It judges that block as it is then, and the others as it last saw them. Taking off forgets the old samples.
+- Proved: a moth's body is on each spot as it samples it, and it sees that spot's whole block as it's painted then. A flying moth settles only with samples of five different spots, unless she puts it down, when that spot is its one sample. Its body then rests on one of them, no other hid it better by the measure that birds use, and the wings that birds judge are turned to the grain that's under its middle as it lands. It judges that block as it is then, and the others as it last saw them. Taking off forgets the old samples.
 - Proved: every dusk gives each resting moth a countdown of at most five seconds, and a moth takes off when its countdown ends. One that's already flying keeps no sample from before dusk.
 - Proved: from 18 to 1,000 seconds into a search, each step of up to a second counts three times over in a moth's flight.
-- Only tested: that this more than halves a long flight, that it flies the whole way and ever arrives, how widely it ranges, and that the body which is drawn turns to the grain. So it's only tested that every moth searches at each dusk and, unless it's startled or its spots are repainted, has settled by dawn.
+- Only tested: that this more than halves a long flight, that it flies the whole way and ever arrives, how widely it ranges, and that the body which is drawn turns to the grain. So it's only tested that every moth that she leaves alone searches at each dusk and, unless it's startled or its spots are repainted, has settled by dawn.
 
 **Birds judge only the visible contrast and their own catches** (bird.stet, memory.stet). The function that judges is given nothing but one bird's last four catches, and each moth's pattern and contrast.
 - Proved: moths and birds keep the world's time, and a bird is told that it's light just from dawn to dusk.
 - Proved: a glance gives the bird's own memory as many glimpses as there are moths resting in sight, up to ten. Each is of such a moth's wings, as they lie, against its block as that's painted now.
 - Proved: a bird picks the most striking glimpse that it notices, and passes only if it notices none. The pattern that it caught last is the one that it knows best. At a contrast from 14 to 47, it notices that pattern, and misses any that it doesn't remember catching. A perfect match is never noticed, and less contrast never hurts.
-- Proved: it pounces on a moth in sight that looks just like the glimpse that it picked. If that moth is still resting when the pounce ends, and it's still light, that's the one that's eaten, counted and remembered. Otherwise none is. Nothing else that a bird does, roosting included, changes its memory.
+- Proved: it pounces on a moth in sight that looks just like the glimpse that it picked. If that moth is resting on the same spot when the pounce ends, and it's still light, that's the one that's eaten, counted and remembered. Otherwise none is. Nothing else that a bird does, roosting included, changes its memory.
 - Only tested: that the ten are chosen fairly, that birds cover the whole trunk, that they set out each dawn with the last day's memories, where the beak lands and which moths it puts up, that each pattern is drawn in about the color that's judged, that a pattern is safer when it's rare, and that soot moths multiply on soot.
 
 **A tap startles the hidden moths, and says how many there were** (world.stet, stage.stet).
 - Proved: the count is the number of moths resting in the tap's reach. All of those fly, and no other moth changes. Each tap that's passed on to the world is made, and that count is announced, unless a trial is standing still at its result.
 - Only tested: that the reach is 130, that a pointer's pixel becomes the right place on the trunk, that a flurry of taps counts as one, and the words that are shown.
+
+**The moth that she puts down is the one that she picked up, and nothing else changes** (moth.stet, colony.stet, world.stet, stage.stet).
+- Proved: an empty hand picks up a moth just if one is resting within 20, and takes the nearest. She holds one at most. It's the ringed one, it goes where her hand does and nowhere else, and it stays alive and in her hand until she lets go or dusk falls. It keeps its pattern and its shade.
+- Proved: let go on the trunk, it rests on the spot under her hand, with the wings that birds judge turned to the grain, and no countdown to taking off. Let go anywhere else, or held at dusk, it's in the air with no samples.
+- Proved: picking up, carrying and letting go change no other moth, no paint, no bird, nothing about Undo, the hour or the chance to come, and don't end a pause. In a trial they do nothing.
+- Only tested: the half second, which presses are taps and drags, the keys, that the hand is under the pointer or the cross, that the view stays still, that the ring lingers, its sign, and that the body which is drawn turns to the grain.
 
 **A painting isn't lost by accident** (app.stet, stage.stet).
 - Proved: starting over takes a yes, and so does the bucket once the page has noted any brushwork.
@@ -81,12 +87,12 @@ It's written in Stet, and needs a browser with WebGPU.
 
 **The same painting, moths and luck number give the same figures** (trial.stet).
 - Proved: a trial is made from the trunk and her choices alone, and is never given her guess. It begins just the same whichever pattern is listed first. Its steps are all one length, and its trunk never changes. A tap disturbs it just if it startles a moth, and until one does, taps change only the ripple and which moth is followed. Once it's over, nothing changes it.
-- Only tested: that which moth is followed changes no figure, and that a painting gives the same figures after a reload. Browsers may round sines differently, so two kinds of browser could disagree. That hasn't been tried.
+- Only tested: that which moth is followed changes no figure, and that a painting gives the same figures after a reload. Whether two kinds of browser do disagree hasn't been tried.
 
 **In a trial, each pattern's moths add up to the number released** (trial.stet, outcome.stet, journal.stet). A trial has a World of its own, so what's proved above of moths and birds holds there too.
 - Proved: each pattern's resting, flying and eaten moths always add up to the number that she chose, so no young hatch. It begins at dusk, with every moth in the air and six birds who have caught nothing.
 - Proved: the result has the trial's own counts, and only a trial that's over is recorded. Percents are rounded to the nearest, halves up. A pattern is named just if the trial is undisturbed and its percent leads by 10 or more, and it then did keep the larger share of its moths. A new result goes in front of the five that were newest.
-- Only tested: that a trial ends at the next dusk, the form, the figures and words on the page, judging her guess, the small pictures, and that results outlast a reload but not Start over.
+- Only tested: that a trial ends at the next dusk, the form, the figures and words on the page, showing and judging her guess, the small pictures, and that results outlast a reload but not Start over.
 
 The claims share a few helpers with the code, so a slip in one wouldn't break a proof. These are tested instead: which patch is under a place (for all 43,200 spots), the exact sum that makes a contrast, and the hours of the day. It isn't proved that the page never panics: a few indexes and sums are checked at run time.
 
@@ -113,11 +119,16 @@ Nothing about the picture is proved. site/src/app.tests looks in it for the pain
 - The chart is the colony's, so it's put away during a trial. The zoom and the choice of a bird's eyes carry over, both ways.
 - Move is locked with the paints, so that she gets back the one that she had. A tap does nothing once the result is showing, and a new trial can be set up only from the colony.
 - No moth can be picked up in a trial, where Move is locked and the figures must depend on her choices alone. C does nothing there, and a long press is still a tap. Starting a trial first lets go of a moth that she's carrying.
-- A peck misses a moth that she has moved to another spot since the pounce began, as she can during a pause.
+- A peck misses a moth that she has moved to another spot since the pounce began, as she can during a pause. Only a peck that catches something puts up the moths beside it.
+- For letting go, the trunk is the part that can be painted. The dark rim that's drawn around that has no spots, so a moth flies off from there.
+- A carried moth keeps its ring through a tap. Once it's down, the ring stays for four seconds of the world's time, so a pause keeps it, and a tap that startles other moths takes it.
+- A moth that she picks up after dusk has fallen, before its turn to fly, and puts down on the trunk, rests until the next dusk.
+- If dusk takes a moth from the cross, the next C during that dusk is her letting go, and does nothing. From nightfall, C picks up again.
+- While a finger carries a moth, other fingers and C are ignored. The wheel, the zoom buttons and the arrows still move the view, and the moth stays under her hand. A press on the tree lets go of a moth that the keys were carrying. A touch that the browser cancels lets go too.
 - The notebook's pictures show one patch in 16, in flat colors, so they don't show which way stripes run.
 
 ## The code
 
 In site/src, rules/ is the world, with no page or GPU in it, and begins at world.stet, or for field trials at trial.stet. picture/ has the shaders, and begins at scene.stet. ui/ is the page, and begins at stage.stet. There are no images, since every shape is cut out of a quad.
 
-The page uses Stet's look, icons, data table, dialogs, tooltips, shortcuts and gestures. It takes the rules and buttons of extra/zoomable, but not its frame, which pans on a drag where this paints. It leaves out toasts, since a tap's count belongs at the place that was tapped. A trial's form has the browser's own selects and not those of widgets/menus, since its options are plain words and numbers. Its result is a card and not a dialog, so that the notebook can be read beside it. Results are bars and a list of pictures, with no columns for a data table.
+The page uses Stet's look, icons, data table, dialogs, tooltips, shortcuts and gestures, which has no long press, so ui/easel.stet times that. It takes the rules and buttons of extra/zoomable, but not its frame, which pans on a drag where this paints. It leaves out toasts, since a tap's count belongs at the place that was tapped. A trial's form has the browser's own selects and not those of widgets/menus, since its options are plain words and numbers. Its result is a card and not a dialog, so that the notebook can be read beside it. Results are bars and a list of pictures, with no columns for a data table.
