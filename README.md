@@ -68,7 +68,7 @@ It's written in Stet, and needs a browser with WebGPU.
 - Only tested: that the reach is 130, that a pointer's pixel becomes the right place on the trunk, that a flurry of taps counts as one, and the words that are shown.
 
 **The moth that she puts down is the one that she picked up, and nothing else changes** (moth.stet, colony.stet, world.stet, stage.stet).
-- Proved: an empty hand picks up a moth just if one is resting within 20, and takes the nearest. She holds one at most. It's the ringed one, it goes where her hand does and nowhere else, and it stays alive and in her hand until she lets go or dusk falls. It keeps its pattern and its shade.
+- Proved: an empty hand picks up a moth just if one is resting within 20, and takes the nearest. She holds one at most. It's the ringed one, it goes along with each move of her hand and makes none of its own, and it stays alive and in her hand until she lets go or dusk falls. It keeps its pattern and its shade.
 - Proved: let go on the trunk, it rests on the spot under her hand, with the wings that birds judge turned to the grain, and no countdown to taking off. Let go anywhere else, or held at dusk, it's in the air with no samples.
 - Proved: picking up, carrying and letting go change no other moth, no paint, no bird, nothing about Undo, the hour or the chance to come, and don't end a pause. In a trial they do nothing.
 - Only tested: the half second, which presses are taps and drags, the keys, that the hand is under the pointer or the cross, that the view stays still, that the ring lingers, its sign, and that the body which is drawn turns to the grain.
