@@ -41,37 +41,42 @@ It's written in Stet, and needs a browser with WebGPU.
 
 ## Its rules
 
+The proofs begin where a tap, a stroke or a move of her hand reaches the world. That the page passes each one on, in order, and keeps the world's clock running, is only tested. Stet's proofs about pages are still experimental.
+
+The trunk is a grid of small *patches*, and a *spot* is the middle of one. A moth's *block* is the 5 by 5 patches around it.
+
 **Resting, flying and eaten moths add up to the number released** (colony.stet, world.stet).
 - Proved: the sum always holds, and no two moths share a number. Startling, waking, carrying or moving the moths neither adds nor loses one, nor changes its pattern. Eating removes just the moth that's named, if it's still resting, and counts it under its own pattern. The birds' catches add up to the number eaten. Hatching tops the colony up to 2,400 and leaves the survivors alone.
 - Only tested: the figures on the page, the nightly census, what the young inherit, and that a lost pattern comes back.
 
 **The paint in a moth's block counts, and no paint beyond it** (bark.stet, camouflage.stet).
 - Proved: a block has every patch of the trunk that's within two columns and two rows of its middle, and no other paint changes it. A moth that's just like all of those patches is a perfect match, and no moth hides better.
-- Proved patch by patch, and not of a whole block, which can mix patterns and grains: lining up with a patch's grain never makes a moth plainer against it. A lined-up moth hides better against a patch of its own pattern than against one of any other. A striped moth that lies 23 degrees or more off a patch's grain has a contrast of at least 14 against it.
+- Proved patch by patch, and not of a whole block, which can mix patterns and grains: lining up with a patch's grain never makes a moth easier to see against it. A lined-up moth hides better against a patch of its own pattern than against one of any other. A striped moth that lies 23 degrees or more off a patch's grain has a contrast of at least 14 against it.
 - Only tested: that the contrast is the block's average, rounded down, and that the view through a bird's eyes, which keeps its glimpses between frames, agrees with the bird.
 
 **A moth settles on the best match among the spots that it sampled** (moth.stet, search.stet).
-- Proved: a moth's body is on each spot as it samples it, and it sees that spot's whole block as it's painted then. A flying moth settles only with samples of five different spots, unless she puts it down, when that spot is its one sample. Its body then rests on one of them, no other hid it better by the measure that birds use, and the wings that birds judge are turned to the grain that's under its middle as it lands. It judges that block as it is then, and the others as it last saw them. Taking off forgets the old samples.
+- Proved: a moth samples a spot only by landing on it, and sees the whole block as it's painted then. A flying moth settles only after five different spots, unless she puts it down. Taking off forgets them.
+- Proved: it rests on the one that hid it best, by the measure that birds use. It judges that spot as it is on landing, and the others as it last saw them. The wings that birds judge are turned to the grain under its middle.
 - Proved: every dusk gives each resting moth a countdown of at most five seconds, and a moth takes off when its countdown ends. One that's already flying keeps no sample from before dusk.
-- Proved: from 18 to 1,000 seconds into a search, each step of up to a second counts three times over in a moth's flight.
-- Only tested: that this more than halves a long flight, that it flies the whole way and ever arrives, how widely it ranges, and that the body which is drawn turns to the grain. So it's only tested that every moth that she leaves alone searches at each dusk and, unless it's startled or its spots are repainted, has settled by dawn.
+- Proved: a moth whose own timer says that it has searched for 18 to 1,000 seconds flies at three times the pace.
+- Only tested: that the timer runs, that a moth flies the whole way and ever arrives, how widely it ranges, and that the body which is drawn turns to the grain. So it's only tested that every moth that she leaves alone searches at each dusk and, unless it's startled or its spots are repainted, has settled by dawn.
 
 **Birds judge only the visible contrast and their own catches** (bird.stet, memory.stet). The function that judges is given nothing but one bird's last four catches, and each moth's pattern and contrast.
-- Proved: moths and birds keep the world's time, and a bird is told that it's light just from dawn to dusk.
-- Proved: a glance gives the bird's own memory as many glimpses as there are moths resting in sight, up to ten. Each is of such a moth's wings, as they lie, against its block as that's painted now.
+- Proved: moths and birds go by one clock, and no moth is eaten between dusk and dawn.
+- Proved: at a glance, a bird gets one glimpse for each moth that's resting in sight, up to ten. A glimpse shows one of those moths against its block as that's painted now, and is judged by that bird's own memory.
 - Proved: a bird picks the most striking glimpse that it notices, and passes only if it notices none. The pattern that it caught last is the one that it knows best. At a contrast from 14 to 47, it notices that pattern, and misses any that it doesn't remember catching. A perfect match is never noticed, and less contrast never hurts.
 - Proved: it pounces on a moth in sight that looks just like the glimpse that it picked. If that moth is resting on the same spot when the pounce ends, and it's still light, that's the one that's eaten, counted and remembered. Otherwise none is. Nothing else that a bird does, roosting included, changes its memory.
 - Only tested: that the ten are chosen fairly, that birds cover the whole trunk, that they set out each dawn with the last day's memories, where the beak lands and which moths it puts up, that each pattern is drawn in about the color that's judged, that a pattern is safer when it's rare, and that soot moths multiply on soot.
 
 **A tap startles the hidden moths, and says how many there were** (world.stet, stage.stet).
-- Proved: the count is the number of moths resting in the tap's reach. All of those fly, and no other moth changes. Each tap that's passed on to the world is made, and that count is announced, unless a trial is standing still at its result.
+- Proved: the count is the number of moths resting in the tap's reach. All of those fly, and no other moth changes. Every tap gets its count, unless a trial's result is showing.
 - Only tested: that the reach is 130, that a pointer's pixel becomes the right place on the trunk, that a flurry of taps counts as one, and the words that are shown.
 
 **The moth that she puts down is the one that she picked up, and nothing else changes** (moth.stet, colony.stet, world.stet, stage.stet).
-- Proved: an empty hand picks up a moth just if one is resting within 20, and takes the nearest. She holds one at most. It's the ringed one, it goes along with each move of her hand and makes none of its own, and it stays alive and in her hand until she lets go or dusk falls. It keeps its pattern and its shade.
-- Proved: let go on the trunk, it rests on the spot under her hand, with the wings that birds judge turned to the grain, and no countdown to taking off. Let go anywhere else, or held at dusk, it's in the air with no samples.
-- Proved: picking up, carrying and letting go change no other moth, no paint, no bird, nothing about Undo, the hour or the chance to come, and don't end a pause. In a trial they do nothing.
-- Only tested: the half second, which presses are taps and drags, the keys, that the hand is under the pointer or the cross, that the view stays still, that the ring lingers, its sign, and that the body which is drawn turns to the grain.
+- Proved: an empty hand picks up the nearest moth that's resting within 20, or nothing if there's none. She holds one at most, and it's the ringed one. It moves only with her hand, keeps its pattern and its shade, and can't be eaten. It stays in her hand until she lets go or dusk falls.
+- Proved: if she lets go on the part of the trunk that can be painted, it rests on the spot under her hand, and the wings that birds judge are turned to the grain. Anywhere else, it's left in the air, with a whole search ahead of it.
+- Proved: picking up, carrying and letting go change no other moth, no paint, no bird and nothing about Undo. They don't move the clock, use up a random number or end a pause. In a trial they do nothing.
+- Only tested: that a moth which she holds at dusk flies off from her hand, and that one which she puts down stays there until something puts it up. Also the half second, which presses are taps and drags, the keys, that the hand is under the pointer or the cross, that the view stays still, that the ring lingers, its sign, and that the body which is drawn turns to the grain.
 
 **A painting isn't lost by accident** (app.stet, stage.stet).
 - Proved: starting over takes a yes, and so does the bucket once the page has noted any brushwork.
@@ -82,16 +87,16 @@ It's written in Stet, and needs a browser with WebGPU.
 - Only tested: that a drag or a hold of Shift is one gesture, which strokes touch the trunk, the button and its keys, that a drag in progress ends, and that the picture, the saved painting and the bucket all follow an Undo.
 
 **A trial leaves the colony exactly as it was** (stage.stet).
-- Proved: from a trial's beginning to its end, no command and no step changes a moth, a bird, a memory, a count, the hour, the chart, the chance to come, the painting or what Undo can take back. Nor does a tap, Pause or Fast forward change the colony's speed.
-- Only tested: the loop that passes on each frame's commands and steps, that the trial is what's shown, that the tools are disabled, and that a drag moves the view.
+- Proved: from a trial's beginning to its end, no command and no step changes a moth, a bird, a memory, a count, the hour, the chart, the random numbers to come, the painting or what Undo can take back. Nor does a tap, Pause or Fast forward change the colony's speed.
+- Only tested: that the trial is what's shown, that the tools are disabled, and that a drag moves the view.
 
-**The same painting, moths and luck number give the same figures** (trial.stet).
-- Proved: a trial is made from the trunk and her choices alone, and is never given her guess. It begins just the same whichever pattern is listed first. Its steps are all one length, and its trunk never changes. A tap disturbs it just if it startles a moth, and until one does, taps change only the ripple and which moth is followed. Once it's over, nothing changes it.
+**In one kind of browser, the same painting, moths and luck number give the same figures** (trial.stet).
+- Proved: a trial is made from the trunk and her choices alone, and is never given her guess. It begins the same whichever pattern is listed first. Its steps are all one length at any speed, and its trunk never changes. A tap disturbs it if it startles a moth, and not otherwise. Until one does, taps change only the ripple and which moth is followed. Once it's over, nothing changes it.
 - Only tested: that which moth is followed changes no figure, and that a painting gives the same figures after a reload. Whether two kinds of browser do disagree hasn't been tried.
 
 **In a trial, each pattern's moths add up to the number released** (trial.stet, outcome.stet, journal.stet). A trial has a World of its own, so what's proved above of moths and birds holds there too.
 - Proved: each pattern's resting, flying and eaten moths always add up to the number that she chose, so no young hatch. It begins at dusk, with every moth in the air and six birds who have caught nothing.
-- Proved: the result has the trial's own counts, and only a trial that's over is recorded. Percents are rounded to the nearest, halves up. A pattern is named just if the trial is undisturbed and its percent leads by 10 or more, and it then did keep the larger share of its moths. A new result goes in front of the five that were newest.
+- Proved: the result has the trial's own counts, and only a trial that's over is recorded. Percents are rounded to the nearest, halves up. A pattern is named as safer if the trial is undisturbed and its percent leads by 10 or more, and not otherwise. It then did keep the larger share of its moths. A new result goes in front of the five that were newest.
 - Only tested: that a trial ends at the next dusk, the form, the figures and words on the page, showing and judging her guess, the small pictures, and that results outlast a reload but not Start over.
 
 The claims share a few helpers with the code, so a slip in one wouldn't break a proof. These are tested instead: which patch is under a place (for all 43,200 spots), the exact sum that makes a contrast, and the hours of the day. It isn't proved that the page never panics: a few indexes and sums are checked at run time.
