@@ -1,7 +1,8 @@
 // Clicks that were meant for something else, and mustn't tap the tree.
-import test_tabs { BrowserTab, css, open_blank_tab, role, wait }
+import test_tabs { BoundingBox, BrowserTab, css, open_blank_tab, role, wait }
 import ./judging { hurry_to_result }
-import ./looking { open_page }
+import ./looking { open_page, shares }
+import ./rescuing { flying }
 import ./trying { start_trial }
 
 with test_tabs
@@ -11,10 +12,11 @@ type Pointer = mouse | finger
 // In pixels from the window's corner, so that a second press lands on whatever is there by then.
 data Point { x: F64, y: F64 }
 
-fn middle_of(tab: BrowserTab, target: Str) -> Point {
-  box = tab.bounding_box(target)
+fn middle(box: BoundingBox) -> Point {
   Point { x: (box.x + box.width / 2.0).round(), y: (box.y + box.height / 2.0).round() }
 }
+
+fn middle_of(tab: BrowserTab, target: Str) -> Point { middle(tab.bounding_box(target)) }
 
 fn press_at(tab: BrowserTab, at: Point, pointer: Pointer = :mouse, held_for: Duration = 0s) {
   top = if tab.count(css("dialog")) == 0 { css("html") } else { css("dialog") }
@@ -57,9 +59,8 @@ fn expect_no_tap(tab: BrowserTab) {
 }
 
 fn expect_one_tap(tab: BrowserTab) {
-  wait(300ms)
-  flying = tab.texts(css(".sum dd"))[1]
-  expect tab.texts(css(".found")) == ["{flying} moths!"]
+  startled = flying(tab)
+  expect tab.texts(css(".found")) == ["{startled} moths!"]
   expect tab.attribute("Pause", "aria-pressed") == "false"
 }
 
@@ -126,4 +127,114 @@ test "after Back to the tree, a later click there is a tap, and so is a quick on
   wait(gap)
   press_at(tab, Point { ..at, y: at.y - aside })
   expect_one_tap(tab)
+}
+
+// All that can lie over the tree.
+type Cover = help | question | notebook | form | trial | result
+
+// Returns a selector for its buttons.
+fn bring_up(tab: BrowserTab, cover: Cover) -> Text {
+  if cover is :notebook | :form | :trial | :result { tab.click(role(:button, "Notebook")) }
+  if cover is :form | :trial | :result {
+    tab.click(css("dialog button", showing: "Set up a field trial"))
+    tab.click(role(:radio, "Too close to call"))
+  }
+
+  if cover is :trial | :result { tab.click("Start the trial") }
+  match cover {
+    :help => tab.press("?")
+    :question => tab.click(role(:button, "Start over"))
+    :result => hurry_to_result(tab)
+    else => {}
+  }
+
+  wait(600ms)
+  match cover {
+    :trial | :result => ".trial-card button"
+    :notebook => "dialog .close"
+    else => "dialog button"
+  }
+}
+
+test "pressing twice on any button that lies over the tree, or on any shade, gives no count" {
+  set_time_limit(480s)
+  (cover, pointer) = (Cover.all[each(0..Cover.all.size)], each(Pointer.mouse, Pointer.finger))
+  tab = open_paused(width: 700, height: 900)
+  var targets = tab.bounding_boxes(css(bring_up(tab, cover))).map(middle)
+  if tab.count(css("dialog")) == 1 { targets.push(Point { x: 40.0, y: 80.0 }) }
+  for k, target in targets {
+    if k > 0 {
+      tab.reload()
+      tab.set_frame_rate(10)
+      _ = bring_up(tab, cover)
+    }
+
+    press_twice(tab, target, pointer: pointer)
+    wait(300ms)
+    expect tab.count(css(".found")) == 0
+  }
+}
+
+// Show all is disabled after its first click, and the caption is no button at all. A finger isn't
+// tried on the caption's edge, where the browser gives it to the tree.
+test "a press is a tap unless it begins within half a second and 20 pixels of a click elsewhere" {
+  set_time_limit(480s)
+  (other, pointer) = each(
+    (css("main > header"), Pointer.mouse),
+    ("Show all", Pointer.mouse),
+    ("Show all", Pointer.finger),
+  )
+  tab = open_paused()
+  (box, tree) = (tab.bounding_box(other), tab.bounding_box(css("canvas")))
+  way = if box.y < tree.y { 1.0 } else { -1.0 }
+  edge = Point { ..middle(box), y: (middle(box).y + way * (box.height / 2.0 - 2.0)).round() }
+  for (gap, held_for, aside, onward) in [
+    (0ms, 0ms, 0.0, 20.0),
+    (490ms, 0ms, 12.0, 16.0),
+    (300ms, 700ms, 0.0, 16.0),
+    (510ms, 0ms, 0.0, 16.0),
+    (100ms, 0ms, 0.0, 21.0),
+    (100ms, 0ms, -15.0, 15.0),
+  ] {
+    press_at(tab, edge, pointer: pointer)
+    wait(gap)
+    at = Point { x: edge.x + aside, y: edge.y + way * onward }
+    press_at(tab, at, pointer: pointer, held_for: held_for)
+    wait(300ms)
+    is_tap = gap > 500ms or aside * aside + onward * onward > 400.0
+    expect tab.count(css(".found")) == Int(is_tap)
+    expect tab.attribute("Pause", "aria-pressed") == "{not is_tap}"
+    if is_tap { tab.press("p") }
+    wait(3s)
+  }
+}
+
+test "a click is remembered for its half second, even if another comes meanwhile" {
+  set_time_limit(120s)
+  tab = open_paused()
+  tab.press("?")
+  at = middle_of(tab, "Back to the tree")
+  press_at(tab, at, pointer: :finger)
+  press_at(tab, middle_of(tab, "Clay"), pointer: :finger)
+  press_at(tab, at, pointer: :finger)
+  expect_no_tap(tab)
+}
+
+test "straight after a click, a press on the same place can still paint, or pick up a moth" {
+  set_time_limit(240s)
+  tool = each("Clay", "Move")
+  tab = open_paused()
+  before = shares(tab)
+  tab.click(tool)
+  tab.press("?")
+  at = middle_of(tab, "Back to the tree")
+  press_at(tab, at)
+  wait(150ms)
+  tab.pointer_down()
+  wait(700ms)
+  tab.point_at(css("html"), at.x - 200.0, at.y - 200.0)
+  expect flying(tab) == Int(tool == "Move")
+  tab.pointer_up()
+  expect (shares(tab) != before) == (tool == "Clay")
+  expect_no_tap(tab)
 }
