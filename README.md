@@ -23,6 +23,7 @@ It's written in Stet, and needs a browser with WebGPU.
 1. **Birds see the whole moth.** Its contrast is the average, rounded down, of its contrast against each patch in its *block*: the 5 by 5 patches centered on it, less any that are off the trunk. Moths, birds, the rings on sampled spots and the view through a bird's eyes all use this one measure. Knots, furrows, shadows and other moths don't count.
 2. **Moths may rest on top of each other,** and a bird may take either one.
 3. **A painting ends with its tab, and has an Undo.** That takes back one whole drag, one coat, or all that the keys painted during one hold of Shift. It goes back through the last 20, newest first, and there's no redo. It works during a pause, and ends any stroke in progress. A reload shows the painting as Undo left it, and the bucket asks before covering brushwork that Undo brought back. After a reload or Start over, there's nothing to take back.
+4. **A double click on something else doesn't tap the tree.** A press on the tree isn't a tap if it comes within half a second, and within 20 pixels, of a click or a finger's tap on anything else, such as a button or a dialog's shade. Only a mouse's main button taps. Such presses show no count and end no pause, but they can still drag or hold.
 
 ## Carrying a moth
 
@@ -70,7 +71,7 @@ The trunk is a grid of small *patches*, and a *spot* is the middle of one. A mot
 
 **A tap startles the hidden moths, and says how many there were** (world.stet, stage.stet).
 - Proved: the count is the number of moths resting in the tap's reach. All of those fly, and no other moth changes. Every tap gets its count, unless a trial's result is showing.
-- Only tested: that the reach is 130, that a pointer's pixel becomes the right place on the trunk, that a flurry of taps counts as one, and the words that are shown.
+- Only tested: that only a tap on the tree itself, or T, gives a count or disturbs a trial. Also that the reach is 130, that a pointer's pixel becomes the right place on the trunk, that a flurry of taps counts as one, and the words that are shown.
 
 **The moth that she puts down is the one that she picked up, and nothing else changes** (moth.stet, colony.stet, world.stet, stage.stet).
 - Proved: an empty hand picks up the nearest moth that's resting within 20, or nothing if there's none. She holds one at most, and it's the ringed one. It moves only with her hand, keeps its pattern and its shade, and can't be eaten. It stays in her hand until she lets go or dusk falls.
@@ -115,6 +116,7 @@ Nothing about the picture is proved. site/src/app.tests looks in it for the pain
 - The keys paint level and upright strokes, so slanting stripes take a pointer or the bucket.
 - The chart ends at "Last dusk", so it leaves out today's catches. That end has no label until there has been a dusk.
 - Taps on about one place, less than half a second apart, are one tap. A tap also ends a pause.
+- For a double click, the half second runs from the first release to the second press, however long that's held. Any release over another part of the page counts as a click, unless its press was on the tree. A press that's ignored starts no half second of its own.
 - A drag that never touches the trunk leaves nothing to take back. Any other counts, even soot on soot.
 - If a coat, an Undo or another gesture comes in the middle of a hold of Shift, what the keys paint afterward is taken back separately. Holding Ctrl+Z down undoes once, since there's no redo.
 - A tab keeps its painting until it's closed. A reload brings that back, on day 1, with new moths and birds. The bucket and Start over ask before they wipe out brushwork.

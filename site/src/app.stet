@@ -3,6 +3,7 @@ import icons { Icon }
 import widgets/dialog
 import widgets/tooltips
 import ./ui/caption { Caption }
+import ./ui/clicks
 import ./ui/controls
 import ./ui/easel { Easel }
 import ./ui/field_trial
@@ -26,7 +27,7 @@ var is_setting_up = false
 fn set_up_trial() { (@is_notebook_open, @is_setting_up) = (false, true) }
 
 view Page() {
-  <main class="dark" on.keydown={controls.press(event)} on.keyup={easel.follow_shift(event)}>
+  <main class="dark" on.keydown={controls.press(event)} on.keyup={easel.follow_shift(event)} on.pointerup={clicks.remember(event)}>
     <Caption/>
     <Easel/>
     <field_trial.Card/>

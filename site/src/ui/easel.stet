@@ -6,6 +6,7 @@ import extra/gestures { Motion }
 import extra/zoomable/buttons
 import ./aim { Aim, Way }
 import ./brush { Brush }
+import ./clicks
 import ./hand
 import ./paint_box
 import ./stage { Finding }
@@ -24,6 +25,9 @@ data Flurry { place: Vec2, latest_ms: F64 }
 var pointers = gestures.Pointers.new()
 var in_hand: Brush? = none
 var flurry: Flurry? = none
+
+// Whether the latest press will be a tap if it goes nowhere.
+var may_tap = false
 
 // The pointer that picked up a moth. Until it lifts it does nothing else, even if the moth has
 // gone.
@@ -71,6 +75,7 @@ fn press(event: PointerEvent) {
   let_go()
   @pointers.press(event)
   (@in_hand, @cross) = (none, none)
+  @may_tap = event.button == 0 and not clicks.is_second_half(event)
   @drags += 1
   time_hold.stop()
   if @pointers.count() != 1 or event.button != 0 { return }
@@ -99,7 +104,7 @@ fn lift(event: PointerEvent) {
   if @carrier == event.id {
     hand.move_to(aim_of(event))
     let_go()
-  } else if is_tap {
+  } else if is_tap and @may_tap {
     tap(event.x, event.y, event.time_stamp)
   }
 }
@@ -183,7 +188,10 @@ pub view Easel() {
       on.mount={stage.mount(element)}
       on.pointerdown={hear(:press, event)}
       on.pointermove={hear(:drag, event)}
-      on.pointerup={hear(:lift, event)}
+      on.pointerup={
+        event.stop_propagation()  // Or the page would take it for a click on something else.
+        hear(:lift, event)
+      }
       on.pointercancel={hear(:cancel, event)}
       on.contextmenu={if time_hold.running or @carrier is not none { event.prevent_default() }}
       on.wheel.prevent={stage.move_view(gestures.wheel(event, always_zooms: true))}
