@@ -1,6 +1,8 @@
 import random
-import ../rules/bark { Bark }
+import ../rules/bark { Bark, Stroke }
 import ../rules/camouflage { Pattern }
+import ../rules/carrying { mid_chalk, stranded }
+import ../rules/painter { Painter }
 import ../rules/trial { Trial, plan_of }
 import ../rules/walls { scribble, visible_contrast }
 
@@ -71,4 +73,65 @@ test "each sign is drawn pale on black, and has a shape of its own" {
   badge = Badge { at: vec2(100, 100), sign, color: good_match, opacity: 1 }
   places = [vec2(-1, -1), vec2(-7, 0.5), vec2(-5, -5), vec2(5.5, -5.5), vec2(5, 5)]
   expect places.map(place => badge.color_at(badge.at + place, 0.5).r > 0.5) == pale
+}
+
+const red: Rgb = good_match.mix(bad_match, 1)
+
+// The color of each sampled spot's ring, which its badge has too, and its sign.
+fn verdicts(world: World) -> List<(Rgb, Sign)> {
+  colors = search(world).filter(ring => ring.radius == 17).map(ring => ring.color)
+  shown = badges(world)
+  expect shown.map(badge => badge.color) == colors
+  shown.map(badge => (badge.color, badge.sign))
+}
+
+fn followed(world: World) -> Moth {
+  world.colony.find(world.spotlight?.id else -1) else panic("no moth is followed")
+}
+
+test "soot under a rescued chalk moth turns its tick into a red cross, and Undo turns it back" {
+  var world = World(1), painter = Painter(false)
+  expect world.pick_up(stranded(world).body.at)
+  world.let_go(mid_chalk)
+  (moth, on_chalk) = (copy followed(world), verdicts(world))
+  expect on_chalk is [(color, :tick)] and color.g > 0.9 and color.r < 0.3
+
+  dab = Stroke { pattern: :soot, from: mid_chalk, to: mid_chalk, radius: 56 }
+  painter.paint(edit world.bark, dab, :drag(1))
+  expect verdicts(world) == [(red, Sign.cross)] and followed(world) == moth
+  painter.undo(edit world.bark)
+  expect verdicts(world) == on_chalk
+}
+
+fn coat_to_clash(edit world: World) {
+  world.bark.coat(if followed(world).wings().pattern == :chalk { :soot } else { :chalk })
+}
+
+test "a coat gives a settled moth's own spot a cross, and leaves its other four as it saw them" {
+  var world = World(1)
+  _ = world.tap(bark.size / 2)
+  while not followed(world).is_resting() { world.step(1.0 / 30.0) }
+
+  var expected = verdicts(world)
+  moth = copy followed(world)
+  own = moth.search.samples.find_where(sample => sample.spot == moth.home) else panic("no perch")
+  expect expected.size == 5 and expected[own].1 != :cross
+  expected[own] = (red, :cross)
+  coat_to_clash(edit world)
+  expect verdicts(world) == expected
+}
+
+test "a coat changes no sign of a moth that's still searching, until it lands again" {
+  var world = World(1)
+  _ = world.tap(bark.size / 2)
+  while followed(world).search.samples.size < 4 { world.step(1.0 / 30.0) }
+
+  before = verdicts(world)
+  coat_to_clash(edit world)
+  while followed(world).search.samples.size < 5 {
+    expect verdicts(world) == before
+    world.step(1.0 / 30.0)
+  }
+
+  expect verdicts(world) == before + [(red, Sign.cross)]
 }
