@@ -3,6 +3,7 @@ import gpu
 import graphics { RenderPass }
 import shading { Quad, Rgb, Rgba, Vec2, black, direction, rgb, smoothstep, transparent, vec2 }
 import ../rules/bark
+import ../rules/bird { glimpse }
 import ../rules/moth { Moth }
 import ../rules/search { Sample }
 import ../rules/world { Spotlight, World, tap_radius }
@@ -88,6 +89,10 @@ fn Sign.of(contrast: Int) -> Sign {
   if contrast < 14 { :tick } else if contrast < 48 { :dash } else { :cross }
 }
 
+spec fn stands_for(sign: Sign, contrast: Int) -> Bool {
+  (sign == :tick) == (contrast <= 13) and (sign == :cross) == (contrast >= 48)
+}
+
 // The distance to its outline, from a place that's measured from its middle.
 fn Sign.distance(self, at: Vec2) -> F32 {
   match self {
@@ -103,6 +108,18 @@ pub data Badge { at: Vec2, sign: Sign, color: Rgb, opacity: F32 }
 
 // A badge sits on the edge of each sampled spot's ring, where it won't hide the moth.
 pub fn badges(world: World) -> List<Badge> {
+  // The spot that a moth rests on has the sign of the contrast that birds see now. Every other
+  // spot has the sign of what the moth saw there.
+  claim if world.spotlight is some(lit) and world.colony.find(lit.id) is some(ringed) {
+    result.size == ringed.search.samples.size and every k, sample in ringed.search.samples {
+      if ringed.search.perch?.spot == sample.spot {
+        stands_for(result[k].sign, glimpse(ringed, world.bark).contrast)
+      } else {
+        stands_for(result[k].sign, sample.contrast_with(ringed.wings()))
+      }
+    }
+  }
+
   spotlight = world.spotlight else return []
   moth = world.colony.find(spotlight.id) else return []
   var placed = List<Badge>()

@@ -1,3 +1,4 @@
+import math { tau }
 import random
 import ../rules/bark { Bark, Stroke }
 import ../rules/camouflage { Pattern }
@@ -134,4 +135,49 @@ test "a coat changes no sign of a moth that's still searching, until it lands ag
   }
 
   expect verdicts(world) == before + [(red, Sign.cross)]
+}
+
+// A stroke passes near the followed moth, so that it covers some or all of its block.
+type Change = stroke(Pattern, turn: u8, aside: u8) | coat(Pattern) | undo
+type FewChanges = List<Change> where it.size <= 6
+
+fn make(change: Change, edit painter: Painter, edit wall: Bark, near: Vec2, number: Int) {
+  match change {
+    :stroke(pattern, turn, aside) => {
+      way = direction(F32(turn) / 256 * tau)
+      middle = near + way.perpendicular() * F32(aside % 40)
+      stroke = Stroke { pattern, from: middle - way * 60, to: middle + way * 60, radius: 24 }
+      painter.paint(edit wall, stroke, :drag(number))
+    }
+    :coat(pattern) => painter.coat(edit wall, pattern)
+    :undo => painter.undo(edit wall)
+  }
+}
+
+// Its wings don't turn to new paint, so stripes that are painted across a striped moth show it up.
+fn expect_own_spot_to_follow(pattern: Pattern, changes: [Change]) {
+  var world = World(1), painter = Painter(false)
+  moth =
+    copy (world.colony.moths.first_where(it => it.wings().pattern == pattern) else panic("none"))
+  expect world.pick_up(moth.body.at)
+  world.let_go(moth.body.at)
+  wings = followed(world).wings()
+  for number, change in changes {
+    make(change, edit painter, edit world.bark, moth.body.at, number)
+    shown = visible_contrast(wings, world.bark, moth.home)
+    color = good_match.mix(bad_match, smoothstep(6, 50, F32(shown)))
+    expect verdicts(world) == [(color, Sign.of(shown))]
+  }
+}
+
+test "whatever is painted or undone, a resting moth's spot shows what a bird sees" (
+  pattern: Pattern,
+  changes: FewChanges,
+) {
+  set_time_limit(120s)
+  expect_own_spot_to_follow(pattern, changes)
+}
+
+test "so it does for a striped moth, whichever way new stripes run" {
+  expect_own_spot_to_follow(:stripes, List.filled_by(8, k => :stroke(:stripes, u8(k * 16), 0)))
 }
