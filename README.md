@@ -2,7 +2,7 @@
 
 2,400 moths hide on a broad trunk, and six birds hunt them. At dusk each moth lands on five spots, goes back to the one that hides it best, and turns to lie along the grain. At dawn the birds set out, each thinking of the pattern that it caught last. The survivors' young replace the eaten, so the colony slowly comes to match whatever you paint. A day lasts 72 seconds.
 
-- **Tap** to startle the moths, and learn how many were there. One is ringed, and so is each spot that it tries: green for a good match, and red for a bad one. Each of those rings has a tick below a contrast of 14, a cross from 48, and a dash between.
+- **Tap** to startle the moths, and learn how many were there. One is ringed, and so is each spot that it tries: green for a good match, and red for a bad one. Each of those rings has a tick below a contrast of 14, a cross from 48, and a dash between. While it rests, its own spot goes by the paint that's there now. Its other spots, and all of a flying moth's, stay as it saw them.
 - **Drag** to paint stripes, lichen, soot, chalk or clay, or to wash them off. Stripes follow your hand, and the bucket coats the whole trunk.
 - **Press and hold** on a moth, with Move chosen, to pick it up and put it somewhere else.
 - **Undo,** or Ctrl+Z or Cmd+Z, takes back the last thing that you painted.
@@ -77,7 +77,11 @@ The trunk is a grid of small *patches*, and a *spot* is the middle of one. A mot
 - Proved: an empty hand picks up the nearest moth that's resting within 20, or nothing if there's none. She holds one at most, and it's the ringed one. It moves only with her hand, keeps its pattern and its shade, and can't be eaten. It stays in her hand until she lets go or dusk falls.
 - Proved: if she lets go on the part of the trunk that can be painted, it rests on the spot under her hand, and the wings that birds judge are turned to the grain. Anywhere else, it's left in the air, with a whole search ahead of it.
 - Proved: picking up, carrying and letting go change no other moth, no paint, no bird and nothing about Undo. They don't move the clock, use up a random number or end a pause. In a trial they do nothing.
-- Only tested: that a moth which she holds at dusk flies off from her hand, and that one which she puts down stays there until something puts it up. Also the half second, which presses are taps and drags, the keys, that the hand is under the pointer or the cross, that the view stays still, that the ring lingers, its sign, and that the body which is drawn turns to the grain.
+- Only tested: that a moth which she holds at dusk flies off from her hand, and that one which she puts down stays there until something puts it up. Also the half second, which presses are taps and drags, the keys, that the hand is under the pointer or the cross, that the view stays still, that the ring lingers, and that the body which is drawn turns to the grain.
+
+**The sign on a resting moth's own spot agrees with the contrast that birds see at that moment** (marks.stet).
+- Proved: each spot that the ringed moth has sampled is given one sign. The one that it rests on goes by a bird's glimpse of it, against the paint that's there now, and the others by what it saw there.
+- Only tested: the colors, where each sign is put, and that it's drawn.
 
 **A painting isn't lost by accident** (app.stet, stage.stet).
 - Proved: starting over takes a yes, and so does the bucket once the page has noted any brushwork.
@@ -102,7 +106,7 @@ The trunk is a grid of small *patches*, and a *spot* is the middle of one. A mot
 
 The claims share a few helpers with the code, so a slip in one wouldn't break a proof. These are tested instead: which patch is under a place (for all 43,200 spots), the exact sum that makes a contrast, and the hours of the day. It isn't proved that the page never panics: a few indexes and sums are checked at run time.
 
-Nothing about the picture is proved. site/src/app.tests looks in it for the paints, the moths, the birds, their thoughts, the rings and their signs. Those tests use a software GPU, and it hasn't been tried on a real one.
+Apart from the choice of signs, nothing about the picture is proved. site/src/app.tests looks in it for the paints, the moths, the birds, their thoughts, the rings and their signs. Those tests use a software GPU, and it hasn't been tried on a real one.
 
 ## Where the brief was silent
 
@@ -120,6 +124,7 @@ Nothing about the picture is proved. site/src/app.tests looks in it for the pain
 - A drag that never touches the trunk leaves nothing to take back. Any other counts, even soot on soot.
 - If a coat, an Undo or another gesture comes in the middle of a hold of Shift, what the keys paint afterward is taken back separately. Holding Ctrl+Z down undoes once, since there's no redo.
 - A tab keeps its painting until it's closed. A reload brings that back, on day 1, with new moths and birds. The bucket and Start over ask before they wipe out brushwork.
+- A resting moth doesn't turn to new paint, so stripes that are painted across a striped moth can cost it its tick.
 - A ring's sign is on a small badge at its edge, so that it doesn't hide the moth.
 - A trial's moths fly up from the foot of the tree as the young do, each toward a spot at random. They vary in shade as much as the young of one parent do.
 - "Her last choices" are those of the last trial that she started, including the luck number that Try again moved on to. They outlast a reload and Start over. Cancel forgets what was on the form, and changing a pattern clears the guess.

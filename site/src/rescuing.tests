@@ -7,6 +7,7 @@ import ./rules/carrying { mid_chalk, stranded }
 import ./rules/trial { plan_of }
 import ./rules/world { World }
 import ./trying { start_trial }
+import ./undoing { drag }
 
 with test_tabs
 
@@ -92,6 +93,29 @@ test "a chalk moth is carried from the soot to the chalk, where it's ringed and 
   tab.set_gpu_drawing(false)
   expect flying(tab) == 0 and tab.count(css(".found")) == 0 and shares(tab) == painting
   expect tab.attribute("Pause", "aria-pressed") == "true" and tab.is_disabled("Undo")
+}
+
+test "in the picture, soot under the rescued moth turns its ring red, and Undo turns it green" {
+  set_time_limit(480s)
+  tab = open_world()
+  tab.press("p")
+  tab.click("Move")
+  press_on_stranded(tab)
+  wait(600ms)
+  point(tab, mid_chalk)
+  tab.pointer_up()
+  tab.click("Soot")
+  drag(tab, [mid_chalk - vec2(60, 0), mid_chalk + vec2(60, 0)])
+  draw(tab)
+  [badge] = marks.badges(twin_with_moth_at(mid_chalk)) else panic("one sign")
+  on_soot = color_of(tab, mid_chalk + vec2(0, -17))
+  expect on_soot.r > on_soot.g + 60 and color_of(tab, badge.at + vec2(-3, -3)).b > 128
+  expect is_ringed(tab, mid_chalk)
+
+  tab.click("Undo")
+  draw(tab)
+  on_chalk = color_of(tab, mid_chalk + vec2(0, -17))
+  expect on_chalk.g > on_chalk.r + 60 and color_of(tab, badge.at + vec2(-3, -3)).b < 128
 }
 
 test "half a second is enough, even if she carries it and lets go before the next frame" {

@@ -2,7 +2,7 @@
 import gpu
 import graphics { RenderPass }
 import shading { Quad, Rgb, Rgba, Vec2, black, direction, rgb, smoothstep, transparent, vec2 }
-import ../rules/bark
+import ../rules/bark { Bark }
 import ../rules/bird { glimpse }
 import ../rules/moth { Moth }
 import ../rules/search { Sample }
@@ -55,7 +55,8 @@ pub fn search(world: World) -> List<Ring> {
   for k, sample in samples {
     at = sample.spot.center()
     rings.append(dotted_line(at, samples.get(k + 1)?.spot.center() else moth.body.at))
-    rings.push(Ring { at, radius: 17, width: 7, color: color_of(sample, moth) })
+    color = color_of(contrast_at(sample, moth, world.bark))
+    rings.push(Ring { at, radius: 17, width: 7, color })
   }
 
   if moth.search.best() is some(best) {
@@ -66,9 +67,16 @@ pub fn search(world: World) -> List<Ring> {
   rings.map(ring => Ring { ..ring, opacity: fading(spotlight, world.time) })
 }
 
-fn color_of(sample: Sample, moth: Moth) -> Rgb {
-  good_match.mix(bad_match, smoothstep(6, 50, F32(sample.contrast_with(moth.wings()))))
+// A resting moth doesn't turn to new paint, so its own spot goes by its wings as they lie.
+fn contrast_at(sample: Sample, moth: Moth, wall: Bark) -> Int {
+  if moth.search.perch?.spot == sample.spot {
+    glimpse(moth, wall).contrast
+  } else {
+    sample.contrast_with(moth.wings())
+  }
 }
+
+fn color_of(contrast: Int) -> Rgb { good_match.mix(bad_match, smoothstep(6, 50, F32(contrast))) }
 
 fn fading(spotlight: Spotlight, time: F64) -> F32 { smoothstep(0, 1, F32(spotlight.until - time)) }
 
@@ -124,10 +132,11 @@ pub fn badges(world: World) -> List<Badge> {
   moth = world.colony.find(spotlight.id) else return []
   var placed = List<Badge>()
   for sample in moth.search.samples {
+    contrast = contrast_at(sample, moth, world.bark)
     placed.push(Badge {
       at: room_beside(sample.spot.center(), placed),
-      sign: Sign.of(sample.contrast_with(moth.wings())),
-      color: color_of(sample, moth),
+      sign: Sign.of(contrast),
+      color: color_of(contrast),
       opacity: fading(spotlight, world.time),
     })
   }
