@@ -113,10 +113,10 @@ test "in any narrow window, the tools fit in two rows, and none is cut off or to
 }
 
 // Every match is in the window and in its container, and no words spill out of that.
-fn expect_whole(tab: BrowserTab, container: Str, parts: Str) {
-  frame = tab.bounding_box(css(container))
-  expect frame.x >= 0.0 and frame.x + frame.width <= 390.0
-  expect frame.y >= 0.0 and frame.y + frame.height <= 780.5
+fn expect_whole(tab: BrowserTab, container: Str, parts: Str, size: (Int, Int) = (390, 780)) {
+  ((width, height), frame) = (size, tab.bounding_box(css(container)))
+  expect frame.x >= 0.0 and frame.x + frame.width <= F64(width)
+  expect frame.y >= 0.0 and frame.y + frame.height <= F64(height) + 0.5
   expect not tab.overflows_horizontally(css(container))
   boxes = tab.bounding_boxes(css("{container} :is({parts})"))
   expect boxes.size > 1
@@ -154,6 +154,36 @@ test "with a finger, a trial is set up, watched, stopped and read, and nothing i
   tab.tap(role(:button, "Notebook"))
   wait(500ms)
   expect_whole(tab, "dialog .results", "svg, strong, small, span")
+}
+
+// The patterns have the longest names, and the guess is wrong, which takes the most words to say.
+fn finish_wordy_trial(tab: BrowserTab, is_disturbed: Bool) {
+  tab.tap(role(:button, "Notebook"))
+  tab.tap(css("dialog button", showing: "Set up a field trial"))
+  choose(tab, plan_of((:stripes, 1200), (:lichen, 50), 99))
+  tab.tap("Stripes moths are safer")
+  tab.tap("Start the trial")
+  if is_disturbed {
+    wait(15s)
+    tab.press("t")
+  }
+
+  hurry_to_result(tab)
+  expect tab.texts(css(".result h2"))
+    == [if is_disturbed { "Disturbed" } else { "Lichen moths are safer" }]
+}
+
+const gist = "h2, .percent, button"
+
+test "on a short screen, a result's headline, percents and buttons are in sight at once" {
+  set_time_limit(240s)
+  (size, is_disturbed) = (each((844, 390), (667, 320), (360, 640)), each(false, true))
+  tab = open_phone()
+  tab.resize(size.0, size.1)
+  finish_wordy_trial(tab, is_disturbed)
+  expect_whole(tab, ".result", gist, size: size)
+  tab.tap(if is_disturbed { "Try again" } else { "Back to the colony" })
+  expect tab.count(css(".result")) == 0 and tab.count(css(".under-way")) == Int(is_disturbed)
 }
 
 test "the whole of the help fits" {
