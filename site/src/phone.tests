@@ -186,6 +186,30 @@ test "on a short screen, a result's headline, percents and buttons are in sight 
   expect tab.count(css(".result")) == 0 and tab.count(css(".under-way")) == Int(is_disturbed)
 }
 
+// From the smallest phones up, held either way.
+fn window_sizes() -> List<(Int, Int)> {
+  [320, 360, 480, 568, 667, 740, 844, 932, 1280].flat_map(width => {
+    [320, 360, 390, 440, 480, 520, 560, 608, 609, 640, 800]
+      .filter(height => width >= 568 or height >= 480)
+      .map(height => (width, height))
+  })
+}
+
+test "in a window of any size, they're in sight, and nothing lies over the buttons" {
+  set_time_limit(480s)
+  tab = open_phone()
+  finish_wordy_trial(tab, each(false, true))
+  tab.set_frame_rate(1)
+  for size in window_sizes() {
+    tab.resize(size.0, size.1)
+    expect_whole(tab, ".result", gist, size: size)
+    for label in ["Try again", "Back to the colony"] {
+      box = tab.bounding_box(label)
+      tab.point_at(label, box.width - 8.0, box.height - 8.0)
+    }
+  }
+}
+
 test "the whole of the help fits" {
   set_time_limit(120s)
   tab = open_phone()
