@@ -36,7 +36,7 @@ It's written in Stet, and needs a browser with WebGPU.
 
 - **Setting up.** Choose two different patterns, 50 to 1,200 of each in steps of 50, a luck number from 1 to 99, and a guess. It opens on 300 soot, 300 chalk and luck 1, and later on the last choices, but always needs a fresh guess.
 - **The trial.** The colony is put aside. Only the chosen moths fly up at a dusk, six new birds hunt from dawn, no young hatch, and it ends at the next dusk. It starts at normal speed. The painting is locked, and a drag moves the view. A tap that startles any moth disturbs it. Stop or a reload ends it, and records nothing.
-- **The result** gives each pattern's released, eaten and surviving moths, and the percent that survived, to the nearest, with halves going up. Percents that differ by 10 or more name the safer pattern, and any others are too close to call. It shows her guess, and whether that was right. A disturbed trial has no verdict, and shows no guess. Try again takes the next luck number, and 1 after 99. The colony comes back as it was, at the speed that it had.
+- **The result** gives each pattern's released, eaten and surviving moths, and the percent that survived, to the nearest, with halves going up. Percents that differ by 10 or more name the safer pattern, and any others are too close to call. It shows her guess, and whether that was right. A disturbed trial has no verdict, and shows no guess. Try again takes the next luck number, and 1 after 99. The colony comes back as it was, at the speed that it had. On a short screen, the headline, both percents and both buttons show at once, and the rest may scroll.
 - **The notebook** keeps the last six results, newest first, each with a picture of its painting. They outlast a reload in that tab. Start over ends any trial, and clears them.
 - **Two kinds of browser may give different figures** for the same painting, moths and luck number, since they may round sines differently. The owner accepts that.
 

@@ -12,3 +12,18 @@ progress { height: 0.9rem; }
 progress::-webkit-progress-bar, progress::-webkit-progress-value { height: 0.9rem; }
 footer { display: flex; flex-wrap: wrap; align-items: center; justify-content: end; gap: 0.5rem; }
 footer small { margin-right: auto; }
+
+/* A short window puts the guess and the remark last, where they may have to be scrolled to. */
+@media (max-height: 38rem) {
+  .result { display: flex; flex-wrap: wrap; align-items: center; gap: 0.3rem 1rem; width: 42rem; padding: 0.5rem 0.8rem; }
+  hgroup { display: contents; }
+  h2 { flex: 1; margin: 0; font-size: 1.15rem; white-space: nowrap; }
+  .score { order: 2; flex: 1 1 max(40%, 15rem); align-self: start; }
+  footer { order: 3; flex: auto; }
+  .guess, .remark { order: 4; }
+}
+
+/* Held sideways, a phone has room for the buttons beside the headline. */
+@media (max-height: 38rem) and (min-width: 35rem) {
+  footer { order: 1; flex: none; }
+}
