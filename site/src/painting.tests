@@ -3,6 +3,7 @@ import shading { vec2 }
 import test_tabs { BrowserTab, css, wait }
 import ./looking { open_page, point, shares, tap }
 import ./rules/camouflage { Pattern }
+import ./undoing { hold_shift }
 
 with test_tabs
 
@@ -49,6 +50,47 @@ test "a painting outlasts a reload, and the bucket still asks about it" {
   expect shares(tab) == painted
   tab.click("Coat the whole trunk")
   expect tab.is_visible("Cover it up")
+}
+
+fn drag_for_two_seconds(tab: BrowserTab) {
+  point(tab, vec2(50, 500))
+  tab.pointer_down()
+  for k in 1..=20 {
+    wait(100ms)
+    point(tab, vec2(50 + F32(k) * 48, 500))
+  }
+
+  tab.pointer_up()
+}
+
+test "a reload a tenth of a second after a drag, or a hold of Shift, keeps as much as a late one" {
+  set_time_limit(240s)
+  by_keys = each(false, true)
+  var kept = List<List<Text>>()
+  for delay in [100ms, 5s] {
+    tab = open_page()
+    at_first = shares(tab)
+    if by_keys { hold_shift(tab, "dddddddddd") } else { drag_for_two_seconds(tab) }
+    wait(delay)
+    tab.reload()
+    kept.push(shares(tab))
+    expect kept.last() != at_first
+    tab.close()
+  }
+
+  expect kept[0] == kept[1]
+}
+
+test "a coat outlasts a reload of a tab that was hidden a tenth of a second after it" {
+  set_time_limit(120s)
+  tab = open_page()
+  tab.click("Coat the whole trunk")
+  wait(100ms)
+  tab.hide()
+  wait(1s)
+  tab.reload()
+  tab.show()
+  expect shares(tab) == ["0%", "0%", "0%", "100%", "0%", "0%"]
 }
 
 type Change = brush | bucket | start_over

@@ -119,7 +119,7 @@ test "there's nothing to take back after a reload, or after starting over" {
   expect shares(tab) == shown and tab.is_disabled("Undo")
 }
 
-fn hold_shift(tab: BrowserTab, letters: Str) {
+pub fn hold_shift(tab: BrowserTab, letters: Str) {
   tab.key_down("shift")
   for letter in letters.chars {
     tab.press("{letter}")
