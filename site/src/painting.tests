@@ -3,7 +3,7 @@ import shading { vec2 }
 import test_tabs { BrowserTab, css, wait }
 import ./looking { open_page, point, shares, tap }
 import ./rules/camouflage { Pattern }
-import ./undoing { hold_shift }
+import ./undoing { drag, has_saved, hold_shift, saved }
 
 with test_tabs
 
@@ -91,6 +91,65 @@ test "a coat outlasts a reload of a tab that was hidden a tenth of a second afte
   tab.reload()
   tab.show()
   expect shares(tab) == ["0%", "0%", "0%", "100%", "0%", "0%"]
+}
+
+type Work = drag | canceled_touch | keys | coat | undo
+
+// No frame comes between its last step and whatever follows.
+fn finish(tab: BrowserTab, work: Work) {
+  tab.click("Stripes")
+  match work {
+    :drag => drag(tab, [vec2(100, 100), vec2(500, 300), vec2(600, 900)])
+    :canceled_touch => {
+      tab.finger_down(css("canvas"), 300.0, 100.0)
+      tab.finger_move(css("canvas"), 500.0, 400.0)
+      tab.cancel_touch()
+    }
+    :keys => for _ in 0..5 { tab.press("shift+s") }
+    :coat => tab.click("Coat the whole trunk")
+    :undo => {
+      tab.click("Coat the whole trunk")
+      wait(1s)
+      tab.click("Undo")
+    }
+  }
+}
+
+test "however she finishes, and however soon the tab goes, a reload keeps every patch" {
+  set_time_limit(480s)
+  work = Work.all[each(0..Work.all.size)]
+  patient = open_page()
+  finish(patient, work)
+  painting = saved(patient)
+  patient.close()
+
+  for (delay, is_hidden) in [(0ms, false), (0ms, true), (200ms, false), (200ms, true)] {
+    tab = open_page()
+    finish(tab, work)
+    wait(delay)
+    if is_hidden {
+      tab.hide()
+      expect has_saved(tab, painting)  // A phone may discard a hidden tab without warning.
+    }
+
+    tab.reload()
+    expect has_saved(tab, painting)
+    tab.close()
+  }
+}
+
+// A save takes longer than a frame.
+test "nothing is saved in the middle of a drag, or between quick ones" {
+  set_time_limit(120s)
+  tab = open_page()
+  for _ in 0..2 {
+    drag_for_two_seconds(tab)
+    wait(100ms)
+  }
+
+  expect not tab.stored_keys(:tab).has("painting")
+  wait(400ms)
+  expect tab.stored_keys(:tab).has("painting")
 }
 
 type Change = brush | bucket | start_over
