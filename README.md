@@ -22,7 +22,7 @@ It's written in Stet, and needs a browser with WebGPU.
 
 1. **Birds see the whole moth.** Its contrast is the average, rounded down, of its contrast against each patch in its *block*: the 5 by 5 patches centered on it, less any that are off the trunk. Moths, birds, the rings on sampled spots and the view through a bird's eyes all use this one measure. Knots, furrows, shadows and other moths don't count.
 2. **Moths may rest on top of each other,** and a bird may take either one.
-3. **A painting ends with its tab, and has an Undo.** That takes back one whole drag, one coat, or all that the keys painted during one hold of Shift. It goes back through the last 20, newest first, and there's no redo. It works during a pause, and ends any stroke in progress. A reload shows the painting as Undo left it, and the bucket asks before covering brushwork that Undo brought back. After a reload or Start over, there's nothing to take back.
+3. **A painting ends with its tab, and has an Undo.** That takes back one whole drag, one coat, or all that the keys painted during one hold of Shift. It goes back through the last 20, newest first, and there's no redo. It works during a pause, and ends any stroke in progress. Once a drag or a hold of Shift has ended, or a coat has appeared, a reload keeps it, even if the tab was hidden in between. A reload shows the painting as Undo left it, and the bucket asks before covering brushwork that Undo brought back. After a reload or Start over, there's nothing to take back.
 4. **A double click on something else doesn't tap the tree.** A press on the tree isn't a tap if it comes within half a second, and within 20 pixels, of a click or a finger's tap on anything else, such as a button or a dialog's shade. Only a mouse's main button taps. Such presses show no count and end no pause, but they can still drag or hold.
 
 ## Carrying a moth
@@ -85,7 +85,7 @@ The trunk is a grid of small *patches*, and a *spot* is the middle of one. A mot
 
 **A painting isn't lost by accident** (app.stet, stage.stet).
 - Proved: starting over takes a yes, and so does the bucket once the page has noted any brushwork.
-- Only tested: that brushwork is noted, and that a painting comes back after a reload. It's saved 0.3 seconds after the brush stops, and at once after an Undo.
+- Only tested: that brushwork is noted, and that paint which she has finished comes back after a reload, so long as the tab can save. It's saved 0.3 seconds after the brush stops, and at once after an Undo, or when the tab is hidden or the page is left.
 
 **Undo puts the paint back exactly, and changes nothing else** (painter.stet, stage.stet).
 - Proved: the trunk is kept as it was before each coat and each new gesture that touches it, and the newest 20 are never dropped. Undo brings back every patch of the newest, and whether that had brushwork. Neither painting nor undoing changes a moth, a bird, a count or the hour, or ends a pause.

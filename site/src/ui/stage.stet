@@ -162,7 +162,8 @@ task play {
   var painter = Painter(@saved.value is not none), save_due: F64? = none
   var last_frame = await Window.next_frame(), unspent = step_seconds / 4.0, report_due = 0.0
   loop {
-    now = await Window.next_frame()
+    frame = await next_frame_or_leaving()
+    now = frame else last_frame
     measure(canvas)
     strokes = world.bark.strokes
     sent = replace(edit @commands, [])
@@ -170,11 +171,12 @@ task play {
     (@has_painted, @can_undo) = (painter.has_brushwork, painter.can_undo())
 
     // Saving is too slow for every frame, so it waits for the brush to stop. An Undo stops it.
+    // It can't wait if there may be no more frames.
     if world.bark.strokes != strokes {
       save_due = if sent.last() is some(:undo) { now } else { now + save_delay_ms }
     }
 
-    if save_due is some(due) and now >= due {
+    if save_due is some(due) and (now >= due or frame is none) {
       @saved.set(world.bark.painting())
       save_due = none
     }
@@ -208,6 +210,14 @@ task play {
       ready.draw(canvas, shown, @in_view.camera(), @eyes)
     }
   }
+}
+
+// Gives the frame's time, or none if the tab is hidden or the page is left first.
+fn next_frame_or_leaving() -> F64? {
+  await race(() => some(await Window.next_frame()), () => {
+    await Window.wait_for(["visibilitychange", "pagehide"])
+    none
+  })
 }
 
 fn on_show(world: World, trial: Trial?) -> read World {
