@@ -219,6 +219,23 @@ test "the whole of the help fits" {
   expect button.y + button.height < frame.y + frame.height - 16.0  // It didn't scroll to get there.
 }
 
+test "on a short screen, Help opens at its top, even after she has scrolled to its end" {
+  set_time_limit(240s)
+  size = each((844, 390), (360, 640))
+  tab = open_phone()
+  tab.resize(size.0, size.1)
+  for by_key in [false, true, false] {
+    if by_key { tab.press("?") } else { tab.click(role(:button, "Help")) }
+    wait(600ms)
+    expect_whole(tab, "dialog", "h2, p:first-of-type", size: size)
+    top = tab.bounding_box(css("dialog h2")).y
+    tab.scroll_by(css("dialog"), 0.0, 2000.0)
+    expect tab.bounding_box(css("dialog h2")).y < top
+    tab.press("escape")
+    expect tab.count(css("dialog")) == 0
+  }
+}
+
 // Spreads two fingers and drags, so that the chalk and the soot fill the canvas. Returns the view.
 fn zoom_in_on_the_right(tab: BrowserTab) -> Viewport {
   tab.click("Pause")
