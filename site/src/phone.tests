@@ -236,6 +236,29 @@ test "on a short screen, Help opens at its top, even after she has scrolled to i
   }
 }
 
+// A browser scrolls a new dialog to whatever has the focus.
+test "in any window, every dialog opens with its title and its focus in sight" {
+  set_time_limit(480s)
+  opener = each("Help", "Start over", "Notebook", "Set up a field trial")
+  tab = open_phone()
+  tab.set_frame_rate(1)
+  for size in [(320, 480), (360, 640), (390, 780), (568, 320), (667, 320), (844, 390), (896, 560)] {
+    tab.resize(size.0, size.1)
+    if opener == "Set up a field trial" {
+      tab.press_in(role(:button, "Notebook"), "enter")
+      tab.press_in(css("dialog button", showing: opener), "enter")
+    } else {
+      tab.press_in(role(:button, opener), "enter")
+    }
+
+    wait(600ms)
+    title = if opener == "Notebook" { "h1" } else { "h2" }
+    expect_whole(tab, "dialog", "{title}, :focus", size: size)
+    tab.press(if opener == "Help" { "enter" } else { "escape" })
+    expect tab.count(css("dialog")) == 0
+  }
+}
+
 // Spreads two fingers and drags, so that the chalk and the soot fill the canvas. Returns the view.
 fn zoom_in_on_the_right(tab: BrowserTab) -> Viewport {
   tab.click("Pause")
