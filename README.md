@@ -125,6 +125,7 @@ Apart from the choice of signs, nothing about the picture is proved. site/src/ap
 - If a coat, an Undo or another gesture comes in the middle of a hold of Shift, what the keys paint afterward is taken back separately. Holding Ctrl+Z down undoes once, since there's no redo.
 - A tab keeps its painting until it's closed. A reload brings that back, on day 1, with new moths and birds. The bucket and Start over ask before they wipe out brushwork.
 - A resting moth doesn't turn to new paint, so stripes that are painted across a striped moth can cost it its tick.
+- Help opens at its top, every time. Where it has to scroll, "Back to the tree" stays in sight at its foot, and has the focus.
 - A ring's sign is on a small badge at its edge, so that it doesn't hide the moth.
 - A trial's moths fly up from the foot of the tree as the young do, each toward a spot at random. They vary in shade as much as the young of one parent do.
 - "Her last choices" are those of the last trial that she started, including the luck number that Try again moved on to. They outlast a reload and Start over. Cancel forgets what was on the form, and changing a pattern clears the guess.

@@ -217,6 +217,8 @@ test "the whole of the help fits" {
   expect_whole(tab, "dialog", "h2, p, button")
   (frame, button) = (tab.bounding_box(css("dialog")), tab.bounding_box("Back to the tree"))
   expect button.y + button.height < frame.y + frame.height - 16.0  // It didn't scroll to get there.
+  keys = tab.bounding_box(css("dialog summary"))
+  expect keys.y + keys.height < button.y  // Nor is anything hidden behind it.
 }
 
 test "on a short screen, Help opens at its top, even after she has scrolled to its end" {

@@ -119,6 +119,8 @@ view Help() {
       "Or try 900 lichen against 100 clay on bare bark, and then the other way round."
     </p>
     <details><summary>"Keys"</summary><shortcuts.Sheet commands={commands}/></details>
-    <button class="primary" autofocus on.click={@is_help_open = false}>"Back to the tree"</button>
+    <div class="way-out">
+      <button class="primary" autofocus on.click={@is_help_open = false}>"Back to the tree"</button>
+    </div>
   </dialog.Dialog>
 }
