@@ -140,6 +140,13 @@ Apart from the choice of signs, nothing about the picture is proved. site/src/ap
 - While a finger carries a moth, other fingers and C are ignored. The wheel, the zoom buttons and the arrows still move the view, and the moth stays under her hand. A press on the tree lets go of a moth that the keys were carrying. A touch that the browser cancels lets go too.
 - The notebook's pictures show one patch in 16, in flat colors, so they don't show which way stripes run.
 
+## Limits
+
+- Through a bird's eyes, the followed moth keeps its bold ring, even if the bird can't see it.
+- If the browser never reports a button's release, the drag or the carry goes on.
+- The warning that changes couldn't be saved may cover the tools, and isn't repeated.
+- The letter keys go by their letters, so they need a Latin layout.
+
 ## The code
 
 In site/src, rules/ is the world, with no page or GPU in it, and begins at world.stet, or for field trials at trial.stet. picture/ has the shaders, and begins at scene.stet. ui/ is the page, and begins at stage.stet. There are no images, since every shape is cut out of a quad.

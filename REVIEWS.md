@@ -1,5 +1,7 @@
 # Reviews
 
+The owner has answered questions 1 to 11. Numbers 1 to 4 and 9 were faults, and are mended. The rest stay as they are, and README.md gives them.
+
 ## 2027-01-08, at 3457ec8
 
 **No bug found.**
