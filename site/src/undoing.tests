@@ -96,6 +96,7 @@ test "Ctrl+Z and Cmd+Z undo, once however long they're held, and that's saved at
   tab.key_down("z")
   tab.key_repeat("z")
   wait(100ms)
+  expect tab.stored(:tab, "painting")?.contains("clay") == false
   tab.reload()
   expect shares(tab) == ["0%", "0%", "0%", "100%", "0%", "0%"]
 }
