@@ -27,7 +27,12 @@ var is_setting_up = false
 fn set_up_trial() { (@is_notebook_open, @is_setting_up) = (false, true) }
 
 view Page() {
-  <main class="dark" on.keydown={controls.press(event)} on.keyup={easel.follow_shift(event)} on.pointerup={clicks.remember(event)}>
+  <main
+    class="dark"
+    on.keydown={controls.press(event)}
+    on.keyup={easel.follow_shift(event)}
+    on.pointerup={clicks.remember(event)}
+  >
     <Caption/>
     <Easel/>
     <field_trial.Card/>

@@ -214,10 +214,13 @@ task play {
 
 // Gives the frame's time, or none if the tab is hidden or the page is left first.
 fn next_frame_or_leaving() -> F64? {
-  await race(() => some(await Window.next_frame()), () => {
-    await Window.wait_for(["visibilitychange", "pagehide"])
-    none
-  })
+  await race(
+    () => some(await Window.next_frame()),
+    () => {
+      await Window.wait_for(["visibilitychange", "pagehide"])
+      none
+    },
+  )
 }
 
 fn on_show(world: World, trial: Trial?) -> read World {
