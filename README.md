@@ -106,7 +106,7 @@ The trunk is a grid of small *patches*, and a *spot* is the middle of one. A mot
 
 The claims share a few helpers with the code, so a slip in one wouldn't break a proof. These are tested instead: which patch is under a place (for all 43,200 spots), the exact sum that makes a contrast, and the hours of the day. It isn't proved that the page never panics: a few indexes and sums are checked at run time.
 
-Apart from the choice of signs, nothing about the picture is proved. site/src/app.tests looks in it for the paints, the moths, the birds, their thoughts, the rings and their signs. Those tests use a software GPU, and it hasn't been tried on a real one.
+Apart from the choice of signs, nothing about the picture is proved. site/src/app.tests looks in it for the paints, the moths, the birds, their thoughts, the rings and their signs. Those tests use a software GPU, and it hasn't been tried on a real one. That a result and the dialogs fit a short screen is only tested, in Chromium, from 320 by 480 and 568 by 320 up.
 
 ## Where the brief was silent
 
@@ -120,7 +120,7 @@ Apart from the choice of signs, nothing about the picture is proved. site/src/ap
 - The keys paint level and upright strokes, so slanting stripes take a pointer or the bucket.
 - The chart ends at "Last dusk", so it leaves out today's catches. That end has no label until there has been a dusk.
 - Taps on about one place, less than half a second apart, are one tap. A tap also ends a pause.
-- For a double click, the half second runs from the first release to the second press, however long that's held. Any release over another part of the page counts as a click, unless its press was on the tree. A press that's ignored starts no half second of its own.
+- For a double click, the half second runs from the first release to the second press, however long that's held. Any release over another part of the page counts as a click, unless its press was on the tree, or it's on the warning about saving, which Stet draws outside the page. A press that's ignored starts no half second of its own.
 - A drag that never touches the trunk leaves nothing to take back. Any other counts, even soot on soot.
 - If a coat, an Undo or another gesture comes in the middle of a hold of Shift, what the keys paint afterward is taken back separately. Holding Ctrl+Z down undoes once, since there's no redo.
 - A tab keeps its painting until it's closed. A reload brings that back, on day 1, with new moths and birds. The bucket and Start over ask before they wipe out brushwork.
