@@ -1,12 +1,13 @@
 // The results that the notebook keeps.
 import test_tabs { BrowserTab, css, wait }
+import ./helpers/walls { coated }
+import ./helpers/worlds { finished, plan_of }
 import ./judging { hurry_to_result }
 import ./looking { open_page }
 import ./rules/camouflage { Pattern }
 import ./rules/outcome { Outcome }
-import ./rules/trial { coated, finished, plan_of }
-import ./trying { start_trial }
 import ./rules/plan
+import ./trying { start_trial }
 
 with test_tabs
 

@@ -1,11 +1,13 @@
 // Running a field trial to its end, and reading its result.
 import shading { vec2 }
 import test_tabs { BrowserTab, becomes_true, css, wait }
+import ./helpers/walls { coated }
+import ./helpers/worlds { finished, plan_of }
 import ./looking { open_page, shares, tap }
 import ./rules/bark { Bark }
 import ./rules/mural
 import ./rules/plan { Batch, Plan }
-import ./rules/trial { Trial, coated, finished, plan_of }
+import ./rules/trial { Trial }
 import ./trying { figures, start_trial }
 import ./undoing { drag, has_saved, saved }
 

@@ -1,7 +1,6 @@
 // Helpers for the tests that look at the picture. They take places on the bark, and not pixels.
 import shading { Vec2 }
 import test_tabs { BrowserTab, TestColor, css, open_blank_tab, open_tab, wait }
-import ./rules/world { World }
 
 pub fn open_world() -> BrowserTab {
   tab = open_blank_tab()
@@ -59,11 +58,4 @@ pub fn tap(tab: BrowserTab, place: Vec2) {
 pub fn shares(tab: BrowserTab) -> List<Text> {
   wait(600ms)
   tab.texts(css(".kinds td:nth-child(2)"))
-}
-
-// The page always opens on the same world, so a twin of it can say where things should be.
-pub fn twin_after(seconds: Int, seed: Int = 1) -> World {
-  var twin = World(seed)
-  for _ in 0..seconds * 60 { twin.step(1.0 / 60.0) }
-  twin
 }

@@ -2,10 +2,9 @@
 import shading { Vec2, vec2 }
 import test_tabs { BrowserTab, TestColor, becomes_true, css, open_blank_tab, role, wait }
 import extra/gestures { Motion }
+import ./helpers/worlds { mid_chalk, plan_of, stranded, twin_after }
 import ./judging { hurry_to_result }
-import ./looking { draw, run_unseen, twin_after }
-import ./rules/carrying { mid_chalk, stranded }
-import ./rules/trial { plan_of }
+import ./looking { draw, run_unseen }
 import ./trying { choose }
 import ./ui/viewport { Viewport }
 

@@ -1,10 +1,9 @@
 // Carrying a moth with the mouse, and with the keys.
 import shading { Vec2, vec2 }
 import test_tabs { BrowserTab, css, wait }
-import ./looking { color_of, draw, open_page, open_world, point, shares, twin_after }
+import ./helpers/worlds { mid_chalk, plan_of, stranded, twin_after }
+import ./looking { color_of, draw, open_page, open_world, point, shares }
 import ./picture/marks
-import ./rules/carrying { mid_chalk, stranded }
-import ./rules/trial { plan_of }
 import ./rules/world { World }
 import ./trying { start_trial }
 import ./undoing { drag }

@@ -1,9 +1,9 @@
 // Setting up a field trial, watching it, and going back to the colony.
 import shading { vec2 }
 import test_tabs { BrowserTab, css, role, wait }
-import ./looking { open_page, shares, twin_after }
+import ./helpers/worlds { plan_of, twin_after }
+import ./looking { open_page, shares }
 import ./rules/plan { Plan }
-import ./rules/trial { Trial, plan_of }
 import ./undoing { drag, has_saved, saved }
 
 with test_tabs

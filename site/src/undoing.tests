@@ -1,7 +1,8 @@
 // Taking paint back. What the tab has saved gives the painting patch for patch.
 import shading { Vec2, vec2 }
 import test_tabs { BrowserTab, css, role, wait }
-import ./looking { color_of, draw, open_page, open_world, point, shares, tap, twin_after }
+import ./helpers/worlds { twin_after }
+import ./looking { color_of, draw, open_page, open_world, point, shares, tap }
 
 with test_tabs
 

@@ -1,6 +1,6 @@
 import random
-import ../rules/carrying { mid_chalk, stranded }
-import ../rules/walls { scribble }
+import ../helpers/walls { scribble }
+import ../helpers/worlds { mid_chalk, stranded }
 import ../rules/world { World }
 
 test "it shows just what each bird would notice, through painting, a tap, a rescue and a night" {

@@ -1,11 +1,11 @@
 import math { tau }
 import random
+import ../helpers/walls { scribble, visible_contrast }
+import ../helpers/worlds { mid_chalk, plan_of, stranded }
 import ../rules/bark { Bark, Stroke }
 import ../rules/camouflage { Pattern }
-import ../rules/carrying { mid_chalk, stranded }
 import ../rules/painter { Painter }
-import ../rules/trial { Trial, plan_of }
-import ../rules/walls { scribble, visible_contrast }
+import ../rules/trial { Trial }
 
 test "a sampled spot's ring is colored by how its whole block would hide the moth" {
   var world = World(1), rng = random.new(1)

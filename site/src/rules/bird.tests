@@ -1,6 +1,6 @@
+import ../helpers/walls { in_from_edge, scribble, soot_beside_chalk, visible_contrast }
 import ./bark { Stroke }
 import ./camouflage { Pattern }
-import ./walls { in_from_edge, scribble, soot_beside_chalk, visible_contrast }
 
 // Each moth has the very shade of the bark that it's put on.
 fn scatter(edit colony: Colony, wall: Bark, pattern: Pattern, count: Int) {

@@ -1,25 +1,15 @@
 // Picking a moth up, carrying it and letting it go.
 import random
 import shading { Vec2, direction, vec2 }
+import ../helpers/walls { visible_contrast }
+import ../helpers/worlds { mid_chalk, stranded }
 import ./bark { Bark, Spot }
 import ./bird { Bird }
 import ./camouflage { Look }
 import ./colony { Colony }
 import ./grain
 import ./moth { Moth }
-import ./walls { visible_contrast }
 import ./world { World }
-
-pub const mid_chalk: Vec2 = vec2(922, 262)
-
-// A chalk moth that rests well inside the soot, with no other moth on top of it.
-pub fn stranded(world: World) -> Moth {
-  world.colony.moths.first_where(moth => {
-    moth.wings().pattern == :chalk
-      and moth.rests_within(vec2(920, 800), 100)
-      and world.colony.resting_near(moth.body.at, 14).size == 1
-  }) else panic("no chalk moth is on the soot")
-}
 
 fn numbered(world: World, id: Int) -> Moth { world.colony.find(id) else panic("it was eaten") }
 

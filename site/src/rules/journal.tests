@@ -1,5 +1,5 @@
 import shading { vec2 }
-import ./walls { soot_beside_chalk }
+import ../helpers/walls { soot_beside_chalk }
 import ./bark { Stroke }
 
 test "a sketch has each paint where the trunk does, even a dab of the thinnest brush" {

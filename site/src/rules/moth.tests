@@ -1,8 +1,8 @@
 import shading { vec2 }
-import ./camouflage { Pattern }
+import ../helpers/walls { soot_beside_chalk, visible_contrast }
 import ./bark { Stroke }
+import ./camouflage { Pattern }
 import ./grain
-import ./walls { soot_beside_chalk, visible_contrast }
 
 const tick: F32 = 1.0 / 60.0
 

@@ -1,12 +1,13 @@
+import ../helpers/walls { coated }
+import ../helpers/worlds { finished, plan_of }
 import ./plan { Count }
-import ./trial { coated, finished, plan_of }
 
 fn scored(pattern: Pattern, surviving: Size, count: Count) -> Score {
   Score { batch: Batch { pattern, count }, eaten: count - surviving, surviving }
 }
 
 // Of 400 lichen moths and 200 clay, this many survived.
-pub fn lichen_against_clay(lichen: Size, clay: Size) -> Outcome {
+fn lichen_against_clay(lichen: Size, clay: Size) -> Outcome {
   Outcome {
     first: scored(:lichen, lichen, 400),
     second: scored(:clay, clay, 200),

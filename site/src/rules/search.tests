@@ -1,8 +1,8 @@
 import random
 import shading { vec2 }
+import ../helpers/walls { in_from_edge, scribble, soot_beside_chalk, visible_contrast }
 import ./bark { Stroke }
 import ./camouflage { Pattern }
-import ./walls { in_from_edge, scribble, soot_beside_chalk, visible_contrast }
 
 const sooty = Spot { column: 20, row: 20 }
 const striped = Spot { column: 100, row: 100 }

@@ -1,28 +1,9 @@
 import shading { vec2 }
-import ./mural
-import ./plan { Batch, Count }
-import ./walls { scribble }
+import ../helpers/walls { coated, scribble }
+import ../helpers/worlds { finished, plan_of }
 import ./colony
-
-pub fn plan_of(first: (Pattern, Count), second: (Pattern, Count), luck: Luck) -> Plan {
-  Plan {
-    first: Batch { pattern: first.0, count: first.1 },
-    second: Batch { pattern: second.0, count: second.1 },
-    luck,
-  }
-}
-
-pub fn coated(pattern: Pattern) -> Bark {
-  var wall = Bark.bare()
-  wall.coat(pattern)
-  wall
-}
-
-pub fn finished(wall: Bark, chosen: Plan) -> Trial {
-  var trial = Trial(wall, chosen)
-  while not trial.is_over() { trial.step() }
-  trial
-}
+import ./mural
+import ./plan { Count }
 
 fn run_until(edit trial: Trial, time: F64) {
   while trial.world.time < time and not trial.is_over() { trial.step() }

@@ -1,13 +1,18 @@
 // Painted trunks that several files' tests share, and a slow model of how a moth shows on one.
 import random { Rng }
 import shading { vec2 }
-import ./bark { Bark, Spot, Stroke }
-import ./camouflage { Look, Pattern, patch_contrast }
+import ../rules/bark { Bark, Spot, Stroke }
+import ../rules/camouflage { Look, Pattern, patch_contrast }
+
+pub fn coated(pattern: Pattern) -> Bark {
+  var wall = Bark.bare()
+  wall.coat(pattern)
+  wall
+}
 
 // Soot to the left of a straight upright edge, and chalk to the right.
 pub fn soot_beside_chalk() -> Bark {
-  var wall = Bark.bare()
-  wall.coat(:soot)
+  var wall = coated(:soot)
   wall.paint(Stroke { pattern: :chalk, from: vec2(1080, 0), to: vec2(1080, 1000), radius: 540 })
   wall
 }
