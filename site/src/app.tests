@@ -1,15 +1,16 @@
 import shading { direction, vec2 }
 import test_tabs { css, open_blank_tab, open_tab, wait }
+import ./helpers/canvas { color_of, draw, point, run_unseen, tap }
+import ./helpers/opening { open_page, open_world }
+import ./helpers/steps { start_trial }
 import ./helpers/walls { coated }
 import ./helpers/worlds { twin_after }
-import ./looking { color_of, draw, open_page, open_world, point, run_unseen, tap }
 import ./picture/marks
 import ./rules/branches
 import ./rules/camouflage { Pattern }
 import ./rules/mural
 import ./rules/plan
 import ./rules/trial { Trial }
-import ./trying { start_trial }
 
 with test_tabs
 

@@ -1,9 +1,8 @@
 // Clicks that were meant for something else, and mustn't tap the tree.
 import test_tabs { BoundingBox, BrowserTab, css, open_blank_tab, role, wait }
-import ./judging { hurry_to_result }
-import ./looking { open_page, shares }
-import ./rescuing { flying }
-import ./trying { start_trial }
+import ./helpers/opening { open_page }
+import ./helpers/readings { flying, shares }
+import ./helpers/steps { hurry_to_result, start_trial }
 
 with test_tabs
 

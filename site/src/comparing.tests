@@ -1,13 +1,12 @@
 // The results that the notebook keeps.
 import test_tabs { BrowserTab, css, wait }
+import ./helpers/opening { open_page }
+import ./helpers/steps { hurry_to_result, start_trial }
 import ./helpers/walls { coated }
 import ./helpers/worlds { finished, plan_of }
-import ./judging { hurry_to_result }
-import ./looking { open_page }
 import ./rules/camouflage { Pattern }
 import ./rules/outcome { Outcome }
 import ./rules/plan
-import ./trying { start_trial }
 
 with test_tabs
 

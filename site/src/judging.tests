@@ -1,26 +1,21 @@
 // Running a field trial to its end, and reading its result.
 import shading { vec2 }
 import test_tabs { BrowserTab, becomes_true, css, wait }
+import ./helpers/canvas { drag, tap }
+import ./helpers/opening { open_page }
+import ./helpers/readings { figures, has_saved, saved, shares }
+import ./helpers/steps { hurry_to_result, start_trial }
 import ./helpers/walls { coated }
 import ./helpers/worlds { finished, plan_of }
-import ./looking { open_page, shares, tap }
 import ./rules/bark { Bark }
 import ./rules/mural
 import ./rules/plan { Batch, Plan }
 import ./rules/trial { Trial }
-import ./trying { figures, start_trial }
-import ./undoing { drag, has_saved, saved }
 
 with test_tabs
 
 const right = "You guessed right. Well done!"
 const wrong = "That isn't what you guessed, but now you've found out something new!"
-
-// A trial takes 14.4 seconds in fast forward.
-pub fn hurry_to_result(tab: BrowserTab) {
-  tab.press("f")
-  expect becomes_true(15s, () => tab.count(css(".result")) == 1)
-}
 
 fn verdict(tab: BrowserTab) -> List<Text> { tab.texts(css(".result h2, .remark")) }
 

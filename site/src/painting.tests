@@ -1,9 +1,11 @@
 // Making a painting, and keeping it. The notebook says how much there is of each paint.
 import shading { vec2 }
 import test_tabs { BrowserTab, css, wait }
-import ./looking { open_page, point, shares, tap }
+import ./helpers/canvas { drag, point, tap }
+import ./helpers/opening { open_page }
+import ./helpers/readings { has_saved, saved, shares }
+import ./helpers/steps { paint_with_keys }
 import ./rules/camouflage { Pattern }
-import ./undoing { drag, has_saved, hold_shift, saved }
 
 with test_tabs
 
@@ -70,7 +72,7 @@ test "a reload a tenth of a second after a drag, or a hold of Shift, keeps as mu
   for delay in [100ms, 5s] {
     tab = open_page()
     at_first = shares(tab)
-    if by_keys { hold_shift(tab, "dddddddddd") } else { drag_for_two_seconds(tab) }
+    if by_keys { paint_with_keys(tab, "dddddddddd") } else { drag_for_two_seconds(tab) }
     wait(delay)
     tab.reload()
     kept.push(shares(tab))

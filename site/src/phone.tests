@@ -2,10 +2,9 @@
 import shading { Vec2, vec2 }
 import test_tabs { BrowserTab, TestColor, becomes_true, css, open_blank_tab, role, wait }
 import extra/gestures { Motion }
+import ./helpers/canvas { draw, run_unseen }
+import ./helpers/steps { fill_in, hurry_to_result }
 import ./helpers/worlds { mid_chalk, plan_of, stranded, twin_after }
-import ./judging { hurry_to_result }
-import ./looking { draw, run_unseen }
-import ./trying { choose }
 import ./ui/viewport { Viewport }
 
 with test_tabs
@@ -131,7 +130,7 @@ test "with a finger, a trial is set up, watched, stopped and read, and nothing i
   for is_stopped in [true, false] {
     tab.tap(role(:button, "Notebook"))
     tab.tap(css("dialog button", showing: "Set up a field trial"))
-    choose(tab, plan_of((:stripes, 1200), (:lichen, 1200), 99))
+    fill_in(tab, plan_of((:stripes, 1200), (:lichen, 1200), 99))
     tab.tap("Stripes moths are safer")
     expect_whole(tab, "dialog", "select, label, button")
     tab.tap("Start the trial")
@@ -159,7 +158,7 @@ test "with a finger, a trial is set up, watched, stopped and read, and nothing i
 fn finish_wordy_trial(tab: BrowserTab, is_disturbed: Bool) {
   tab.tap(role(:button, "Notebook"))
   tab.tap(css("dialog button", showing: "Set up a field trial"))
-  choose(tab, plan_of((:stripes, 1200), (:lichen, 50), 99))
+  fill_in(tab, plan_of((:stripes, 1200), (:lichen, 50), 99))
   tab.tap("Stripes moths are safer")
   tab.tap("Start the trial")
   if is_disturbed {

@@ -1,30 +1,18 @@
 // Carrying a moth with the mouse, and with the keys.
 import shading { Vec2, vec2 }
 import test_tabs { BrowserTab, css, wait }
+import ./helpers/canvas { color_of, drag, draw, point }
+import ./helpers/opening { open_page, open_world }
+import ./helpers/readings { expect_tap_like, flying, shares }
+import ./helpers/steps { start_trial }
 import ./helpers/worlds { mid_chalk, plan_of, stranded, twin_after }
-import ./looking { color_of, draw, open_page, open_world, point, shares }
 import ./picture/marks
 import ./rules/world { World }
-import ./trying { start_trial }
-import ./undoing { drag }
 
 with test_tabs
 
-pub fn flying(tab: BrowserTab) -> Int {
-  wait(300ms)
-  tab.texts(css(".sum dd"))[1].replace(",", "").to_int() else panic("a count")
-}
-
-// T taps the middle of the view, so its count tells where that is, and what's resting there.
-pub fn expect_tap_like(tab: BrowserTab, twin: World, place: Vec2) {
-  tab.press("t")
-  wait(200ms)
-  hiding = twin.colony.moths.count(moth => moth.rests_within(place, 130))
-  expect tab.texts(css(".found")) == ["{hiding} moths!"]
-}
-
 // The page's world, once the stranded moth has been put somewhere.
-pub fn twin_with_moth_at(place: Vec2) -> World {
+fn twin_with_moth_at(place: Vec2) -> World {
   var twin = twin_after(0)
   _ = twin.pick_up(stranded(twin).body.at)
   twin.let_go(place)
@@ -143,7 +131,7 @@ test "a click on a moth that's quicker than that is a tap" {
 }
 
 // A place on the trunk whose nearest moth is 21 away.
-pub fn out_of_reach(twin: World) -> Vec2 {
+fn out_of_reach(twin: World) -> Vec2 {
   for y in 300..700 {
     for x in 300..800 {
       place = vec2(F32(x), F32(y))

@@ -1,6 +1,6 @@
 // What the page says after a tap. None of these tests needs the picture.
 import test_tabs { BrowserTab, css, wait }
-import ./looking { open_page }
+import ./helpers/opening { open_page }
 
 with test_tabs
 

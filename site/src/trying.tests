@@ -1,51 +1,14 @@
 // Setting up a field trial, watching it, and going back to the colony.
 import shading { vec2 }
 import test_tabs { BrowserTab, css, role, wait }
+import ./helpers/canvas { drag }
+import ./helpers/opening { open_page }
+import ./helpers/readings { figures, has_saved, saved, shares }
+import ./helpers/steps { choices, start_trial }
 import ./helpers/worlds { plan_of, twin_after }
-import ./looking { open_page, shares }
 import ./rules/plan { Plan }
-import ./undoing { drag, has_saved, saved }
 
 with test_tabs
-
-const fields: List<Text> = [
-  "First pattern",
-  "How many of the first",
-  "Second pattern",
-  "How many of the second",
-  "Luck number",
-]
-
-fn choices(tab: BrowserTab) -> List<Text> { fields.map(field => tab.value(field)) }
-
-pub fn choose(tab: BrowserTab, chosen: Plan) {
-  (first, second) = (chosen.first, chosen.second)
-  values: List<Text> = [
-    first.pattern.name,
-    "{first.count}",
-    second.pattern.name,
-    "{second.count}",
-    "{chosen.luck}",
-  ]
-  for k, field in fields { tab.type(field, values[k]) }
-}
-
-pub fn start_trial(tab: BrowserTab, chosen: Plan = plan.usual, guess: Str = "Too close to call") {
-  tab.click("Set up a field trial")
-  choose(tab, chosen)
-  tab.click(role(:radio, guess))
-  tab.click("Start the trial")
-}
-
-// The notebook's sum, table and birds, and the shapes in its chart.
-pub fn figures(tab: BrowserTab) -> List<Text> {
-  wait(400ms)
-  bands = List.filled_by(tab.count(css("aside polygon")), k => {
-    tab.attribute(css("aside polygon:nth-of-type({k + 1})"), "points") else ""
-  })
-
-  tab.texts(css("aside .sum dd, aside .kinds td, aside .hunter, main > header strong")) + bands
-}
 
 test "the form opens on the usual moths, later on her last choices, and always needs a guess" {
   set_time_limit(120s)

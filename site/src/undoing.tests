@@ -1,25 +1,13 @@
-// Taking paint back. What the tab has saved gives the painting patch for patch.
+// Taking paint back.
 import shading { Vec2, vec2 }
 import test_tabs { BrowserTab, css, role, wait }
+import ./helpers/canvas { color_of, drag, draw, point }
+import ./helpers/opening { open_page, open_world }
+import ./helpers/readings { has_saved, saved, shares }
+import ./helpers/steps { paint_with_keys }
 import ./helpers/worlds { twin_after }
-import ./looking { color_of, draw, open_page, open_world, point, shares, tap }
 
 with test_tabs
-
-pub fn saved(tab: BrowserTab) -> Text {
-  wait(600ms)
-  tab.stored(:tab, "painting") else panic("nothing is saved")
-}
-
-// This keeps two whole paintings out of a failure's report.
-pub fn has_saved(tab: BrowserTab, painting: Str) -> Bool { saved(tab) == painting }
-
-pub fn drag(tab: BrowserTab, path: [Vec2]) {
-  point(tab, path[0])
-  tab.pointer_down()
-  for place in path[1..] { point(tab, place) }
-  tab.pointer_up()
-}
 
 // Its tooltip has the same words.
 fn click_bucket(tab: BrowserTab) { tab.click(role(:button, "Coat the whole trunk")) }
@@ -121,24 +109,13 @@ test "there's nothing to take back after a reload, or after starting over" {
   expect shares(tab) == shown and tab.is_disabled("Undo")
 }
 
-pub fn hold_shift(tab: BrowserTab, letters: Str) {
-  tab.key_down("shift")
-  for letter in letters.chars {
-    tab.press("{letter}")
-    tab.key_repeat("shift")
-    wait(100ms)
-  }
-
-  tab.key_up("shift")
-}
-
 test "Undo takes back all that the keys painted in one hold of Shift" {
   set_time_limit(120s)
   tab = open_page()
   at_first = shares(tab)
-  hold_shift(tab, "wwwwwddddd")
+  paint_with_keys(tab, "wwwwwddddd")
   one_hold = saved(tab)
-  hold_shift(tab, "sssaaa")
+  paint_with_keys(tab, "sssaaa")
   expect not has_saved(tab, one_hold)
 
   tab.press("ctrl+z")
