@@ -1,7 +1,7 @@
 import shading { direction, vec2 }
 import test_tabs { css, open_blank_tab, open_tab, wait }
 import ./helpers/canvas { color_of, draw, point, run_unseen, tap }
-import ./helpers/opening { open_page, open_world }
+import ./helpers/opening { Setup, open_page, phone, with_picture }
 import ./helpers/steps { start_trial }
 import ./helpers/walls { coated }
 import ./helpers/worlds { twin_after }
@@ -16,7 +16,7 @@ with test_tabs
 
 test "the first picture has the paints, the forest, and the moths that don't match" {
   set_time_limit(480s)
-  tab = open_world()
+  tab = open_page(setup: with_picture)
   draw(tab)
   (lichen, clay) = (color_of(tab, vec2(200, 150)), color_of(tab, vec2(380, 570)))
   expect lichen.g > lichen.r + 10 and clay.r > clay.g + 50
@@ -34,7 +34,7 @@ test "the first picture has the paints, the forest, and the moths that don't mat
 
 test "a hunting bird is drawn on the trunk, under a bubble with its last catch" {
   set_time_limit(480s)
-  tab = open_world()
+  tab = open_page(setup: with_picture)
   run_unseen(tab, 4900ms)
   draw(tab)
   great_tit = twin_after(5).birds[3]
@@ -48,7 +48,7 @@ test "a hunting bird is drawn on the trunk, under a bubble with its last catch" 
 
 test "at night the moon is out, and the birds sleep on their branches" {
   set_time_limit(480s)
-  tab = open_world()
+  tab = open_page(setup: with_picture)
   run_unseen(tab, 42s)
   draw(tab)
   expect color_of(tab, vec2(1185, 350)).r > 200 and color_of(tab, vec2(1150, 640)).r < 70
@@ -61,7 +61,7 @@ test "at night the moon is out, and the birds sleep on their branches" {
 
 test "a tap rings the place, and says how many moths were hiding there" {
   set_time_limit(480s)
-  tab = open_world()
+  tab = open_page(setup: with_picture)
   wait(300ms)
   place = vec2(900, 750)
   tap(tab, place)
@@ -77,7 +77,7 @@ test "a tap rings the place, and says how many moths were hiding there" {
 
 test "zooming in fills the picture with the middle of the trunk" {
   set_time_limit(480s)
-  tab = open_world()
+  tab = open_page(setup: with_picture)
   tab.click("Zoom in")
   draw(tab)
   clay = color_of(tab, vec2(220, 640))  // This now shows what was at (380, 570).
@@ -86,7 +86,7 @@ test "zooming in fills the picture with the middle of the trunk" {
 
 test "the picture comes back after the GPU has been lost" {
   set_time_limit(480s)
-  tab = open_world()
+  tab = open_page(setup: with_picture)
   wait(1s)
   tab.lose_gpu()
   wait(3s)
@@ -98,7 +98,7 @@ test "the picture comes back after the GPU has been lost" {
 
 test "a drag paints under the moths, which then stand out" {
   set_time_limit(480s)
-  tab = open_world()
+  tab = open_page(setup: with_picture)
   tab.click("Chalk")
   tab.click("Fat brush")
   point(tab, vec2(300, 900))
@@ -123,9 +123,7 @@ fn numbers(texts: [Text]) -> List<Int> { texts.filter_map(text => text.replace("
 
 test "the notebook's figures agree with each other and with the world" {
   set_time_limit(480s)
-  tab = open_tab("/")
-  tab.set_frame_rate(10)
-  wait(300ms)
+  tab = open_page()
   expect tab.texts(css(".sum dt")) == ["resting", "flying", "eaten", "released"]
   expect tab.texts(css(".sum dd")) == ["2,400", "0", "0", "2,400"]
   expect tab.is_visible("2,400 moths are hiding on this tree. Tap it and see!")
@@ -161,7 +159,7 @@ test "the chart's right end says Last dusk, once there has been one" {
 }
 
 test "the bucket coats the whole trunk in the chosen paint" {
-  tab = open_tab("/")
+  tab = open_page(setup: Setup { frame_rate: none, first_wait: none })
   tab.click("Lichen")
   tab.click("Coat the whole trunk")
   wait(300ms)
@@ -170,8 +168,7 @@ test "the bucket coats the whole trunk in the chosen paint" {
 
 test "pausing stops the day, fast forward hurries it, and starting over brings back the first" {
   set_time_limit(120s)
-  tab = open_tab("/")
-  tab.set_frame_rate(10)
+  tab = open_page(setup: Setup { first_wait: none })
   tab.click("Pause")
   wait(30s)
   expect tab.is_visible("Day 1, daytime")
@@ -188,7 +185,7 @@ test "pausing stops the day, fast forward hurries it, and starting over brings b
 }
 
 test "keys choose a paint, tap the trunk and open the help" {
-  tab = open_tab("/")
+  tab = open_page(setup: Setup { frame_rate: none, first_wait: none })
   tab.press("3")
   expect tab.attribute("Lichen", "aria-pressed") == "true"
 
@@ -207,7 +204,7 @@ test "keys choose a paint, tap the trunk and open the help" {
 
 test "at dusk moths fly, and the spots that one of them has tried are ringed by how well they match" {
   set_time_limit(480s)
-  tab = open_world()
+  tab = open_page(setup: with_picture)
 
   // In the second world, the moth that's followed tries a bad spot as well as a good one.
   tab.click("Start over")
@@ -240,7 +237,7 @@ test "at dusk moths fly, and the spots that one of them has tried are ringed by 
 
 test "through a bird's eyes, a moth that stands out is ringed, and a hidden one is gone" {
   set_time_limit(480s)
-  tab = open_world()
+  tab = open_page(setup: with_picture)
   tab.click(css(".hunter", showing: "Robin"))
   draw(tab)
   twin = twin_after(0)
@@ -258,7 +255,7 @@ test "through a bird's eyes, a moth that stands out is ringed, and a hidden one 
 
 test "a painting outlasts a GPU that's lost and found while the tab is hidden" {
   set_time_limit(480s)
-  tab = open_world()
+  tab = open_page(setup: with_picture)
   tab.click("Coat the whole trunk")
   wait(1s)
   tab.hide()
@@ -272,10 +269,7 @@ test "a painting outlasts a GPU that's lost and found while the tab is hidden" {
 
 test "on a phone, two fingers zoom without painting, and the notebook opens over the tree" {
   set_time_limit(120s)
-  tab = open_blank_tab()
-  tab.add_touch_screen()
-  tab.resize(390, 780)
-  tab.visit("/")
+  tab = open_page(setup: Setup { ..phone, frame_rate: none, first_wait: none })
   tab.finger_down(css("canvas"), 150.0, 150.0)
   tab.finger_down(css("canvas"), 220.0, 150.0, finger: 2)
   tab.finger_move(css("canvas"), 40.0, 100.0)
@@ -292,7 +286,7 @@ test "on a phone, two fingers zoom without painting, and the notebook opens over
 
 test "the picture shows a trial's moths, and a bird's eyes work on them" {
   set_time_limit(480s)
-  tab = open_world()
+  tab = open_page(setup: with_picture)
   tab.click("Coat the whole trunk")
   start_trial(tab)
   tab.press("f")

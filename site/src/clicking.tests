@@ -1,10 +1,12 @@
 // Clicks that were meant for something else, and mustn't tap the tree.
 import test_tabs { BoundingBox, BrowserTab, css, open_blank_tab, role, wait }
-import ./helpers/opening { open_page }
+import ./helpers/opening { Setup, open_page }
 import ./helpers/readings { flying, shares }
 import ./helpers/steps { hurry_to_result, start_trial }
 
 with test_tabs
+
+const paused = Setup { size: (1280, 800), has_touch: true, is_paused: true }
 
 type Pointer = mouse | finger
 
@@ -37,17 +39,6 @@ fn press_twice(tab: BrowserTab, at: Point, pointer: Pointer = :mouse, gap: Durat
   press_at(tab, at, pointer: pointer)
 }
 
-fn open_paused(width: Int = 1280, height: Int = 800) -> BrowserTab {
-  tab = open_blank_tab()
-  tab.add_touch_screen()
-  tab.resize(width, height)
-  tab.visit("/")
-  tab.set_frame_rate(10)
-  tab.press("p")
-  wait(300ms)
-  tab
-}
-
 // The caption says this only until the first tap, even if that finds nothing.
 const untapped = "2,400 moths are hiding on this tree. Tap it and see!"
 
@@ -65,7 +56,7 @@ fn expect_one_tap(tab: BrowserTab) {
 
 test "double clicks on Back to the tree, Back to the colony and Stop disturb no moth" {
   set_time_limit(480s)
-  tab = open_paused()
+  tab = open_page(setup: paused)
   start_trial(tab)
   tab.press("f")
   wait(8s)
@@ -94,7 +85,7 @@ test "double clicks on Back to the tree, Back to the colony and Stop disturb no 
 
 test "on a phone, two taps on Cancel leave the colony paused" {
   set_time_limit(120s)
-  tab = open_paused(width: 390, height: 780)
+  tab = open_page(setup: Setup { ..paused, size: (390, 780) })
   tab.tap("Start over")
   wait(600ms)
   press_twice(tab, middle_of(tab, "Cancel"), pointer: :finger, gap: 200ms)
@@ -103,7 +94,7 @@ test "on a phone, two taps on Cancel leave the colony paused" {
 
 test "a double click on the shade around Help only closes it" {
   set_time_limit(120s)
-  tab = open_paused()
+  tab = open_page(setup: paused)
   tab.press("?")
   press_twice(tab, Point { x: 250.0, y: 400.0 })
   expect_no_tap(tab)
@@ -119,7 +110,7 @@ test "a right click on the trunk is no tap" {
 test "after Back to the tree, a later click there is a tap, and so is a quick one 100 pixels away" {
   set_time_limit(240s)
   (gap, aside) = each((600ms, 0.0), (200ms, 100.0))
-  tab = open_paused()
+  tab = open_page(setup: paused)
   tab.press("?")
   at = middle_of(tab, "Back to the tree")
   press_at(tab, at)
@@ -158,7 +149,7 @@ fn bring_up(tab: BrowserTab, cover: Cover) -> Text {
 test "pressing twice on any button that lies over the tree, or on any shade, gives no count" {
   set_time_limit(480s)
   (cover, pointer) = (Cover.all[each(0..Cover.all.size)], each(Pointer.mouse, Pointer.finger))
-  tab = open_paused(width: 700, height: 900)
+  tab = open_page(setup: Setup { ..paused, size: (700, 900) })
   var targets = tab.bounding_boxes(css(bring_up(tab, cover))).map(middle)
   if tab.count(css("dialog")) == 1 { targets.push(Point { x: 40.0, y: 80.0 }) }
   for k, target in targets {
@@ -183,7 +174,7 @@ test "a press is a tap unless it begins within half a second and 20 pixels of a 
     ("Show all", Pointer.mouse),
     ("Show all", Pointer.finger),
   )
-  tab = open_paused()
+  tab = open_page(setup: paused)
   (box, tree) = (tab.bounding_box(other), tab.bounding_box(css("canvas")))
   way = if box.y < tree.y { 1.0 } else { -1.0 }
   edge = Point { ..middle(box), y: (middle(box).y + way * (box.height / 2.0 - 2.0)).round() }
@@ -210,7 +201,7 @@ test "a press is a tap unless it begins within half a second and 20 pixels of a 
 
 test "a click is remembered for its half second, even if another comes meanwhile" {
   set_time_limit(120s)
-  tab = open_paused()
+  tab = open_page(setup: paused)
   tab.press("?")
   at = middle_of(tab, "Back to the tree")
   press_at(tab, at, pointer: :finger)
@@ -222,7 +213,7 @@ test "a click is remembered for its half second, even if another comes meanwhile
 test "straight after a click, a press on the same place can still paint, or pick up a moth" {
   set_time_limit(240s)
   tool = each("Clay", "Move")
-  tab = open_paused()
+  tab = open_page(setup: paused)
   before = shares(tab)
   tab.click(tool)
   tab.press("?")

@@ -2,7 +2,7 @@
 import shading { vec2 }
 import test_tabs { BrowserTab, css, wait }
 import ./helpers/canvas { drag, point, tap }
-import ./helpers/opening { open_page }
+import ./helpers/opening { open_page, phone }
 import ./helpers/readings { has_saved, saved, shares }
 import ./helpers/steps { paint_with_keys }
 import ./rules/camouflage { Pattern }

@@ -3,30 +3,16 @@ import shading { Vec2, vec2 }
 import test_tabs { BrowserTab, TestColor, becomes_true, css, open_blank_tab, role, wait }
 import extra/gestures { Motion }
 import ./helpers/canvas { draw, run_unseen }
+import ./helpers/opening { Setup, open_page, phone }
 import ./helpers/steps { fill_in, hurry_to_result }
 import ./helpers/worlds { mid_chalk, plan_of, stranded, twin_after }
 import ./ui/viewport { Viewport }
 
 with test_tabs
 
-fn open_phone(has_gpu: Bool = false) -> BrowserTab {
-  tab = open_blank_tab()
-  tab.add_touch_screen()
-  tab.resize(390, 780)
-  if has_gpu {
-    tab.add_gpu()
-    tab.set_gpu_drawing(false)
-  }
-
-  tab.visit("/")
-  tab.set_frame_rate(10)
-  wait(300ms)
-  tab
-}
-
 test "a phone opens on part of the trunk, and offers to show the rest" {
   set_time_limit(120s)
-  tab = open_phone()
+  tab = open_page(setup: phone)
   expect tab.is_enabled("Zoom out") and tab.is_enabled("Show all")
 }
 
@@ -44,7 +30,7 @@ fn color_in_whole(tab: BrowserTab, place: Vec2) -> TestColor {
 
 test "Show all shows both sides, the top and the foot, and a drag and a tap land under the finger" {
   set_time_limit(480s)
-  tab = open_phone(has_gpu: true)
+  tab = open_page(setup: Setup { ..phone, has_gpu: true })
   tab.click("Pause")
   tab.click("Clay")
   tab.click("Coat the whole trunk")
@@ -89,13 +75,13 @@ fn level_of(tab: BrowserTab, label: Str) -> F64 {
 
 test "the Notebook button is on the second row of tools" {
   set_time_limit(120s)
-  tab = open_phone()
+  tab = open_page(setup: phone)
   expect level_of(tab, "Notebook") == level_of(tab, "Thin brush")
 }
 
 test "in any narrow window, the tools fit in two rows, and none is cut off or too small" {
   set_time_limit(240s)
-  tab = open_phone()
+  tab = open_page(setup: phone)
   for width in [320, 344, 360, 375, 390, 412, 430, 450, 480, 540, 600, 700, 768, 820, 860, 896] {
     tab.resize(width, 780)
     tools = ["Wash", "Move", "Undo", "Thin brush", "Pause", "Help", "Notebook"]
@@ -126,7 +112,7 @@ fn expect_whole(tab: BrowserTab, container: Str, parts: Str, size: (Int, Int) = 
 
 test "with a finger, a trial is set up, watched, stopped and read, and nothing is cut off" {
   set_time_limit(480s)
-  tab = open_phone()
+  tab = open_page(setup: phone)
   for is_stopped in [true, false] {
     tab.tap(role(:button, "Notebook"))
     tab.tap(css("dialog button", showing: "Set up a field trial"))
@@ -176,7 +162,7 @@ const gist = "h2, .percent, button"
 test "on a short screen, a result's headline, percents and buttons are in sight at once" {
   set_time_limit(240s)
   (size, is_disturbed) = (each((844, 390), (667, 320), (360, 640)), each(false, true))
-  tab = open_phone()
+  tab = open_page(setup: phone)
   tab.resize(size.0, size.1)
   finish_wordy_trial(tab, is_disturbed)
   expect_whole(tab, ".result", gist, size: size)
@@ -195,7 +181,7 @@ fn window_sizes() -> List<(Int, Int)> {
 
 test "in a window of any size, they're in sight, and nothing lies over the buttons" {
   set_time_limit(480s)
-  tab = open_phone()
+  tab = open_page(setup: phone)
   finish_wordy_trial(tab, each(false, true))
   tab.set_frame_rate(1)
   for size in window_sizes() {
@@ -210,7 +196,7 @@ test "in a window of any size, they're in sight, and nothing lies over the butto
 
 test "the whole of the help fits" {
   set_time_limit(120s)
-  tab = open_phone()
+  tab = open_page(setup: phone)
   tab.press("?")
   expect_whole(tab, "dialog", "h2, p, button")
   (frame, button) = (tab.bounding_box(css("dialog")), tab.bounding_box("Back to the tree"))
@@ -222,7 +208,7 @@ test "the whole of the help fits" {
 test "on a short screen, Help opens at its top, even after she has scrolled to its end" {
   set_time_limit(240s)
   size = each((844, 390), (360, 640))
-  tab = open_phone()
+  tab = open_page(setup: phone)
   tab.resize(size.0, size.1)
   for by_key in [false, true, false] {
     if by_key { tab.press("?") } else { tab.click(role(:button, "Help")) }
@@ -240,7 +226,7 @@ test "on a short screen, Help opens at its top, even after she has scrolled to i
 test "in any window, every dialog opens with its title and its focus in sight" {
   set_time_limit(480s)
   opener = each("Help", "Start over", "Notebook", "Set up a field trial")
-  tab = open_phone()
+  tab = open_page(setup: phone)
   tab.set_frame_rate(1)
   for size in [(320, 480), (360, 640), (390, 780), (568, 320), (667, 320), (844, 390), (896, 560)] {
     tab.resize(size.0, size.1)
@@ -296,7 +282,7 @@ fn expect_resting(tab: BrowserTab, count: Str) {
 
 test "zoomed in, a finger rescues the moth, and neither it nor a second finger moves the view" {
   set_time_limit(480s)
-  tab = open_phone(has_gpu: true)
+  tab = open_page(setup: Setup { ..phone, has_gpu: true })
   shown = zoom_in_on_the_right(tab)
   perch = stranded(twin_after(0)).body.at
   ((x, y), (to_x, to_y)) = (pixel_in(shown, perch), pixel_in(shown, mid_chalk))
@@ -330,7 +316,7 @@ test "zoomed in, a finger rescues the moth, and neither it nor a second finger m
 
 test "two fingers that hold still pick up nothing, and a touch that's canceled puts its moth down" {
   set_time_limit(240s)
-  tab = open_phone(has_gpu: true)
+  tab = open_page(setup: Setup { ..phone, has_gpu: true })
   (x, y) = pixel_in(zoom_in_on_the_right(tab), stranded(twin_after(0)).body.at)
   tab.finger_down(css("canvas"), x, y)
   tab.finger_down(css("canvas"), x + 5.0, y, finger: 2)

@@ -2,7 +2,7 @@
 import shading { Vec2, vec2 }
 import test_tabs { BrowserTab, css, wait }
 import ./helpers/canvas { color_of, drag, draw, point }
-import ./helpers/opening { open_page, open_world }
+import ./helpers/opening { open_page, with_picture }
 import ./helpers/readings { expect_tap_like, flying, shares }
 import ./helpers/steps { start_trial }
 import ./helpers/worlds { mid_chalk, plan_of, stranded, twin_after }
@@ -21,11 +21,9 @@ fn twin_with_moth_at(place: Vec2) -> World {
 
 const middle: Vec2 = vec2(540, 500)
 
-fn open_paused() -> BrowserTab {
-  tab = open_page()
+fn pause_and_choose_move(tab: BrowserTab) {
   tab.press("p")
   tab.click("Move")
-  tab
 }
 
 fn press_on_stranded(tab: BrowserTab) {
@@ -52,9 +50,8 @@ fn is_ringed(tab: BrowserTab, place: Vec2) -> Bool {
 
 test "a chalk moth is carried from the soot to the chalk, where it's ringed and gets its sign" {
   set_time_limit(480s)
-  tab = open_world()
-  tab.press("p")
-  tab.click("Move")
+  tab = open_page(setup: with_picture)
+  pause_and_choose_move(tab)
   painting = shares(tab)
   (perch, on_the_way) = (stranded(twin_after(0)).body.at, vec2(700, 400))
   draw(tab)
@@ -84,9 +81,8 @@ test "a chalk moth is carried from the soot to the chalk, where it's ringed and 
 
 test "in the picture, soot under the rescued moth turns its ring red, and Undo turns it green" {
   set_time_limit(480s)
-  tab = open_world()
-  tab.press("p")
-  tab.click("Move")
+  tab = open_page(setup: with_picture)
+  pause_and_choose_move(tab)
   press_on_stranded(tab)
   wait(600ms)
   point(tab, mid_chalk)
@@ -107,7 +103,8 @@ test "in the picture, soot under the rescued moth turns its ring red, and Undo t
 
 test "half a second is enough, even if she carries it and lets go before the next frame" {
   set_time_limit(120s)
-  tab = open_paused()
+  tab = open_page()
+  pause_and_choose_move(tab)
   press_on_stranded(tab)
   wait(400ms)
   tab.set_frame_rate(1)
@@ -122,7 +119,8 @@ test "half a second is enough, even if she carries it and lets go before the nex
 
 test "a click on a moth that's quicker than that is a tap" {
   set_time_limit(120s)
-  tab = open_paused()
+  tab = open_page()
+  pause_and_choose_move(tab)
   press_on_stranded(tab)
   wait(each(0ms, 480ms))
   tab.pointer_up()
@@ -144,7 +142,8 @@ fn out_of_reach(twin: World) -> Vec2 {
 
 test "with no moth in reach, a long press picks up nothing, and is still a tap" {
   set_time_limit(240s)
-  tab = open_paused()
+  tab = open_page()
+  pause_and_choose_move(tab)
   point(tab, out_of_reach(twin_after(0)))
   tab.pointer_down()
   wait(501ms)
@@ -160,7 +159,8 @@ test "a drag moves the view if it sets off at once from a moth, or after a wait 
   twin = twin_after(0)
   moth = twin.colony.moths.first_where(it => it.rests_within(middle, 60)) else panic("none")
   (from, pause) = each((moth.body.at, 0ms), (out_of_reach(twin), 700ms))
-  tab = open_paused()
+  tab = open_page()
+  pause_and_choose_move(tab)
   tab.click("Zoom in")
   point(tab, from * 2 - middle)
   tab.pointer_down()
@@ -200,7 +200,8 @@ test "a moth that's let go in the forest is left flying" {
 
 test "once dusk has taken the moth from her, letting go is no tap, and puts nothing down" {
   set_time_limit(240s)
-  tab = open_paused()
+  tab = open_page()
+  pause_and_choose_move(tab)
   press_on_stranded(tab)
   wait(600ms)
   tab.press("f")
@@ -215,7 +216,8 @@ test "once dusk has taken the moth from her, letting go is no tap, and puts noth
 
 test "in a trial, a long press picks up nothing" {
   set_time_limit(240s)
-  tab = open_paused()
+  tab = open_page()
+  pause_and_choose_move(tab)
   start_trial(tab, chosen: plan_of((:soot, 1200), (:chalk, 1200), 1))
   tab.press("f")
   wait(5100ms)
@@ -230,7 +232,7 @@ test "in a trial, a long press picks up nothing" {
 
 test "with only the keys, and Soot chosen, the same moth is rescued and the view stays still" {
   set_time_limit(480s)
-  tab = open_world()
+  tab = open_page(setup: with_picture)
   tab.press("p")
   painting = shares(tab)
   perch = stranded(twin_after(0)).body.at
@@ -268,7 +270,8 @@ test "C picks up nothing where the nearest moth is just over 21 away, and works 
   expect twin.colony.resting_near(bare, 21).is_empty()
   expect not twin.colony.resting_near(bare, 22).is_empty()
 
-  tab = open_paused()
+  tab = open_page()
+  pause_and_choose_move(tab)
   aim(tab, middle, bare)
   tab.press("c")
   expect flying(tab) == 0
@@ -279,7 +282,8 @@ test "C picks up nothing where the nearest moth is just over 21 away, and works 
 
 test "a moth stays under the cross when the arrows move the view" {
   set_time_limit(240s)
-  tab = open_paused()
+  tab = open_page()
+  pause_and_choose_move(tab)
   tab.click("Zoom in")
   tab.press("c")
   expect flying(tab) == 1
@@ -318,7 +322,8 @@ test "once dusk has taken the moth, the C that lets go does nothing, and a later
 
 test "starting a trial puts her moth down, and C does nothing until the trial is over" {
   set_time_limit(120s)
-  tab = open_paused()
+  tab = open_page()
+  pause_and_choose_move(tab)
   tab.press("c")
   expect flying(tab) == 1
   start_trial(tab, chosen: plan_of((:soot, 1200), (:chalk, 1200), 1))
@@ -335,7 +340,8 @@ test "starting a trial puts her moth down, and C does nothing until the trial is
 
 test "after Start over, her hand is empty" {
   set_time_limit(120s)
-  tab = open_paused()
+  tab = open_page()
+  pause_and_choose_move(tab)
   tab.press("c")
   expect flying(tab) == 1
   tab.click("Start over")
@@ -347,7 +353,8 @@ test "after Start over, her hand is empty" {
 
 test "the mouse and the keys never hold two moths" {
   set_time_limit(120s)
-  tab = open_paused()
+  tab = open_page()
+  pause_and_choose_move(tab)
   tab.press("c")
   expect flying(tab) == 1
   press_on_stranded(tab)
@@ -361,7 +368,8 @@ test "the mouse and the keys never hold two moths" {
 
 test "a hold that comes due just after C leaves no moth hanging in the air" {
   set_time_limit(120s)
-  tab = open_paused()
+  tab = open_page()
+  pause_and_choose_move(tab)
   press_on_stranded(tab)
   tab.press("c")
   wait(600ms)

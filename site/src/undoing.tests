@@ -2,7 +2,7 @@
 import shading { Vec2, vec2 }
 import test_tabs { BrowserTab, css, role, wait }
 import ./helpers/canvas { color_of, drag, draw, point }
-import ./helpers/opening { open_page, open_world }
+import ./helpers/opening { open_page, with_picture }
 import ./helpers/readings { has_saved, saved, shares }
 import ./helpers/steps { paint_with_keys }
 import ./helpers/worlds { twin_after }
@@ -158,7 +158,7 @@ test "the keys still work once the Undo button has been pressed for the last tim
 
 test "the picture shows what Undo brought back" {
   set_time_limit(480s)
-  tab = open_world()
+  tab = open_page(setup: with_picture)
   tab.click("Chalk")
   click_bucket(tab)
   draw(tab)
