@@ -1,13 +1,15 @@
 import shading { direction, vec2 }
 import test_tabs { css, open_blank_tab, open_tab, wait }
-import ./helpers/canvas { color_of, draw, point, run_unseen, tap }
+import ./helpers/canvas { color_of, drag, draw, run_unseen, tap }
 import ./helpers/opening { Setup, open_page, phone, with_picture }
-import ./helpers/steps { start_trial }
+import ./helpers/readings { by_pattern, number, tally }
+import ./helpers/steps { start_over, start_trial }
 import ./helpers/walls { coated }
 import ./helpers/worlds { twin_after }
 import ./picture/marks
 import ./rules/branches
 import ./rules/camouflage { Pattern }
+import ./rules/colony { Tally }
 import ./rules/mural
 import ./rules/plan
 import ./rules/trial { Trial }
@@ -101,10 +103,7 @@ test "a drag paints under the moths, which then stand out" {
   tab = open_page(setup: with_picture)
   tab.click("Chalk")
   tab.click("Fat brush")
-  point(tab, vec2(300, 900))
-  tab.pointer_down()
-  point(tab, vec2(1070, 900))
-  tab.pointer_up()
+  drag(tab, [vec2(300, 900), vec2(1070, 900)])
   draw(tab)
 
   along_stroke = List.filled_by(8, k => color_of(tab, vec2(840 + F32(k) * 25, 900)))
@@ -119,26 +118,23 @@ test "a drag paints under the moths, which then stand out" {
   expect tab.count(css(".found")) == 0
 }
 
-fn numbers(texts: [Text]) -> List<Int> { texts.filter_map(text => text.replace(",", "").to_int()) }
-
 test "the notebook's figures agree with each other and with the world" {
   set_time_limit(480s)
   tab = open_page()
-  expect tab.texts(css(".sum dt")) == ["resting", "flying", "eaten", "released"]
-  expect tab.texts(css(".sum dd")) == ["2,400", "0", "0", "2,400"]
+  expect tally(tab) == Tally { resting: 2400, released: 2400 }
   expect tab.is_visible("2,400 moths are hiding on this tree. Tap it and see!")
 
   wait(32s)
   expect tab.is_visible("Day 1, dusk")
   expect tab.is_visible("1 night ago") and tab.count(css("aside polygon")) == 6
-  [resting, flying, eaten, released] = numbers(tab.texts(css(".sum dd"))) else panic("four figures")
+  Tally { resting, flying, eaten, released } = tally(tab)
   expect flying > 2000 and resting + flying == 2400 and released == 2400 + eaten
 
   twin = twin_after(32)
   expect eaten == twin.colony.tally().eaten > 0
-  expect numbers(tab.texts(css(".kinds td:nth-child(3)"))) == twin.colony.census()
-  expect numbers(tab.texts(css(".kinds td:nth-child(4)"))) == twin.colony.eaten.map(n => Int(n))
-  expect numbers(tab.texts(css(".hunter .number"))).sum() == eaten
+  expect by_pattern(tab, :alive).map(text => number(text)) == twin.colony.census()
+  expect by_pattern(tab, :eaten).map(text => number(text)) == twin.colony.eaten.map(n => Int(n))
+  expect tab.texts(css(".hunter .number")).sum(text => number(text)) == eaten
   expect tab.count(css(".catches .clay"))
     == twin.birds.sum(bird => bird.memory.catches.count(caught => caught == :clay))
 }
@@ -152,8 +148,7 @@ test "the chart's right end says Last dusk, once there has been one" {
   wait(27s)
   expect tab.texts(ends) == ["1 night ago", "Last dusk"]
 
-  tab.click("Start over")
-  tab.click("Wash it away")
+  start_over(tab)
   wait(500ms)
   expect tab.texts(ends) == ["At the start"]
 }
@@ -163,7 +158,7 @@ test "the bucket coats the whole trunk in the chosen paint" {
   tab.click("Lichen")
   tab.click("Coat the whole trunk")
   wait(300ms)
-  expect tab.texts(css(".kinds td:nth-child(2)")) == ["0%", "0%", "100%", "0%", "0%", "0%"]
+  expect by_pattern(tab, :trunk) == ["0%", "0%", "100%", "0%", "0%", "0%"]
 }
 
 test "pausing stops the day, fast forward hurries it, and starting over brings back the first" {
@@ -177,11 +172,10 @@ test "pausing stops the day, fast forward hurries it, and starting over brings b
   wait(11s)
   expect tab.is_visible("Day 2, dawn")
 
-  tab.click("Start over")
-  tab.click("Wash it away")
+  start_over(tab)
   wait(500ms)
   expect tab.is_visible("Day 1, daytime")
-  expect tab.texts(css(".sum dd")) == ["2,400", "0", "0", "2,400"]
+  expect tally(tab) == Tally { resting: 2400, released: 2400 }
 }
 
 test "keys choose a paint, tap the trunk and open the help" {
@@ -191,7 +185,7 @@ test "keys choose a paint, tap the trunk and open the help" {
 
   tab.press("t")
   wait(300ms)
-  flying = numbers(tab.texts(css(".sum dd")))[1]
+  flying = tally(tab).flying
   expect flying > 50 and tab.is_visible("{flying} moths!")
 
   tab.press("?")
@@ -207,8 +201,7 @@ test "at dusk moths fly, and the spots that one of them has tried are ringed by 
   tab = open_page(setup: with_picture)
 
   // In the second world, the moth that's followed tries a bad spot as well as a good one.
-  tab.click("Start over")
-  tab.click("Wash it away")
+  start_over(tab)
   run_unseen(tab, 31_900ms)
   draw(tab)
   twin = twin_after(32, seed: 2)
@@ -264,7 +257,7 @@ test "a painting outlasts a GPU that's lost and found while the tab is hidden" {
   tab.show()
   draw(tab)
   expect color_of(tab, vec2(1150, 420)).g > 200 and color_of(tab, vec2(-4, 560)).r < 50
-  expect tab.texts(css(".kinds td:nth-child(2)"))[3] == "100%"
+  expect by_pattern(tab, :trunk)[3] == "100%"
 }
 
 test "on a phone, two fingers zoom without painting, and the notebook opens over the tree" {
@@ -281,7 +274,7 @@ test "on a phone, two fingers zoom without painting, and the notebook opens over
   tab.click("Notebook")
   wall = mural.painted()
   unchanged = Pattern.all.map(pattern => "{wall.percent_of(pattern)}%")
-  expect tab.texts(css("dialog .kinds td:nth-child(2)")) == unchanged
+  expect by_pattern(tab, :trunk, within: "dialog") == unchanged
 }
 
 test "the picture shows a trial's moths, and a bird's eyes work on them" {

@@ -1,7 +1,7 @@
 // Clicks that were meant for something else, and mustn't tap the tree.
 import test_tabs { BoundingBox, BrowserTab, css, open_blank_tab, role, wait }
 import ./helpers/opening { Setup, open_page }
-import ./helpers/readings { flying, shares }
+import ./helpers/readings { expect_count_of_all_that_fly, flying, shares }
 import ./helpers/steps { hurry_to_result, start_trial }
 
 with test_tabs
@@ -49,8 +49,7 @@ fn expect_no_tap(tab: BrowserTab) {
 }
 
 fn expect_one_tap(tab: BrowserTab) {
-  startled = flying(tab)
-  expect tab.texts(css(".found")) == ["{startled} moths!"]
+  expect_count_of_all_that_fly(tab)
   expect tab.attribute("Pause", "aria-pressed") == "false"
 }
 

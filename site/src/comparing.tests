@@ -1,7 +1,7 @@
 // The results that the notebook keeps.
 import test_tabs { BrowserTab, css, wait }
 import ./helpers/opening { open_page }
-import ./helpers/steps { hurry_to_result, start_trial }
+import ./helpers/steps { hurry_to_result, start_over, start_trial }
 import ./helpers/walls { coated }
 import ./helpers/worlds { finished, plan_of }
 import ./rules/camouflage { Pattern }
@@ -78,8 +78,7 @@ test "it keeps the last six that were finished, through a reload, until Start ov
   expect tab.has_text(css("dialog"), "Any trial will end, and all trial results will be cleared.")
   tab.click("Cancel")
   expect lucks(tab) == six
-  tab.click("Start over")
-  tab.click("Wash it away")
+  start_over(tab)
   expect lucks(tab) == []
   tab.reload()
   expect lucks(tab) == []

@@ -3,7 +3,7 @@ import shading { vec2 }
 import test_tabs { BrowserTab, becomes_true, css, wait }
 import ./helpers/canvas { drag, tap }
 import ./helpers/opening { open_page }
-import ./helpers/readings { figures, has_saved, saved, shares }
+import ./helpers/readings { figures, has_saved, saved, shares, tally }
 import ./helpers/steps { hurry_to_result, start_trial }
 import ./helpers/walls { coated }
 import ./helpers/worlds { finished, plan_of }
@@ -49,7 +49,7 @@ test "on a sooty trunk, soot is named as safer, a guess of chalk was wrong, and 
   expect scores(tab)[..2] == ["100% survived", "300 released, 0 eaten, 300 surviving"]
   bar = tab.attribute(css("[aria-label='Chalk moths that survived']"), "value") else panic("no bar")
   expect scores(tab)[2] == "{bar}% survived"
-  expect tab.texts(css(".sum dd"))[2..] == ["{twin.world.colony.tally().eaten}", "600"]
+  expect tally(tab).eaten == twin.world.colony.tally().eaten and tally(tab).released == 600
   expect tab.is_focused(css(".result"))
 
   at_end = figures(tab)
@@ -132,7 +132,7 @@ test "a colony that was put aside at dusk goes on just like one that had no tria
     wait(6500ms)
     tab.press("p")
     at_dusk = figures(tab)
-    expect tab.is_visible("Day 1, dusk") and tab.texts(css(".sum dd"))[1].starts_with("2,")
+    expect tab.is_visible("Day 1, dusk") and 2000 <= tally(tab).flying < 3000
     if has_trial {
       start_trial(tab)
       drag(tab, [vec2(300, 500), vec2(900, 500)])
@@ -177,11 +177,11 @@ test "a tap disturbs a trial only if it startles a moth, and then there's no ver
   expect scores(tab) == scores_of(finished(coated(:soot), plan.usual))
 
   tab.click("Try again")
-  expect tap_by_night(tab, 540) == ["{tab.texts(css(".sum dd"))[1]} moths!"]
+  expect tap_by_night(tab, 540) == ["{tally(tab).flying} moths!"]
   hurry_to_result(tab)
   expect verdict(tab) == ["Disturbed", "A tap startled some moths, so this wasn't a fair test."]
   expect guesses(tab).is_empty()
-  eaten = tab.texts(css(".sum dd"))[2].to_int() else panic("a count")
+  eaten = tally(tab).eaten
   expect tab.texts(css(".score small")) == [
     "300 released, 0 eaten, 300 surviving",
     "300 released, {eaten} eaten, {300 - eaten} surviving",

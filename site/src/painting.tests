@@ -4,7 +4,7 @@ import test_tabs { BrowserTab, css, wait }
 import ./helpers/canvas { drag, point, tap }
 import ./helpers/opening { open_page, phone }
 import ./helpers/readings { has_saved, saved, shares }
-import ./helpers/steps { paint_with_keys }
+import ./helpers/steps { paint_with_keys, start_over }
 import ./rules/camouflage { Pattern }
 
 with test_tabs
@@ -13,10 +13,7 @@ with test_tabs
 fn paint_band(tab: BrowserTab) -> List<Text> {
   without = shares(tab)
   tab.click("Chalk")
-  point(tab, vec2(100, 500))
-  tab.pointer_down()
-  point(tab, vec2(900, 500))
-  tab.pointer_up()
+  drag(tab, [vec2(100, 500), vec2(900, 500)])
   painted = shares(tab)
   expect painted != without
   painted
@@ -167,8 +164,7 @@ test "whatever was last done to the trunk, a reload shows the same, and another 
       :brush => _ = paint_band(tab)
       :bucket => tab.click("Coat the whole trunk")
       :start_over => {
-        tab.click("Start over")
-        tab.click("Wash it away")
+        start_over(tab)
         expect shares(tab) == at_first
       }
     }
@@ -211,10 +207,7 @@ test "in each direction, the keys paint and tap where a mouse does" {
   (letter, way) = each(("w", vec2(0, -1)), ("a", vec2(-1, 0)), ("s", vec2(0, 1)), ("d", vec2(1, 0)))
   by_mouse = open_page()
   by_mouse.click("Pause")
-  point(by_mouse, vec2(540, 500) + way * 100)
-  by_mouse.pointer_down()
-  point(by_mouse, vec2(540, 500) + way * 400)
-  by_mouse.pointer_up()
+  drag(by_mouse, [vec2(540, 500) + way * 100, vec2(540, 500) + way * 400])
   painted = shares(by_mouse)
   tap(by_mouse, vec2(540, 500) + way * 400)
   wait(200ms)

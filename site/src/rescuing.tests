@@ -3,8 +3,8 @@ import shading { Vec2, vec2 }
 import test_tabs { BrowserTab, css, wait }
 import ./helpers/canvas { color_of, drag, draw, point }
 import ./helpers/opening { open_page, with_picture }
-import ./helpers/readings { expect_tap_like, flying, shares }
-import ./helpers/steps { start_trial }
+import ./helpers/readings { expect_count_of_all_that_fly, expect_tap_like, flying, shares }
+import ./helpers/steps { start_over, start_trial }
 import ./helpers/worlds { mid_chalk, plan_of, stranded, twin_after }
 import ./picture/marks
 import ./rules/world { World }
@@ -124,8 +124,8 @@ test "a click on a moth that's quicker than that is a tap" {
   press_on_stranded(tab)
   wait(each(0ms, 480ms))
   tab.pointer_up()
-  startled = flying(tab)
-  expect startled > 50 and tab.texts(css(".found")) == ["{startled} moths!"]
+  startled = expect_count_of_all_that_fly(tab)
+  expect startled > 50
 }
 
 // A place on the trunk whose nearest moth is 21 away.
@@ -149,8 +149,8 @@ test "with no moth in reach, a long press picks up nothing, and is still a tap" 
   wait(501ms)
   if each(true, false) { expect flying(tab) == 0 }
   tab.pointer_up()
-  startled = flying(tab)
-  expect startled > 50 and tab.texts(css(".found")) == ["{startled} moths!"]
+  startled = expect_count_of_all_that_fly(tab)
+  expect startled > 50
 }
 
 // Zoomed in twice over, a place is drawn twice as far from the middle.
@@ -344,8 +344,7 @@ test "after Start over, her hand is empty" {
   pause_and_choose_move(tab)
   tab.press("c")
   expect flying(tab) == 1
-  tab.click("Start over")
-  tab.click("Wash it away")
+  start_over(tab)
   expect flying(tab) == 0
   tab.press("c")
   expect flying(tab) == 1

@@ -1,15 +1,10 @@
 // What the page says after a tap. None of these tests needs the picture.
 import test_tabs { BrowserTab, css, wait }
+import ./helpers/canvas { tap_pixel }
 import ./helpers/opening { open_page }
+import ./helpers/readings { expect_count_of_all_that_fly }
 
 with test_tabs
-
-// No bird has pecked yet, so only the tap can have put moths in the air.
-fn expect_count_of_all_that_fly(tab: BrowserTab) {
-  wait(300ms)
-  flying = tab.texts(css(".sum dd"))[1]
-  expect tab.texts(css(".found")) == ["{flying} moths!"]
-}
 
 test "a double click says how many moths were there" {
   set_time_limit(120s)
@@ -32,7 +27,7 @@ test "any flurry of taps on about one place shows the count of all that it put u
   tab = open_page()
   for k in 0..taps {
     if k > 0 { wait(gap) }
-    tap_at(tab, 400.0 + F64(k % 2) * wobble, 300.0)
+    tap_pixel(tab, 400.0 + F64(k % 2) * wobble, 300.0)
   }
 
   expect_count_of_all_that_fly(tab)
@@ -41,12 +36,12 @@ test "any flurry of taps on about one place shows the count of all that it put u
 test "a quick tap somewhere else, or a later one on the same place, has a count of its own" {
   set_time_limit(120s)
   tab = open_page()
-  tap_at(tab, 5.0, 300.0)
-  tap_at(tab, 400.0, 300.0)
+  tap_pixel(tab, 5.0, 300.0)
+  tap_pixel(tab, 400.0, 300.0)
   expect_count_of_all_that_fly(tab)
 
   wait(300ms)
-  tap_at(tab, 400.0, 300.0)
+  tap_pixel(tab, 400.0, 300.0)
   wait(200ms)
   expect tab.texts(css(".found")) == ["None here"]
 }
@@ -67,10 +62,4 @@ test "a key that's held down turns its button on, and leaves it on" {
     tab.key_repeat(letter)
     expect tab.attribute(button, "aria-pressed") == "true"
   }
-}
-
-fn tap_at(tab: BrowserTab, x: F64, y: F64) {
-  tab.point_at(css("canvas"), x, y)
-  tab.pointer_down()
-  tab.pointer_up()
 }

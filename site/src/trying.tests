@@ -3,9 +3,10 @@ import shading { vec2 }
 import test_tabs { BrowserTab, css, role, wait }
 import ./helpers/canvas { drag }
 import ./helpers/opening { open_page }
-import ./helpers/readings { figures, has_saved, saved, shares }
-import ./helpers/steps { choices, start_trial }
+import ./helpers/readings { by_pattern, expect_tap_like, figures, has_saved, saved, shares, tally }
+import ./helpers/steps { choices, start_over, start_trial }
 import ./helpers/worlds { plan_of, twin_after }
+import ./rules/colony { Tally }
 import ./rules/plan { Plan }
 
 with test_tabs
@@ -50,26 +51,26 @@ test "a trial starts at normal speed, and the caption and the notebook are its o
   wait(200ms)
   expect tab.is_visible("Trial, dusk") and tab.attribute("Fast forward", "aria-pressed") == "false"
   expect tab.is_disabled("Set up a field trial") and tab.count(css("aside polygon")) == 0
-  expect tab.texts(css(".sum dd")) == ["0", "600", "0", "600"]
-  expect tab.texts(css(".kinds td:nth-child(3)")) == ["0", "0", "400", "0", "0", "200"]
+  expect tally(tab) == Tally { flying: 600, released: 600 }
+  expect by_pattern(tab, :alive) == ["0", "0", "400", "0", "0", "200"]
   expect tab.texts(css(".hunter .number")) == List.filled(6, "0")
   expect tab.count(css(".catches .wings")) == 0
 
   wait(25500ms)
-  expect tab.is_visible("Trial, night") and tab.texts(css(".sum dd")) == ["600", "0", "0", "600"]
+  expect tab.is_visible("Trial, night") and tally(tab) == Tally { resting: 600, released: 600 }
 
   tab.click("Fast forward")
   wait(3s)
   tab.click("Pause")
   paused = figures(tab)
-  expect tab.is_visible("Trial, daytime") and tab.texts(css(".sum dd"))[2] != "0"
+  expect tab.is_visible("Trial, daytime") and tally(tab).eaten != 0
   wait(5s)
   expect figures(tab) == paused
 
   tab.click("Stop")
   expect tab.attribute("Fast forward", "aria-pressed") == "true"
   wait(200ms)
-  expect tab.is_visible("Day 1, daytime") and tab.texts(css(".sum dd"))[3] == "2,400"
+  expect tab.is_visible("Day 1, daytime") and tally(tab).released == 2400
 }
 
 test "a tap just before Stop belongs to the trial, and leaves a paused colony as it was" {
@@ -89,16 +90,11 @@ test "a reload or Start over ends a trial, even one that has had no frame yet" {
   tab = open_page()
   start_trial(tab)
   wait(each(0s, 1s))
-  if each(true, false) {
-    tab.reload()
-  } else {
-    tab.click("Start over")
-    tab.click("Wash it away")
-  }
+  if each(true, false) { tab.reload() } else { start_over(tab) }
 
   wait(300ms)
   expect tab.is_visible("Day 1, daytime") and tab.count(css(".trial-card")) == 0
-  expect tab.texts(css(".sum dd")) == ["2,400", "0", "0", "2,400"]
+  expect tally(tab) == Tally { resting: 2400, released: 2400 }
 }
 
 test "in a trial, the paints, the bucket, Undo and their keys do nothing" {
@@ -144,10 +140,7 @@ test "in a trial, the view zooms, and a drag moves it" {
   tab.click("Zoom in")
   drag(tab, [vec2(540, 300), vec2(540, 700)])
   tab.click("Stop")
-  tab.press("t")
-  wait(200ms)
-  hiding = twin_after(0).colony.moths.count(moth => moth.rests_within(vec2(540, 300), 130))
-  expect tab.texts(css(".found")) == ["{hiding} moths!"]
+  expect_tap_like(tab, twin_after(0), vec2(540, 300))
 }
 
 test "a trial can be set up, started and stopped with only the keys" {

@@ -3,16 +3,14 @@ import shading { Vec2, vec2 }
 import test_tabs { BrowserTab, css, role, wait }
 import ./helpers/canvas { color_of, drag, draw, point }
 import ./helpers/opening { open_page, with_picture }
-import ./helpers/readings { has_saved, saved, shares }
-import ./helpers/steps { paint_with_keys }
+import ./helpers/readings { expect_tap_like, has_saved, saved, shares, tally }
+import ./helpers/steps { paint_with_keys, start_over }
 import ./helpers/worlds { twin_after }
 
 with test_tabs
 
 // Its tooltip has the same words.
 fn click_bucket(tab: BrowserTab) { tab.click(role(:button, "Coat the whole trunk")) }
-
-fn eaten(tab: BrowserTab) -> Int { tab.texts(css(".sum dd"))[2].to_int() else panic("a count") }
 
 test "Undo takes back a coat and then each drag, and moths that were eaten stay eaten" {
   set_time_limit(240s)
@@ -29,7 +27,7 @@ test "Undo takes back a coat and then each drag, and moths that were eaten stay 
   click_bucket(tab)
   tab.click("Cover it up")
   wait(5s)
-  on_clay = eaten(tab)
+  on_clay = tally(tab).eaten
 
   // The bucket asks even before the next frame, and after it.
   tab.click("Undo")
@@ -44,7 +42,7 @@ test "Undo takes back a coat and then each drag, and moths that were eaten stay 
   expect has_saved(tab, striped)
   tab.click("Undo")
   expect shares(tab) == at_first and tab.is_disabled("Undo")
-  expect eaten(tab) >= on_clay > 0
+  expect tally(tab).eaten >= on_clay > 0
 
   click_bucket(tab)
   expect shares(tab).last() == "100%"
@@ -56,7 +54,7 @@ test "in a pause, Undo takes back 20 of 21 drags, and a reload shows the one tha
   wait(5s)
   tab.click("Pause")
   at_first = shares(tab)
-  counts = tab.texts(css(".sum dd"))
+  counts = tally(tab)
   drag(tab, [vec2(100, 100), vec2(100, 900)])
   (one_drag, its_shares) = (saved(tab), shares(tab))
   for k in 1..=20 {
@@ -65,7 +63,7 @@ test "in a pause, Undo takes back 20 of 21 drags, and a reload shows the one tha
 
   for _ in 0..20 { tab.click("Undo") }
   expect has_saved(tab, one_drag) and tab.is_disabled("Undo")
-  expect tab.texts(css(".sum dd")) == counts and tab.attribute("Pause", "aria-pressed") == "true"
+  expect tally(tab) == counts and tab.attribute("Pause", "aria-pressed") == "true"
 
   tab.reload()
   expect shares(tab) == its_shares and its_shares != at_first
@@ -96,12 +94,7 @@ test "there's nothing to take back after a reload, or after starting over" {
   click_bucket(tab)
   _ = shares(tab)
   expect tab.is_enabled("Undo")
-  if each(true, false) {
-    tab.reload()
-  } else {
-    tab.click("Start over")
-    tab.click("Wash it away")
-  }
+  if each(true, false) { tab.reload() } else { start_over(tab) }
 
   expect tab.is_disabled("Undo")
   shown = shares(tab)
@@ -140,10 +133,7 @@ test "Undo ends a drag, the rest of which neither paints, moves the view nor tap
   tab.pointer_up()
   expect shares(tab) == at_first and tab.is_disabled("Undo") and tab.count(css(".found")) == 0
 
-  tab.press("t")
-  wait(200ms)
-  in_middle = twin_after(0).colony.moths.count(moth => moth.rests_within(vec2(540, 500), 130))
-  expect tab.texts(css(".found")) == ["{in_middle} moths!"]
+  expect_tap_like(tab, twin_after(0), vec2(540, 500))
 }
 
 test "the keys still work once the Undo button has been pressed for the last time" {

@@ -1,4 +1,4 @@
-// Pointing at the canvas and looking at its picture, by places on the trunk and not by pixels.
+// Pointing at the canvas and looking at its picture. A `place` is in the trunk's units.
 import shading { Vec2 }
 import test_tabs { BrowserTab, TestColor, css, wait }
 
@@ -15,7 +15,12 @@ pub fn point(tab: BrowserTab, place: Vec2) {
 }
 
 pub fn tap(tab: BrowserTab, place: Vec2) {
-  point(tab, place)
+  (x, y) = pixel_of(tab, place)
+  tap_pixel(tab, x, y)
+}
+
+pub fn tap_pixel(tab: BrowserTab, x: F64, y: F64) {
+  tab.point_at(css("canvas"), x, y)
   tab.pointer_down()
   tab.pointer_up()
 }

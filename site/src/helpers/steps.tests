@@ -2,6 +2,11 @@
 import test_tabs { BrowserTab, becomes_true, css, role, wait }
 import ../rules/plan { Plan }
 
+pub fn start_over(tab: BrowserTab) {
+  tab.click("Start over")
+  tab.click("Wash it away")
+}
+
 // Shift stays down from the first letter to the last.
 pub fn paint_with_keys(tab: BrowserTab, letters: Str) {
   tab.key_down("shift")
