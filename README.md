@@ -106,7 +106,7 @@ The trunk is a grid of small *patches*, and a *spot* is the middle of one. A mot
 
 The claims share a few helpers with the code, so a slip in one wouldn't break a proof. These are tested instead: which patch is under a place (for all 43,200 spots), the exact sum that makes a contrast, and the hours of the day. It isn't proved that the page never panics: a few indexes and sums are checked at run time.
 
-Apart from the choice of signs, nothing about the picture is proved. site/src/app.tests looks in it for the paints, the moths, the birds, their thoughts, the rings and their signs. Those tests use a software GPU, and it hasn't been tried on a real one. That a result and the dialogs fit a short screen is only tested, in Chromium, from 320 by 480 and 568 by 320 up.
+Apart from the choice of signs, nothing about the picture is proved. site/src/tests/picture.tests looks in it for the paints, the moths, the birds, their thoughts, the rings and their signs. Those tests use a software GPU, and it hasn't been tried on a real one. That a result and the dialogs fit a short screen is only tested, in Chromium, from 320 by 480 and 568 by 320 up.
 
 ## Where the brief was silent
 

@@ -1,6 +1,6 @@
 // Picking a moth up, carrying it and letting it go.
 import random
-import shading { Vec2, direction, vec2 }
+import shading { direction, vec2 }
 import ../helpers/walls { visible_contrast }
 import ../helpers/worlds { mid_chalk, stranded }
 import ./bark { Bark, Spot }

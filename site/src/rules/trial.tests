@@ -1,5 +1,5 @@
 import shading { vec2 }
-import ../helpers/walls { coated, scribble }
+import ../helpers/walls { scribble }
 import ../helpers/worlds { finished, plan_of }
 import ./colony
 import ./mural

@@ -1,11 +1,11 @@
 // Making a painting, and keeping it. The notebook says how much there is of each paint.
 import shading { vec2 }
 import test_tabs { BrowserTab, css, wait }
-import ./helpers/canvas { drag, point, tap }
-import ./helpers/opening { open_page, phone }
-import ./helpers/readings { has_saved, saved, shares }
-import ./helpers/steps { paint_with_keys, start_over }
-import ./rules/camouflage { Pattern }
+import ../helpers/canvas { drag, point, tap }
+import ../helpers/opening { Setup, open_page, phone }
+import ../helpers/readings { by_pattern, has_saved, saved, shares }
+import ../helpers/steps { paint_with_keys, start_over }
+import ../rules/camouflage { Pattern }
 
 with test_tabs
 
@@ -17,6 +17,14 @@ fn paint_band(tab: BrowserTab) -> List<Text> {
   painted = shares(tab)
   expect painted != without
   painted
+}
+
+test "the bucket coats the whole trunk in the chosen paint" {
+  tab = open_page(setup: Setup { frame_rate: none, first_wait: none })
+  tab.click("Lichen")
+  tab.click("Coat the whole trunk")
+  wait(300ms)
+  expect by_pattern(tab, :trunk) == ["0%", "0%", "100%", "0%", "0%", "0%"]
 }
 
 test "a slip onto the bucket doesn't lose a painting" {

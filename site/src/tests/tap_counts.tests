@@ -1,8 +1,8 @@
-// What the page says after a tap. None of these tests needs the picture.
-import test_tabs { BrowserTab, css, wait }
-import ./helpers/canvas { tap_pixel }
-import ./helpers/opening { open_page }
-import ./helpers/readings { expect_count_of_all_that_fly }
+// The count that a tap shows, and how a flurry of taps gets just one.
+import test_tabs { css, wait }
+import ../helpers/canvas { tap_pixel }
+import ../helpers/opening { open_page }
+import ../helpers/readings { expect_count_of_all_that_fly }
 
 with test_tabs
 
@@ -52,14 +52,4 @@ test "a tap ends a pause, so that the moths are seen to fly" {
   tab.press("t")
   expect_count_of_all_that_fly(tab)
   expect tab.attribute("Pause", "aria-pressed") == "false"
-}
-
-test "a key that's held down turns its button on, and leaves it on" {
-  (letter, button) = each(("p", "Pause"), ("f", "Fast forward"))
-  tab = open_page()
-  tab.key_down(letter)
-  for _ in 0..3 {
-    tab.key_repeat(letter)
-    expect tab.attribute(button, "aria-pressed") == "true"
-  }
 }

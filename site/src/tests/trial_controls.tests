@@ -1,13 +1,12 @@
-// Setting up a field trial, watching it, and going back to the colony.
+// A field trial's form, what works and what's locked while it runs, and stopping it early.
 import shading { vec2 }
-import test_tabs { BrowserTab, css, role, wait }
-import ./helpers/canvas { drag }
-import ./helpers/opening { open_page }
-import ./helpers/readings { by_pattern, expect_tap_like, figures, has_saved, saved, shares, tally }
-import ./helpers/steps { choices, start_over, start_trial }
-import ./helpers/worlds { plan_of, twin_after }
-import ./rules/colony { Tally }
-import ./rules/plan { Plan }
+import test_tabs { css, wait }
+import ../helpers/canvas { drag }
+import ../helpers/opening { open_page }
+import ../helpers/readings { by_pattern, expect_tap_like, figures, has_saved, saved, shares, tally }
+import ../helpers/steps { choices, start_over, start_trial }
+import ../helpers/worlds { plan_of, twin_after }
+import ../rules/colony { Tally }
 
 with test_tabs
 

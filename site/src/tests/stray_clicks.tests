@@ -1,8 +1,8 @@
 // Clicks that were meant for something else, and mustn't tap the tree.
-import test_tabs { BoundingBox, BrowserTab, css, open_blank_tab, role, wait }
-import ./helpers/opening { Setup, open_page }
-import ./helpers/readings { expect_count_of_all_that_fly, flying, shares }
-import ./helpers/steps { hurry_to_result, start_trial }
+import test_tabs { BoundingBox, BrowserTab, css, role, wait }
+import ../helpers/opening { Setup, open_page }
+import ../helpers/readings { expect_count_of_all_that_fly, flying, shares }
+import ../helpers/steps { hurry_to_result, start_trial }
 
 with test_tabs
 

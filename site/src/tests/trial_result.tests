@@ -1,16 +1,15 @@
-// Running a field trial to its end, and reading its result.
+// Running a field trial to its end, and reading the result on its card.
 import shading { vec2 }
-import test_tabs { BrowserTab, becomes_true, css, wait }
-import ./helpers/canvas { drag, tap }
-import ./helpers/opening { open_page }
-import ./helpers/readings { figures, has_saved, saved, shares, tally }
-import ./helpers/steps { hurry_to_result, start_trial }
-import ./helpers/walls { coated }
-import ./helpers/worlds { finished, plan_of }
-import ./rules/bark { Bark }
-import ./rules/mural
-import ./rules/plan { Batch, Plan }
-import ./rules/trial { Trial }
+import test_tabs { BrowserTab, css, wait }
+import ../helpers/canvas { drag, tap }
+import ../helpers/opening { open_page }
+import ../helpers/readings { figures, has_saved, saved, shares, tally }
+import ../helpers/steps { hurry_to_result, start_trial }
+import ../helpers/walls { coated }
+import ../helpers/worlds { finished, plan_of }
+import ../rules/mural
+import ../rules/plan
+import ../rules/trial { Trial }
 
 with test_tabs
 

@@ -1,12 +1,15 @@
-// The page in a narrow window, with a touch screen.
+// The page in a narrow or short window, with a touch screen.
 import shading { Vec2, vec2 }
-import test_tabs { BrowserTab, TestColor, becomes_true, css, open_blank_tab, role, wait }
+import test_tabs { BrowserTab, TestColor, becomes_true, css, role, wait }
 import extra/gestures { Motion }
-import ./helpers/canvas { draw, run_unseen }
-import ./helpers/opening { Setup, open_page, phone }
-import ./helpers/steps { fill_in, hurry_to_result }
-import ./helpers/worlds { mid_chalk, plan_of, stranded, twin_after }
-import ./ui/viewport { Viewport }
+import ../helpers/canvas { draw, run_unseen }
+import ../helpers/opening { Setup, open_page, phone }
+import ../helpers/readings { by_pattern }
+import ../helpers/steps { fill_in, hurry_to_result }
+import ../helpers/worlds { mid_chalk, plan_of, stranded, twin_after }
+import ../rules/camouflage { Pattern }
+import ../rules/mural
+import ../ui/viewport { Viewport }
 
 with test_tabs
 
@@ -14,6 +17,23 @@ test "a phone opens on part of the trunk, and offers to show the rest" {
   set_time_limit(120s)
   tab = open_page(setup: phone)
   expect tab.is_enabled("Zoom out") and tab.is_enabled("Show all")
+}
+
+test "on a phone, two fingers zoom without painting, and the notebook opens over the tree" {
+  set_time_limit(120s)
+  tab = open_page(setup: Setup { ..phone, frame_rate: none, first_wait: none })
+  tab.finger_down(css("canvas"), 150.0, 150.0)
+  tab.finger_down(css("canvas"), 220.0, 150.0, finger: 2)
+  tab.finger_move(css("canvas"), 40.0, 100.0)
+  tab.finger_up()
+  tab.finger_up(finger: 2)
+  wait(300ms)
+  expect tab.is_enabled("Zoom out") and tab.count(css(".found")) == 0
+
+  tab.click("Notebook")
+  wall = mural.painted()
+  unchanged = Pattern.all.map(pattern => "{wall.percent_of(pattern)}%")
+  expect by_pattern(tab, :trunk, within: "dialog") == unchanged
 }
 
 // After Show all, the trunk and 230 of forest on each side of it fill the canvas's width.

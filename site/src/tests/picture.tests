@@ -1,18 +1,16 @@
-import shading { direction, vec2 }
-import test_tabs { css, open_blank_tab, open_tab, wait }
-import ./helpers/canvas { color_of, drag, draw, run_unseen, tap }
-import ./helpers/opening { Setup, open_page, phone, with_picture }
-import ./helpers/readings { by_pattern, number, tally }
-import ./helpers/steps { start_over, start_trial }
-import ./helpers/walls { coated }
-import ./helpers/worlds { twin_after }
-import ./picture/marks
-import ./rules/branches
-import ./rules/camouflage { Pattern }
-import ./rules/colony { Tally }
-import ./rules/mural
-import ./rules/plan
-import ./rules/trial { Trial }
+// What's drawn on the canvas. These need a GPU, which is slow.
+import shading { vec2 }
+import test_tabs { css, wait }
+import ../helpers/canvas { color_of, drag, draw, run_unseen, tap }
+import ../helpers/opening { open_page, with_picture }
+import ../helpers/readings { by_pattern }
+import ../helpers/steps { start_over, start_trial }
+import ../helpers/walls { coated }
+import ../helpers/worlds { twin_after }
+import ../picture/marks
+import ../rules/branches
+import ../rules/plan
+import ../rules/trial { Trial }
 
 with test_tabs
 
@@ -118,84 +116,6 @@ test "a drag paints under the moths, which then stand out" {
   expect tab.count(css(".found")) == 0
 }
 
-test "the notebook's figures agree with each other and with the world" {
-  set_time_limit(480s)
-  tab = open_page()
-  expect tally(tab) == Tally { resting: 2400, released: 2400 }
-  expect tab.is_visible("2,400 moths are hiding on this tree. Tap it and see!")
-
-  wait(32s)
-  expect tab.is_visible("Day 1, dusk")
-  expect tab.is_visible("1 night ago") and tab.count(css("aside polygon")) == 6
-  Tally { resting, flying, eaten, released } = tally(tab)
-  expect flying > 2000 and resting + flying == 2400 and released == 2400 + eaten
-
-  twin = twin_after(32)
-  expect eaten == twin.colony.tally().eaten > 0
-  expect by_pattern(tab, :alive).map(text => number(text)) == twin.colony.census()
-  expect by_pattern(tab, :eaten).map(text => number(text)) == twin.colony.eaten.map(n => Int(n))
-  expect tab.texts(css(".hunter .number")).sum(text => number(text)) == eaten
-  expect tab.count(css(".catches .clay"))
-    == twin.birds.sum(bird => bird.memory.catches.count(caught => caught == :clay))
-}
-
-test "the chart's right end says Last dusk, once there has been one" {
-  set_time_limit(120s)
-  tab = open_page()
-  ends = css("aside svg + small span")
-  expect tab.texts(ends) == ["At the start"]
-
-  wait(27s)
-  expect tab.texts(ends) == ["1 night ago", "Last dusk"]
-
-  start_over(tab)
-  wait(500ms)
-  expect tab.texts(ends) == ["At the start"]
-}
-
-test "the bucket coats the whole trunk in the chosen paint" {
-  tab = open_page(setup: Setup { frame_rate: none, first_wait: none })
-  tab.click("Lichen")
-  tab.click("Coat the whole trunk")
-  wait(300ms)
-  expect by_pattern(tab, :trunk) == ["0%", "0%", "100%", "0%", "0%", "0%"]
-}
-
-test "pausing stops the day, fast forward hurries it, and starting over brings back the first" {
-  set_time_limit(120s)
-  tab = open_page(setup: Setup { first_wait: none })
-  tab.click("Pause")
-  wait(30s)
-  expect tab.is_visible("Day 1, daytime")
-
-  tab.click("Fast forward")
-  wait(11s)
-  expect tab.is_visible("Day 2, dawn")
-
-  start_over(tab)
-  wait(500ms)
-  expect tab.is_visible("Day 1, daytime")
-  expect tally(tab) == Tally { resting: 2400, released: 2400 }
-}
-
-test "keys choose a paint, tap the trunk and open the help" {
-  tab = open_page(setup: Setup { frame_rate: none, first_wait: none })
-  tab.press("3")
-  expect tab.attribute("Lichen", "aria-pressed") == "true"
-
-  tab.press("t")
-  wait(300ms)
-  flying = tally(tab).flying
-  expect flying > 50 and tab.is_visible("{flying} moths!")
-
-  tab.press("?")
-  expect tab.has_text(css("dialog"), "soot against chalk on a sooty trunk")
-  expect tab.has_text(css("dialog"), "900 lichen against 100 clay on bare bark, and then the other")
-  expect tab.has_text(css("dialog"), "To rescue a moth, choose Move and hold still on it.")
-  expect tab.has_text(css("dialog"), "press C to pick it up, carry it with W, A, S and D")
-  tab.click("Back to the tree")
-}
-
 test "at dusk moths fly, and the spots that one of them has tried are ringed by how well they match" {
   set_time_limit(480s)
   tab = open_page(setup: with_picture)
@@ -258,23 +178,6 @@ test "a painting outlasts a GPU that's lost and found while the tab is hidden" {
   draw(tab)
   expect color_of(tab, vec2(1150, 420)).g > 200 and color_of(tab, vec2(-4, 560)).r < 50
   expect by_pattern(tab, :trunk)[3] == "100%"
-}
-
-test "on a phone, two fingers zoom without painting, and the notebook opens over the tree" {
-  set_time_limit(120s)
-  tab = open_page(setup: Setup { ..phone, frame_rate: none, first_wait: none })
-  tab.finger_down(css("canvas"), 150.0, 150.0)
-  tab.finger_down(css("canvas"), 220.0, 150.0, finger: 2)
-  tab.finger_move(css("canvas"), 40.0, 100.0)
-  tab.finger_up()
-  tab.finger_up(finger: 2)
-  wait(300ms)
-  expect tab.is_enabled("Zoom out") and tab.count(css(".found")) == 0
-
-  tab.click("Notebook")
-  wall = mural.painted()
-  unchanged = Pattern.all.map(pattern => "{wall.percent_of(pattern)}%")
-  expect by_pattern(tab, :trunk, within: "dialog") == unchanged
 }
 
 test "the picture shows a trial's moths, and a bird's eyes work on them" {

@@ -1,12 +1,12 @@
-// The results that the notebook keeps.
+// The results of past trials, which the notebook keeps.
 import test_tabs { BrowserTab, css, wait }
-import ./helpers/opening { open_page }
-import ./helpers/steps { hurry_to_result, start_over, start_trial }
-import ./helpers/walls { coated }
-import ./helpers/worlds { finished, plan_of }
-import ./rules/camouflage { Pattern }
-import ./rules/outcome { Outcome }
-import ./rules/plan
+import ../helpers/opening { open_page }
+import ../helpers/steps { hurry_to_result, start_over, start_trial }
+import ../helpers/walls { coated }
+import ../helpers/worlds { finished, plan_of }
+import ../rules/camouflage { Pattern }
+import ../rules/outcome { Outcome }
+import ../rules/plan
 
 with test_tabs
 

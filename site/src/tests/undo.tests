@@ -1,11 +1,11 @@
 // Taking paint back.
-import shading { Vec2, vec2 }
+import shading { vec2 }
 import test_tabs { BrowserTab, css, role, wait }
-import ./helpers/canvas { color_of, drag, draw, point }
-import ./helpers/opening { open_page, with_picture }
-import ./helpers/readings { expect_tap_like, has_saved, saved, shares, tally }
-import ./helpers/steps { paint_with_keys, start_over }
-import ./helpers/worlds { twin_after }
+import ../helpers/canvas { color_of, drag, draw, point }
+import ../helpers/opening { open_page, with_picture }
+import ../helpers/readings { expect_tap_like, has_saved, saved, shares, tally }
+import ../helpers/steps { paint_with_keys, start_over }
+import ../helpers/worlds { twin_after }
 
 with test_tabs
 

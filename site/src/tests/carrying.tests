@@ -1,13 +1,13 @@
 // Carrying a moth with the mouse, and with the keys.
 import shading { Vec2, vec2 }
 import test_tabs { BrowserTab, css, wait }
-import ./helpers/canvas { color_of, drag, draw, point }
-import ./helpers/opening { open_page, with_picture }
-import ./helpers/readings { expect_count_of_all_that_fly, expect_tap_like, flying, shares }
-import ./helpers/steps { start_over, start_trial }
-import ./helpers/worlds { mid_chalk, plan_of, stranded, twin_after }
-import ./picture/marks
-import ./rules/world { World }
+import ../helpers/canvas { color_of, drag, draw, point }
+import ../helpers/opening { open_page, with_picture }
+import ../helpers/readings { expect_count_of_all_that_fly, expect_tap_like, flying, shares }
+import ../helpers/steps { start_over, start_trial }
+import ../helpers/worlds { mid_chalk, plan_of, stranded, twin_after }
+import ../picture/marks
+import ../rules/world { World }
 
 with test_tabs
 
