@@ -17,6 +17,9 @@ pub const with_picture = Setup { size: (1060, 560), has_gpu: true, first_wait: n
 
 pub const phone = Setup { size: (390, 780), has_touch: true }
 
+// No bird has made a catch yet.
+pub const paused_laptop = Setup { size: (1280, 760), is_paused: true }
+
 pub fn open_page(setup: Setup = Setup {}) -> BrowserTab {
   tab = open_blank_tab()
   if setup.has_touch { tab.add_touch_screen() }

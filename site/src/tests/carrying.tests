@@ -2,8 +2,8 @@
 import shading { Vec2, vec2 }
 import test_tabs { BrowserTab, css, wait }
 import ../helpers/canvas { color_of, drag, draw, point }
-import ../helpers/opening { open_page, with_picture }
-import ../helpers/readings { expect_count_of_all_that_fly, expect_tap_like, flying, shares }
+import ../helpers/opening { open_page, paused_laptop, with_picture }
+import ../helpers/readings { expect_count_of_all_that_fly, expect_tap_like, flying, shares, tally }
 import ../helpers/steps { start_over, start_trial }
 import ../helpers/worlds { mid_chalk, plan_of, stranded, twin_after }
 import ../picture/marks
@@ -375,4 +375,21 @@ test "a hold that comes due just after C leaves no moth hanging in the air" {
   expect flying(tab) == 1
   tab.pointer_up()
   expect flying(tab) == 0 and tab.count(css(".found")) == 0
+}
+
+test "the wheel zooms all the way in while she carries a moth, and changes nothing else" {
+  set_time_limit(120s)
+  tab = open_page(setup: paused_laptop)
+  painting = shares(tab)
+  tab.press("c")
+  expect flying(tab) == 1
+  for _ in 0..20 {
+    if tab.is_enabled("Zoom in") { tab.scroll_by(css("canvas"), 0.0, -200.0) }
+  }
+
+  expect tab.is_disabled("Zoom in") and flying(tab) == 1
+  expect shares(tab) == painting and tab.is_disabled("Undo")
+  expect tab.attribute("Pause", "aria-pressed") == "true"
+  tab.press("c")
+  expect flying(tab) == 0 and tally(tab).resting == 2400
 }

@@ -2,7 +2,7 @@
 import shading { vec2 }
 import test_tabs { BrowserTab, css, wait }
 import ../helpers/canvas { drag, point, tap }
-import ../helpers/opening { Setup, open_page, phone }
+import ../helpers/opening { Setup, open_page, paused_laptop, phone }
 import ../helpers/readings { by_pattern, has_saved, saved, shares }
 import ../helpers/steps { paint_with_keys, start_over }
 import ../rules/camouflage { Pattern }
@@ -234,4 +234,39 @@ test "in each direction, the keys paint and tap where a mouse does" {
   by_keys.press("t")
   wait(200ms)
   expect by_keys.texts(css(".found")) == found and found.size == 1
+}
+
+test "each brush paints a band of its own width, and the fat one washes off a thinner band" {
+  set_time_limit(240s)
+  (brush, soot) = each(("Thin brush", "5%"), ("Medium brush", "12%"), ("Fat brush", "24%"))
+  across = [vec2(-160, 500), vec2(1240, 500)]
+  tab = open_page(setup: paused_laptop)
+  tab.press("1")
+  tab.click("Coat the whole trunk")
+  expect shares(tab)[Int(Pattern.bark)] == "100%"
+
+  tab.press("4")
+  tab.click(brush)
+  drag(tab, across)
+  expect shares(tab)[Int(Pattern.soot)] == soot
+  if brush == "Fat brush" { return }
+
+  tab.click("Wash")
+  tab.click("Fat brush")
+  drag(tab, across)
+  expect shares(tab)[Int(Pattern.bark)] == "100%"
+}
+
+test "with Move chosen, the bucket is disabled, and Shift and D only move the cross" {
+  set_time_limit(120s)
+  tab = open_page(setup: paused_laptop)
+  tab.press("m")
+  expect tab.is_disabled("Coat the whole trunk")
+  for _ in 0..5 { tab.press("shift+d") }
+  expect shares(tab) == ["51%", "14%", "11%", "10%", "8%", "5%"]
+  expect tab.count(css(".cross")) == 1 and tab.is_disabled("Undo")
+
+  tab.press("t")
+  wait(200ms)
+  expect tab.texts(css(".found")) == ["115 moths!"]
 }

@@ -1,6 +1,6 @@
 // Clicks that were meant for something else, and mustn't tap the tree.
 import test_tabs { BoundingBox, BrowserTab, css, role, wait }
-import ../helpers/opening { Setup, open_page }
+import ../helpers/opening { Setup, open_page, paused_laptop }
 import ../helpers/readings { expect_count_of_all_that_fly, flying, shares }
 import ../helpers/steps { hurry_to_result, start_trial }
 
@@ -115,6 +115,17 @@ test "after Back to the tree, a later click there is a tap, and so is a quick on
   press_at(tab, at)
   wait(gap)
   press_at(tab, Point { ..at, y: at.y - aside })
+  expect_one_tap(tab)
+}
+
+test "of three clicks 0.3 seconds apart, the first closes Help, and only the third is a tap" {
+  set_time_limit(120s)
+  tab = open_page(setup: paused_laptop)
+  tab.press("?")
+  at = middle_of(tab, "Back to the tree")
+  press_twice(tab, at, gap: 300ms)
+  expect_no_tap(tab)  // This takes 0.3 seconds.
+  press_at(tab, at)
   expect_one_tap(tab)
 }
 

@@ -2,9 +2,9 @@
 import shading { vec2 }
 import test_tabs { css, wait }
 import ../helpers/canvas { drag }
-import ../helpers/opening { open_page }
+import ../helpers/opening { open_page, paused_laptop }
 import ../helpers/readings { by_pattern, expect_tap_like, figures, has_saved, saved, shares, tally }
-import ../helpers/steps { choices, start_over, start_trial }
+import ../helpers/steps { choices, hurry_to_result, start_over, start_trial }
 import ../helpers/worlds { plan_of, twin_after }
 import ../rules/colony { Tally }
 
@@ -158,4 +158,31 @@ test "a trial can be set up, started and stopped with only the keys" {
   tab.press_in("Stop", "enter")
   tab.press("p")
   expect tab.count(css(".trial-card")) == 0 and tab.attribute("Pause", "aria-pressed") == "true"
+}
+
+test "Cancel forgets what was on the form, and Start over keeps the last trial's choices" {
+  set_time_limit(240s)
+  tab = open_page(setup: paused_laptop)
+  tab.click("Set up a field trial")
+  tab.type("First pattern", "clay")
+  tab.type("Luck number", "40")
+  tab.click("Cancel")
+  tab.click("Set up a field trial")
+  expect choices(tab) == ["soot", "300", "chalk", "300", "1"]
+  tab.click("Cancel")
+
+  start_trial(tab, chosen: plan_of((:lichen, 50), (:chalk, 300), 7))
+  hurry_to_result(tab)
+  expect tab.texts(css(".result h2, .score small")) == [
+    "Lichen moths are safer",
+    "50 released, 26 eaten, 24 surviving",
+    "300 released, 227 eaten, 73 surviving",
+  ]
+
+  tab.click("Try again")
+  tab.click("Stop")
+  start_over(tab)
+  tab.click("Set up a field trial")
+  expect choices(tab) == ["lichen", "50", "chalk", "300", "8"]
+  expect tab.count(css("input:checked")) == 0
 }
