@@ -7,7 +7,7 @@ import shading { Vec2 }
 import storage
 import extra/gestures { Motion }
 import ../picture/scene { Scene }
-import ../rules/bark { Painting, Stroke }
+import ../rules/bark { Stroke }
 import ../rules/bird { Species }
 import ../rules/camouflage { Pattern }
 import ../rules/day
@@ -17,11 +17,12 @@ import ../rules/painter { Gesture, Painter }
 import ../rules/plan { Plan }
 import ../rules/trial { Trial }
 import ../rules/world { World, only_moths_changed, only_paint_changed, step_seconds }
+import ./autosave { Saver }
+import ./frames { Stepper }
 import ./report { Report }
 import ./viewport { Viewport }
 
 const report_gap_ms = 190.0
-const save_delay_ms = 300.0
 
 // A tap's x and y are in pixels, and say where to show its count.
 pub type Command =
@@ -59,14 +60,11 @@ pub var eyes: Species? = none
 pub var latest = Report {}
 pub var has_tapped = false
 
-// Each tab keeps its own painting, so two can't save over each other.
-live saved = storage.slot<Painting?>("painting", none, area: :tab)
-
 live saved_journal = storage.slot<Journal>("trials", Journal {}, area: :tab)
 pub live results = @saved_journal.value.entries
 
 // Whether the trunk may have brushwork of the visitor's own.
-pub var has_painted = @saved.value is not none
+pub var has_painted = autosave.painting is not none
 
 // Whether she has picked up a moth, and has yet to let go.
 pub var is_hand_closed = false
@@ -128,7 +126,7 @@ pub fn start_over() {
   send(:end_trial)
   (@seed, @colony_pace, @in_view.zoom) = (@seed + 1, :normal, none)
   (@has_painted, @can_undo) = (false, false)
-  @saved.set(none)
+  autosave.forget()
   @saved_journal.set(Journal {})
 }
 
@@ -158,36 +156,19 @@ task play {
   restart on @seed
 
   measure(canvas)
-  var world = World(@seed, painting: @saved.value), trial: Trial? = none, scene: Scene? = none
-  var painter = Painter(@saved.value is not none), save_due: F64? = none
-  var last_frame = await Window.next_frame(), unspent = step_seconds / 4.0, report_due = 0.0
+  var world = World(@seed, painting: autosave.painting), trial: Trial? = none, scene: Scene? = none
+  var painter = Painter(autosave.painting is not none), saver = Saver(world.bark)
+  var frame = await frames.first(), stepper = Stepper(), report_due = 0.0
   loop {
-    frame = await next_frame_or_leaving()
-    now = frame else last_frame
+    frame = await frames.after(frame)
+    now = frame.time_ms
     measure(canvas)
-    strokes = world.bark.strokes
     sent = replace(edit @commands, [])
     for command in sent { obey(command, edit world, edit painter, edit trial) }
     (@has_painted, @can_undo) = (painter.has_brushwork, painter.can_undo())
 
-    // Saving is too slow for every frame, so it waits for the brush to stop. An Undo stops it.
-    // It can't wait if there may be no more frames.
-    if world.bark.strokes != strokes {
-      save_due = if sent.last() is some(:undo) { now } else { now + save_delay_ms }
-    }
-
-    if save_due is some(due) and (now >= due or frame is none) {
-      @saved.set(world.bark.painting())
-      save_due = none
-    }
-
-    // Steps are all the same length. A hidden tab gets no frames, so the gap is limited.
-    unspent += min((now - last_frame) / 1000.0, 0.1) * @pace.speed
-    last_frame = now
-    while unspent >= step_seconds {
-      step(edit world, edit trial)
-      unspent -= step_seconds
-    }
+    saver.keep_up(world.bark, frame, sent.last() is some(:undo))
+    for _ in 0..stepper.steps_in(frame.seconds * @pace.speed) { step(edit world, edit trial) }
 
     // Dusk may take a moth just before she lets go, and her C mustn't then pick up another.
     if world.colony.held is none and day.phase(world.time) != :dusk { @is_hand_closed = false }
@@ -210,17 +191,6 @@ task play {
       ready.draw(canvas, shown, @in_view.camera(), @eyes)
     }
   }
-}
-
-// Gives the frame's time, or none if the tab is hidden or the page is left first.
-fn next_frame_or_leaving() -> F64? {
-  await race(
-    () => some(await Window.next_frame()),
-    () => {
-      await Window.wait_for(["visibilitychange", "pagehide"])
-      none
-    },
-  )
 }
 
 fn on_show(world: World, trial: Trial?) -> read World {
