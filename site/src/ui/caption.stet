@@ -1,6 +1,8 @@
 // The line over the tree, which gives the time of day and says what's going on.
 import icons { Icon }
 import ../rules/day { Phase }
+import ./display
+import ./report
 import ./stage
 
 table story(phase: Phase) -> Str {
@@ -25,7 +27,7 @@ table symbol(phase: Phase) -> icons.Drawing {
 }
 
 pub view Caption() {
-  live phase = if stage.trial_outcome is none { day.phase(stage.latest.time) } else { Phase.dusk }
+  live phase = if stage.trial_outcome is none { day.phase(report.latest.time) } else { Phase.dusk }
 
   <header>
     <strong>
@@ -35,26 +37,26 @@ pub view Caption() {
       } else if stage.is_trial_on {
         "Trial, {@phase.name}"
       } else {
-        "Day {day.number(stage.latest.time)}, {@phase.name}"
+        "Day {day.number(report.latest.time)}, {@phase.name}"
       }
     </strong>
     <p>
-      if stage.eyes is some(species) {
+      if display.eyes is some(species) {
         "The {species.label.lower_ascii()} can only make out the ringed moths. "
-        <button class="link" on.click={stage.toggle_eyes(species)}>"Use my own eyes"</button>
+        <button class="link" on.click={display.toggle_eyes(species)}>"Use my own eyes"</button>
       } else if stage.trial_outcome is not none {
         "Dusk has come, and the moths have been counted."
       } else if stage.is_trial_on {
         {trial_story(@phase)}
       } else if @phase == :daytime and not stage.has_tapped {
-        "{stage.latest.tally.resting.with_commas()} moths are hiding on this tree. Tap it and see!"
+        "{report.latest.tally.resting.with_commas()} moths are hiding on this tree. Tap it and see!"
       } else {
         {story(@phase)}
       }
     </p>
     <div
       class="sundial"
-      style.width="{stage.latest.time.floor_mod(day.length) / day.length * 100.0}%"
+      style.width="{report.latest.time.floor_mod(day.length) / day.length * 100.0}%"
     ></div>
   </header>
 }

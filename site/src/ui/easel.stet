@@ -2,11 +2,12 @@
 import browser
 import icons { Icon }
 import shading { Vec2 }
-import extra/gestures { Motion }
-import extra/zoomable/buttons
+import extra/gestures
 import ./aim { Aim, Way }
 import ./brush { Brush }
+import ./camera
 import ./clicks
+import ./display
 import ./hand
 import ./paint_box
 import ./stage { Finding }
@@ -65,7 +66,7 @@ action time_hold(event: PointerEvent) {
   hear(:hold, event)
 }
 
-fn aim_of(event: PointerEvent) -> Aim { Aim.of_pixel(event.x, event.y, stage.in_view) }
+fn aim_of(event: PointerEvent) -> Aim { Aim.of_pixel(event.x, event.y, camera.in_view) }
 
 // One pointer paints. A second finger puts the brush down, and moves the view instead, as any drag
 // does in a trial. It's ignored while the first carries a moth.
@@ -82,7 +83,7 @@ fn press(event: PointerEvent) {
 
   if paint_box.paint is none { time_hold(event) }
   if paint_box.paint_to_use is some(pattern) {
-    tip = stage.in_view.place_at(event.x, event.y)
+    tip = camera.in_view.place_at(event.x, event.y)
     @in_hand = Brush { pattern, width: paint_box.width, tip }
   }
 }
@@ -92,8 +93,8 @@ fn drag(event: PointerEvent) {
 
   motion = @pointers.move(event) else return
   time_hold.stop()
-  var held = @in_hand else return stage.move_view(motion)
-  stroke = held.pull(stage.in_view.place_at(event.x, event.y)) else return
+  var held = @in_hand else return camera.move(motion)
+  stroke = held.pull(camera.in_view.place_at(event.x, event.y)) else return
   stage.send(:paint(stroke, :drag(@drags)))
   @in_hand = held
 }
@@ -121,7 +122,7 @@ fn let_go() {
 }
 
 fn tap(x: F64, y: F64, now_ms: F64) {
-  place = stage.in_view.place_at(x, y)
+  place = camera.in_view.place_at(x, y)
   if @flurry is some(flurry)
       and now_ms - flurry.latest_ms < flurry_gap_ms
       and (place - flurry.place).length() < flurry_radius {
@@ -133,7 +134,7 @@ fn tap(x: F64, y: F64, now_ms: F64) {
 }
 
 pub fn tap_at_cross(now_ms: F64) {
-  (at, shown) = (@cross else Aim {}, stage.in_view)
+  (at, shown) = (@cross else Aim {}, camera.in_view)
   tap(at.x * shown.width, at.y * shown.height, now_ms)
 }
 
@@ -149,7 +150,7 @@ pub fn pick_up_or_put_down() {
 pub fn move_cross(way: Way, is_painting: Bool) {
   if is_painting and stage.is_trial_on { return }
 
-  (from, shown) = (@cross else Aim {}, stage.in_view)
+  (from, shown) = (@cross else Aim {}, camera.in_view)
   to = from.moved(way, shown)
   @cross = to
   if @carrier is none { hand.move_to(to) }
@@ -174,11 +175,6 @@ pub fn undo() {
   stage.send(:undo)
 }
 
-fn zoom_by(scale: F64) {
-  shown = stage.in_view
-  stage.move_view(Motion { x: shown.width / 2.0, y: shown.height / 2.0, scale })
-}
-
 pub view Easel() {
   <div class="easel">
     <canvas
@@ -194,13 +190,8 @@ pub view Easel() {
       }
       on.pointercancel={hear(:cancel, event)}
       on.contextmenu={if time_hold.running or @carrier is not none { event.prevent_default() }}
-      on.wheel.prevent={stage.move_view(gestures.wheel(event, always_zooms: true))}
-      on.keydown={
-        shown = stage.in_view
-        if gestures.key(event, shown.width, shown.height) is some(motion) {
-          stage.move_view(motion)
-        }
-      }
+      on.wheel.prevent={camera.follow_wheel(event)}
+      on.keydown={camera.follow_key(event)}
     ></canvas>
     if @cross is some(cross) {
       <span class="cross" style.left="{cross.x * 100.0}%" style.top="{cross.y * 100.0}%">
@@ -213,12 +204,8 @@ pub view Easel() {
         <Found key={"{found.x} {found.y} {found.moths}"} found={found}/>
       }
     </div>
-    <buttons.Buttons
-      can_zoom_in={stage.in_view.can_zoom_in()}
-      can_zoom_out={stage.in_view.can_zoom_out()}
-      on.zoom={zoom_by(value)}
-    />
-    if stage.has_gpu == false {
+    <camera.ZoomButtons/>
+    if display.has_gpu == false {
       <p class="no-gpu">"This page needs a browser with WebGPU."</p>
     }
   </div>

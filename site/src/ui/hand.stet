@@ -1,9 +1,10 @@
 // The hand that carries a moth. It's wherever the pointer or the keys' cross is.
 import ./aim { Aim }
+import ./camera
 import ./stage
 
 var at = Aim {}
-live place = @at.place(stage.in_view)
+live place = @at.place(camera.in_view)
 
 pub fn move_to(aim: Aim) { @at = aim }
 

@@ -3,6 +3,7 @@ import icons { Icon }
 import extra/data_table { column }
 import ../rules/colony { Tally }
 import ./chart { Chart }
+import ./display
 import ./report { Hunter, Kind }
 import ./results { Results }
 import ./stage
@@ -11,14 +12,14 @@ import ./swatch
 pub view Notebook(on.set_up_trial) {
   <div class="pages">
     <h1>"Moths on Painted Bark"</h1>
-    <Sum tally={stage.latest.tally}/>
-    <Kinds kinds={stage.latest.kinds}/>
+    <Sum tally={report.latest.tally}/>
+    <Kinds kinds={report.latest.kinds}/>
     <button disabled={stage.is_trial_on} on.click={on.set_up_trial()}>
       <Icon name={icons.flask_conical}/>"Set up a field trial"
     </button>
     <Results entries={stage.results}/>
-    <Chart history={stage.latest.history}/>
-    <Hunters hunters={stage.latest.hunters}/>
+    <Chart history={report.latest.history}/>
+    <Hunters hunters={report.latest.hunters}/>
   </div>
 }
 
@@ -58,8 +59,8 @@ view Hunters(hunters: List<Hunter>) {
     for hunter in hunters {
       <button
         class="plain hunter"
-        aria-pressed={stage.eyes == hunter.species}
-        on.click={stage.toggle_eyes(hunter.species)}
+        aria-pressed={display.eyes == hunter.species}
+        on.click={display.toggle_eyes(hunter.species)}
       >
         <span>{hunter.species.label}</span>
         <span class="catches">

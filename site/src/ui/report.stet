@@ -1,9 +1,13 @@
-// The figures that the notebook shows. They're taken from the world a few times a second.
+// The figures in the notebook and the caption. They're taken from the world a few times a second.
 import fields
 import ../rules/bird { Species }
 import ../rules/camouflage { Pattern }
 import ../rules/colony { Tally }
 import ../rules/world { World }
+
+// A report counts every moth and patch, and five a second are as many as anyone can read. The gap
+// is a little under 200, or a frame that came a moment early would be passed over.
+const gap_ms = 190.0
 
 // `trunk` is the percent of the trunk that wears this pattern.
 pub data Kind { pattern: Pattern, alive: Int, eaten: Int, trunk: Int }
@@ -19,7 +23,7 @@ pub data Report {
   history: List<List<Int>> = [],
 }
 
-pub fn Report.of(world: World) -> Report {
+fn Report.of(world: World) -> Report {
   census = world.colony.census()
   kinds = Pattern.all.map(pattern => Kind {
     pattern,
@@ -35,4 +39,17 @@ pub fn Report.of(world: World) -> Report {
   })
 
   Report { time: world.time, tally: world.colony.tally(), kinds, hunters, history: world.history }
+}
+
+pub var latest = Report {}
+
+pub type Reporter { due_ms: F64 = 0.0 }
+
+pub fn Reporter.new() -> Reporter { Reporter {} }
+
+pub fn Reporter.keep_up(edit self, world: World, now_ms: F64, is_urgent: Bool) {
+  if is_urgent or now_ms >= @due_ms {
+    report.latest = Report.of(world)
+    @due_ms = now_ms + gap_ms
+  }
 }

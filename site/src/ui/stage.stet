@@ -1,14 +1,10 @@
 // Runs the colony's world, or a field trial in its place, and draws it. Both belong to one task,
 // and the rest of the page sends it commands.
 import browser
-import gpu
-import graphics
 import shading { Vec2 }
 import storage
-import extra/gestures { Motion }
 import ../picture/scene { Scene }
 import ../rules/bark { Stroke }
-import ../rules/bird { Species }
 import ../rules/camouflage { Pattern }
 import ../rules/day
 import ../rules/journal { Entry, Journal, Sketch }
@@ -18,11 +14,10 @@ import ../rules/plan { Plan }
 import ../rules/trial { Trial }
 import ../rules/world { World, only_moths_changed, only_paint_changed, step_seconds }
 import ./autosave { Saver }
+import ./camera
+import ./display
 import ./frames { Stepper }
-import ./report { Report }
-import ./viewport { Viewport }
-
-const report_gap_ms = 190.0
+import ./report { Reporter }
 
 // A tap's x and y are in pixels, and say where to show its count.
 pub type Command =
@@ -54,10 +49,6 @@ var colony_pace = Pace.normal
 var trial_pace = Pace.normal
 pub live pace = if @is_trial_on { @trial_pace } else { @colony_pace }
 
-pub var has_gpu: Bool? = none
-pub var in_view = Viewport { width: 1.0, height: 1.0 }
-pub var eyes: Species? = none
-pub var latest = Report {}
 pub var has_tapped = false
 
 live saved_journal = storage.slot<Journal>("trials", Journal {}, area: :tab)
@@ -71,7 +62,6 @@ pub var is_hand_closed = false
 
 pub var can_undo = false
 pub var finding: Finding? = none
-var was_gpu_lost = false
 var seed = 1
 var screen: HTMLCanvasElement? = none
 var commands: List<Command> = []
@@ -118,51 +108,26 @@ pub fn toggle(wanted: Pace) {
   if @is_trial_on { @trial_pace = next } else { @colony_pace = next }
 }
 
-pub fn toggle_eyes(species: Species) {
-  @eyes = if @eyes == species { none } else { species }
-}
-
 pub fn start_over() {
   send(:end_trial)
-  (@seed, @colony_pace, @in_view.zoom) = (@seed + 1, :normal, none)
+  (@seed, @colony_pace) = (@seed + 1, :normal)
+  camera.reset()
   (@has_painted, @can_undo) = (false, false)
   autosave.forget()
   @saved_journal.set(Journal {})
 }
 
-pub fn move_view(motion: Motion) { @in_view.zoom = @in_view.zoom_after(motion) }
-
-fn measure(canvas: HTMLCanvasElement) {
-  @in_view.width = F64(max(canvas.client_width, 1))
-  @in_view.height = F64(max(canvas.client_height, 1))
-}
-
-// A browser may take its GPU away, as after a long sleep, and then have none for a while.
-task find_gpu {
-  loop {
-    @has_gpu = await gpu.start()
-    if @has_gpu == true {
-      await gpu.lost()
-      (@has_gpu, @was_gpu_lost) = (none, true)
-    }
-
-    await sleep(2s)
-  }
-}
-
-// Only the scene is on the GPU, so losing that doesn't lose anyone's painting.
 task play {
   run while @screen is some(canvas)
   restart on @seed
 
-  measure(canvas)
+  camera.measure(canvas)
   var world = World(@seed, painting: autosave.painting), trial: Trial? = none, scene: Scene? = none
   var painter = Painter(autosave.painting is not none), saver = Saver(world.bark)
-  var frame = await frames.first(), stepper = Stepper(), report_due = 0.0
+  var frame = await frames.first(), stepper = Stepper(), reporter = Reporter()
   loop {
     frame = await frames.after(frame)
-    now = frame.time_ms
-    measure(canvas)
+    camera.measure(canvas)
     sent = replace(edit @commands, [])
     for command in sent { obey(command, edit world, edit painter, edit trial) }
     (@has_painted, @can_undo) = (painter.has_brushwork, painter.can_undo())
@@ -173,23 +138,12 @@ task play {
     // Dusk may take a moth just before she lets go, and her C mustn't then pick up another.
     if world.colony.held is none and day.phase(world.time) != :dusk { @is_hand_closed = false }
 
-    if trial is some(running) and running.is_over() and @trial_outcome is none {
-      record(running)
-      report_due = now
-    }
-
+    // The figures mustn't be left over from another world, or lag behind a trial's result.
+    has_new_result = record_once_over(trial)
+    has_switched = sent.any(command => command is :begin_trial(_) | :end_trial)
     shown = on_show(world, trial)
-    if now >= report_due or sent.any(command => command is :begin_trial(_) | :end_trial) {
-      (@latest, report_due) = (Report.of(shown), now + report_gap_ms)
-    }
-
-    // A hidden tab can lose its GPU and find it again between one frame and the next.
-    if replace(edit @was_gpu_lost, false) { scene = none }
-    if @has_gpu == true and scene is none { scene = Scene(world.bark) }
-    if edit scene is some(ready) {
-      graphics.resize_to_display(canvas, most_pixels: 2_500_000)
-      ready.draw(canvas, shown, @in_view.camera(), @eyes)
-    }
+    reporter.keep_up(shown, frame.time_ms, has_new_result or has_switched)
+    display.draw(edit scene, canvas, shown)
   }
 }
 
@@ -204,6 +158,16 @@ fn step(edit world: World, edit trial: Trial?) {
   claim (trial is none) == (old trial is none)
 
   if edit trial is some(running) { running.step() } else { world.step(F32(step_seconds)) }
+}
+
+// Returns true only the first time that it finds the trial over.
+fn record_once_over(trial: Trial?) -> Bool {
+  if trial is some(running) and running.is_over() and @trial_outcome is none {
+    record(running)
+    return true
+  }
+
+  false
 }
 
 fn record(trial: Trial) {
