@@ -51,7 +51,7 @@ action hear(touch: Touch, event: PointerEvent) {
     :press => press(event)
     :hold => {
       hand.pick_up(aim_of(event))
-      if await stage.finds_a_moth() { @carrier = event.id }
+      if await hand.finds_a_moth() { @carrier = event.id }
     }
     :drag => drag(event)
     :lift => lift(event)
@@ -140,7 +140,7 @@ pub fn tap_at_cross(now_ms: F64) {
 
 pub fn pick_up_or_put_down() {
   if @carrier is not none { return }
-  if stage.is_hand_closed { return hand.let_go() }
+  if hand.is_closed { return hand.let_go() }
 
   at = @cross else Aim {}
   @cross = at
@@ -196,7 +196,7 @@ pub view Easel() {
     if @cross is some(cross) {
       <span class="cross" style.left="{cross.x * 100.0}%" style.top="{cross.y * 100.0}%">
         // It opens into a frame, so that it doesn't hide the moth that it carries.
-        <Icon name={if stage.is_hand_closed { icons.scan } else { icons.plus }}/>
+        <Icon name={if hand.is_closed { icons.scan } else { icons.plus }}/>
       </span>
     }
     <div role="status">

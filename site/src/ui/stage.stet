@@ -1,12 +1,11 @@
-// Runs the colony's world, or a field trial in its place, and draws it. Both belong to one task,
-// and the rest of the page sends it commands.
+// Runs the colony's world, or a field trial in its place. Both belong to the task `play`, and the
+// rest of the page sends it commands, which wait for the next frame.
 import browser
 import shading { Vec2 }
 import storage
 import ../picture/scene { Scene }
 import ../rules/bark { Stroke }
 import ../rules/camouflage { Pattern }
-import ../rules/day
 import ../rules/journal { Entry, Journal, Sketch }
 import ../rules/outcome { Outcome }
 import ../rules/painter { Gesture, Painter }
@@ -17,6 +16,7 @@ import ./autosave { Saver }
 import ./camera
 import ./display
 import ./frames { Stepper }
+import ./hand
 import ./report { Reporter }
 
 // A tap's x and y are in pixels, and say where to show its count.
@@ -39,10 +39,16 @@ pub table Pace | speed: F64 {
   fast         | 5.0
 }
 
+// What the bucket and Undo need to know. Brushwork is paint of her own that no coat has covered.
+data PaintStatus { has_brushwork: Bool = false, can_undo: Bool = false }
+
 // The plan of the trial that's showing, if there is one, and what it found, once it's over.
 pub var trial_plan: Plan? = none
 pub var trial_outcome: Outcome? = none
 pub live is_trial_on = @trial_plan is not none
+
+live saved_journal = storage.slot<Journal>("trials", Journal {}, area: :tab)
+pub live results = @saved_journal.value.entries
 
 // The colony keeps its own pace while it's put aside.
 var colony_pace = Pace.normal
@@ -50,26 +56,36 @@ var trial_pace = Pace.normal
 pub live pace = if @is_trial_on { @trial_pace } else { @colony_pace }
 
 pub var has_tapped = false
-
-live saved_journal = storage.slot<Journal>("trials", Journal {}, area: :tab)
-pub live results = @saved_journal.value.entries
-
-// Whether the trunk may have brushwork of the visitor's own.
-pub var has_painted = autosave.painting is not none
-
-// Whether she has picked up a moth, and has yet to let go.
-pub var is_hand_closed = false
-
-pub var can_undo = false
 pub var finding: Finding? = none
+
 var seed = 1
 var screen: HTMLCanvasElement? = none
-var commands: List<Command> = []
+var waiting: List<Command> = []
+
+// `settled` is what the painter said at the last frame. The page goes by `expected`, which is the
+// same unless commands are waiting.
+var settled = PaintStatus { has_brushwork: autosave.painting is not none }
+live expected = expected_after(@settled, @waiting)
+pub live has_painted = @expected.has_brushwork
+pub live can_undo = @expected.can_undo
+
+// It errs toward yes: any stroke may touch the trunk, and any Undo may bring back brushwork.
+fn expected_after(before: PaintStatus, commands: [Command]) -> PaintStatus {
+  var status = before
+  for command in commands {
+    match command {
+      :paint(_, _) => status = PaintStatus { has_brushwork: true, can_undo: true }
+      :coat(_) => status = PaintStatus { has_brushwork: false, can_undo: true }
+      :undo => status.has_brushwork = true
+      else => {}
+    }
+  }
+
+  status
+}
 
 pub fn mount(canvas: HTMLCanvasElement) { @screen = canvas }
 
-// A command waits for the next frame. Until then, the page assumes that it'll leave something to
-// take back, that an Undo will bring back brushwork, and that a hand will find a moth.
 pub fn send(command: Command) {
   // Only a tap on the colony itself can end the colony's pause.
   claim if command is not :tap(_, _, _) or old @trial_plan is not none {
@@ -77,24 +93,13 @@ pub fn send(command: Command) {
   }
 
   match command {
-    :paint(_, _) => (@has_painted, @can_undo) = (true, true)
-    :coat(_) => (@has_painted, @can_undo) = (false, true)
-    :undo => @has_painted = true
-    :pick_up(_) => @is_hand_closed = true
-    :carry(_) => {}
-    :let_go(_) => @is_hand_closed = false
     :begin_trial(chosen) => switch_to(chosen)
     :end_trial => switch_to(none)
-    :tap(_, _, _) => if @pace == :paused { toggle(:paused) }
+    :tap(_, _, _) if @pace == :paused => toggle(:paused)
+    else => {}
   }
 
-  @commands.push(command)
-}
-
-// Waits for the frame that settles whether the hand found a moth.
-pub fn finds_a_moth() -> Bool {
-  while @commands.any(command => command is :pick_up(_)) { _ = await Window.next_frame() }
-  @is_hand_closed
+  @waiting.push(command)
 }
 
 fn switch_to(chosen: Plan?) {
@@ -112,7 +117,7 @@ pub fn start_over() {
   send(:end_trial)
   (@seed, @colony_pace) = (@seed + 1, :normal)
   camera.reset()
-  (@has_painted, @can_undo) = (false, false)
+  @settled = PaintStatus {}
   autosave.forget()
   @saved_journal.set(Journal {})
 }
@@ -122,60 +127,35 @@ task play {
   restart on @seed
 
   camera.measure(canvas)
-  var world = World(@seed, painting: autosave.painting), trial: Trial? = none, scene: Scene? = none
-  var painter = Painter(autosave.painting is not none), saver = Saver(world.bark)
-  var frame = await frames.first(), stepper = Stepper(), reporter = Reporter()
+  var world = World(@seed, painting: autosave.painting), trial: Trial? = none
+  var painter = Painter(autosave.painting is not none)
+  var saver = Saver(world.bark), stepper = Stepper(), reporter = Reporter(), scene: Scene? = none
+  var frame = await frames.first()
   loop {
     frame = await frames.after(frame)
     camera.measure(canvas)
-    sent = replace(edit @commands, [])
-    for command in sent { obey(command, edit world, edit painter, edit trial) }
-    (@has_painted, @can_undo) = (painter.has_brushwork, painter.can_undo())
 
+    sent = obey_all_waiting(edit world, edit painter, edit trial)
     saver.keep_up(world.bark, frame, sent.last() is some(:undo))
-    for _ in 0..stepper.steps_in(frame.seconds * @pace.speed) { step(edit world, edit trial) }
 
-    // Dusk may take a moth just before she lets go, and her C mustn't then pick up another.
-    if world.colony.held is none and day.phase(world.time) != :dusk { @is_hand_closed = false }
+    pass_time(stepper.steps_in(frame.seconds * @pace.speed), edit world, edit trial)
+    has_new_result = record_once_over(trial)
 
     // The figures mustn't be left over from another world, or lag behind a trial's result.
-    has_new_result = record_once_over(trial)
     has_switched = sent.any(command => command is :begin_trial(_) | :end_trial)
     shown = on_show(world, trial)
-    reporter.keep_up(shown, frame.time_ms, has_new_result or has_switched)
+    reporter.keep_up(shown, frame.time_ms, has_switched or has_new_result)
     display.draw(edit scene, canvas, shown)
   }
 }
 
-fn on_show(world: World, trial: Trial?) -> read World {
-  if trial is some(running) { running.world } else { world }
-}
-
-fn step(edit world: World, edit trial: Trial?) {
-  // Time stands still for the colony just while there's a trial.
-  claim if old trial is not none { identical(world, old world) and Trial.step.calls.size == 1 }
-  claim if old trial is none { World.step.calls.size == 1 }
-  claim (trial is none) == (old trial is none)
-
-  if edit trial is some(running) { running.step() } else { world.step(F32(step_seconds)) }
-}
-
-// Returns true only the first time that it finds the trial over.
-fn record_once_over(trial: Trial?) -> Bool {
-  if trial is some(running) and running.is_over() and @trial_outcome is none {
-    record(running)
-    return true
-  }
-
-  false
-}
-
-fn record(trial: Trial) {
-  proved require trial.is_over()
-
-  entry = Entry { outcome: Outcome.of(trial), sketch: Sketch.of(trial.world.bark) }
-  @trial_outcome = entry.outcome
-  @saved_journal.change(it => it.add(entry))
+// Returns the commands that were waiting.
+fn obey_all_waiting(edit world: World, edit painter: Painter, edit trial: Trial?) -> List<Command> {
+  sent = replace(edit @waiting, [])
+  for command in sent { obey(command, edit world, edit painter, edit trial) }
+  @settled = PaintStatus { has_brushwork: painter.has_brushwork, can_undo: painter.can_undo() }
+  hand.finish_reaching(world)
+  sent
 }
 
 fn obey(command: Command, edit world: World, edit painter: Painter, edit trial: Trial?) {
@@ -234,12 +214,9 @@ fn obey(command: Command, edit world: World, edit painter: Painter, edit trial: 
     :paint(stroke, gesture) => painter.paint(edit world.bark, stroke, gesture)
     :coat(pattern) => painter.coat(edit world.bark, pattern)
     :undo => painter.undo(edit world.bark)
-    :pick_up(place) => @is_hand_closed = world.pick_up(place)
+    :pick_up(place) => _ = world.pick_up(place)
     :carry(place) => world.carry(place)
-    :let_go(place) => {
-      world.let_go(place)
-      @is_hand_closed = false
-    }
+    :let_go(place) => world.let_go(place)
   }
 }
 
@@ -250,4 +227,40 @@ action announce(found: Finding) {
   @finding = found
   await sleep(3s)
   @finding = none
+}
+
+fn pass_time(steps: Int, edit world: World, edit trial: Trial?) {
+  for _ in 0..steps { step(edit world, edit trial) }
+  hand.open_if_empty(world)
+}
+
+fn step(edit world: World, edit trial: Trial?) {
+  // Time stands still for the colony just while there's a trial.
+  claim if old trial is not none { identical(world, old world) and Trial.step.calls.size == 1 }
+  claim if old trial is none { World.step.calls.size == 1 }
+  claim (trial is none) == (old trial is none)
+
+  if edit trial is some(running) { running.step() } else { world.step(F32(step_seconds)) }
+}
+
+// Returns true only the first time that it finds the trial over.
+fn record_once_over(trial: Trial?) -> Bool {
+  if trial is some(running) and running.is_over() and @trial_outcome is none {
+    record(running)
+    return true
+  }
+
+  false
+}
+
+fn record(trial: Trial) {
+  proved require trial.is_over()
+
+  entry = Entry { outcome: Outcome.of(trial), sketch: Sketch.of(trial.world.bark) }
+  @trial_outcome = entry.outcome
+  @saved_journal.change(it => it.add(entry))
+}
+
+fn on_show(world: World, trial: Trial?) -> read World {
+  if trial is some(running) { running.world } else { world }
 }
