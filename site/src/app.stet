@@ -3,7 +3,6 @@ import icons { Icon }
 import widgets/dialog
 import widgets/tooltips
 import ./ui/caption { Caption }
-import ./ui/clicks
 import ./ui/controls
 import ./ui/easel { Easel }
 import ./ui/field_trial
@@ -11,6 +10,7 @@ import ./ui/icon_button { IconButton }
 import ./ui/notebook { Notebook }
 import ./ui/paint_box
 import ./ui/stage
+import ./ui/taps
 import ./ui/trial_form { TrialForm }
 
 // No one's painting is wiped out unless they've said yes.
@@ -31,7 +31,7 @@ view Page() {
     class="dark"
     on.keydown={controls.press(event)}
     on.keyup={easel.follow_shift(event)}
-    on.pointerup={clicks.remember(event)}
+    on.pointerup={taps.hear_release_elsewhere(event)}
   >
     <Caption/>
     <Easel/>

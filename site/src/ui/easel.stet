@@ -1,31 +1,22 @@
 // The canvas, and what the pointer and the keys do on it.
 import browser
 import icons { Icon }
-import shading { Vec2 }
 import extra/gestures
 import ./aim { Aim, Way }
 import ./brush { Brush }
 import ./camera
-import ./clicks
 import ./display
 import ./hand
 import ./paint_box
-import ./stage { Finding }
-
-// Taps that come this close together are one tap. Otherwise the second click of two would find the
-// moths gone, and say so before anyone had read the count.
-const flurry_gap_ms = 500.0
-const flurry_radius: F32 = 45.0
+import ./stage
+import ./taps
 
 const hold_time = 500ms
 
 type Touch = press | hold | drag | lift | cancel
 
-data Flurry { place: Vec2, latest_ms: F64 }
-
 var pointers = gestures.Pointers.new()
 var in_hand: Brush? = none
-var flurry: Flurry? = none
 
 // Whether the latest press will be a tap if it goes nowhere.
 var may_tap = false
@@ -76,7 +67,7 @@ fn press(event: PointerEvent) {
   let_go()
   @pointers.press(event)
   (@in_hand, @cross) = (none, none)
-  @may_tap = event.button == 0 and not clicks.is_second_half(event)
+  @may_tap = taps.may_tap(event)
   @drags += 1
   time_hold.stop()
   if @pointers.count() != 1 or event.button != 0 { return }
@@ -106,7 +97,7 @@ fn lift(event: PointerEvent) {
     hand.move_to(aim_of(event))
     let_go()
   } else if is_tap and @may_tap {
-    tap(event.x, event.y, event.time_stamp)
+    taps.tap(event.x, event.y, event.time_stamp)
   }
 }
 
@@ -121,21 +112,9 @@ fn let_go() {
   @carrier = none
 }
 
-fn tap(x: F64, y: F64, now_ms: F64) {
-  place = camera.in_view.place_at(x, y)
-  if @flurry is some(flurry)
-      and now_ms - flurry.latest_ms < flurry_gap_ms
-      and (place - flurry.place).length() < flurry_radius {
-    @flurry = Flurry { ..flurry, latest_ms: now_ms }
-  } else {
-    @flurry = Flurry { place, latest_ms: now_ms }
-    stage.send(:tap(place, x, y))
-  }
-}
-
 pub fn tap_at_cross(now_ms: F64) {
   (at, shown) = (@cross else Aim {}, camera.in_view)
-  tap(at.x * shown.width, at.y * shown.height, now_ms)
+  taps.tap(at.x * shown.width, at.y * shown.height, now_ms)
 }
 
 pub fn pick_up_or_put_down() {
@@ -185,7 +164,7 @@ pub view Easel() {
       on.pointerdown={hear(:press, event)}
       on.pointermove={hear(:drag, event)}
       on.pointerup={
-        event.stop_propagation()  // Or the page would take it for a click on something else.
+        taps.hear_release_on_tree(event)
         hear(:lift, event)
       }
       on.pointercancel={hear(:cancel, event)}
@@ -199,20 +178,10 @@ pub view Easel() {
         <Icon name={if hand.is_closed { icons.scan } else { icons.plus }}/>
       </span>
     }
-    <div role="status">
-      if stage.finding is some(found) {
-        <Found key={"{found.x} {found.y} {found.moths}"} found={found}/>
-      }
-    </div>
+    <taps.Count/>
     <camera.ZoomButtons/>
     if display.has_gpu == false {
       <p class="no-gpu">"This page needs a browser with WebGPU."</p>
     }
   </div>
-}
-
-view Found(found: Finding) {
-  <p class="found" style.--x="{found.x}px" style.--y="{found.y}px">
-    if found.moths == 0 { "None here" } else { "{found.moths.with_noun("moth", "moths")}!" }
-  </p>
 }
