@@ -4,6 +4,7 @@ import widgets/dialog
 import widgets/tooltips
 import ./ui/caption { Caption }
 import ./ui/controls
+import ./ui/cross
 import ./ui/easel { Easel }
 import ./ui/field_trial
 import ./ui/icon_button { IconButton }
@@ -12,6 +13,7 @@ import ./ui/paint_box
 import ./ui/stage
 import ./ui/taps
 import ./ui/trial_form { TrialForm }
+import ./ui/undo
 
 // No one's painting is wiped out unless they've said yes.
 claim before stage.start_over() { dialog.confirm returned true }
@@ -30,7 +32,7 @@ view Page() {
   <main
     class="dark"
     on.keydown={controls.press(event)}
-    on.keyup={easel.follow_shift(event)}
+    on.keyup={cross.follow_shift(event)}
     on.pointerup={taps.hear_release_elsewhere(event)}
   >
     <Caption/>
@@ -39,12 +41,7 @@ view Page() {
     <div class="tools">
       <div class="shelf">
         <paint_box.Paints/>
-        <IconButton
-          label="Undo"
-          icon={icons.undo_2}
-          disabled={not easel.can_undo}
-          on.click={easel.undo()}
-        />
+        <undo.Button/>
       </div>
       <div class="shelf">
         <paint_box.Brushes/>

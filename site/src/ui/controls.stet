@@ -4,10 +4,11 @@ import widgets/dialog
 import widgets/shortcuts { Command }
 import ../rules/camouflage { Pattern }
 import ./aim { Way }
-import ./easel
+import ./cross
 import ./icon_button { IconButton }
 import ./paint_box
 import ./stage
+import ./undo
 
 type Action =
   | choose(Pattern?)
@@ -48,14 +49,14 @@ var listener = shortcuts.Listener()
 var is_help_open = false
 
 pub fn press(event: KeyEvent) {
-  easel.follow_shift(event)
+  cross.follow_shift(event)
   match @listener.press(event, commands) else return {
-    :move(way, is_painting) => easel.move_cross(way, is_painting)
+    :move(way, is_painting) => cross.move(way, is_painting)
     _ if event.repeat => {}
     :choose(paint) => paint_box.choose(paint)
-    :tap => easel.tap_at_cross(event.time_stamp)
-    :carry => easel.pick_up_or_put_down()
-    :undo => easel.undo()
+    :tap => cross.tap(event.time_stamp)
+    :carry => cross.pick_up_or_put_down()
+    :undo => undo.take_back()
     :pause => stage.toggle(:paused)
     :hurry => stage.toggle(:fast)
     :help => @is_help_open = true
