@@ -10,14 +10,14 @@ data Sighting { spot: Spot, wings: Look, glimpse: Glimpse }
 
 // `sightings` goes by the moths' numbers. A trial's moths share those with the colony's, but they
 // have the same trunk, and a sighting is only used again for the same wings on the same spot.
-pub type Eyesight { sightings: Map<Int, Sighting> = Map(), strokes: Int = 0 }
+pub type Eyesight { sightings: Map<Int, Sighting> = Map(), changes: Int = 0 }
 
 pub fn Eyesight.new() -> Eyesight { Eyesight {} }
 
 // Gives the same answer as `Bird.would_notice`.
 pub fn Eyesight.makes_out(edit self, hunter: Bird, moth: Moth, wall: Bark) -> Bool {
   if not moth.is_resting() { return false }
-  if @strokes != wall.strokes { self = Eyesight { strokes: wall.strokes } }
+  if @changes != wall.changes { self = Eyesight { changes: wall.changes } }
 
   if @sightings.get(moth.id) is some(last)
       and last.spot == moth.home

@@ -18,11 +18,11 @@ import ./moths { Figure }
 import ./thoughts
 import ./trunk
 
-// The GPU keeps a copy of the bark, which is sent again only when there has been another stroke.
-pub type Scene { tiles: gpu.Buffer<trunk.Tile>, strokes: Int, eyesight: Eyesight = Eyesight() }
+// The GPU keeps a copy of the bark, which is sent again only when the paint has changed.
+pub type Scene { tiles: gpu.Buffer<trunk.Tile>, changes: Int, eyesight: Eyesight = Eyesight() }
 
 pub fn Scene.new(wall: Bark) -> Scene {
-  Scene { tiles: trunk.tiles_of(wall), strokes: wall.strokes }
+  Scene { tiles: trunk.tiles_of(wall), changes: wall.changes }
 }
 
 // With `eyes`, it draws what that bird sees.
@@ -33,7 +33,7 @@ pub fn Scene.draw(
   camera: Camera2d,
   eyes: Species?,
 ) {
-  if @strokes != world.bark.strokes { self = Scene(world.bark) }
+  if @changes != world.bark.changes { self = Scene(world.bark) }
 
   // Edges are softened over the width of one pixel.
   blur = camera.size.y / F32(canvas.height)

@@ -120,8 +120,8 @@ fn natural_look(pattern: Pattern, at: Vec2) -> Look {
   Look { pattern, shade, grain: grain.slant_at(at) }
 }
 
-// `strokes` counts the changes, so that a picture of the bark can tell when it's out of date.
-pub type Bark { pub readonly patches: List<Patch>, pub readonly strokes: Int = 0 }
+// `changes` counts strokes, coats and Undos, so that a copy can tell when it's out of date.
+pub type Bark { pub readonly patches: List<Patch>, pub readonly changes: Int = 0 }
   where patches.size == columns * rows
 
 pub fn Bark.bare() -> Bark {
@@ -153,7 +153,7 @@ pub proof fn no_paint_beyond_a_block_counts(one: Bark, other: Bark, middle: Spot
 
 pub fn Bark.paint(edit self, stroke: Stroke) {
   for spot in stroke.spots() { @patches[spot.index()] = stroke.patch_at(spot.center()) }
-  @strokes += 1
+  @changes += 1
 }
 
 // Paints the whole trunk at once.
@@ -163,10 +163,10 @@ pub fn Bark.coat(edit self, pattern: Pattern) {
 
 // Going back is a change too, so the count goes on up.
 pub fn Bark.restore(edit self, take earlier: Bark) {
-  claim identical(@patches, earlier.patches) and @strokes > old @strokes
+  claim identical(@patches, earlier.patches) and @changes > old @changes
 
   @patches = earlier.patches
-  @strokes += 1
+  @changes += 1
 }
 
 // The share of the trunk that wears a pattern, to the nearest percent.

@@ -63,7 +63,7 @@ test "a stroke that turns a corner leaves the stripes behind it alone, and each 
   bark.paint(level)
   bark.paint(Stroke { ..level, from: level.to, to: vec2(600, 400), is_first: false })
   expect look_near(bark, 480, 300).grain == 0 and look_near(bark, 520, 320).grain == 45
-  expect bark.strokes == 2
+  expect bark.changes == 2
 }
 
 test "a saved painting comes back patch for patch, and the largest fits in a browser's storage" {

@@ -191,7 +191,7 @@ pub fn Colony.pick_up(edit self, hand: Vec2, reach: F32) -> Int? {
   in_reach = @resting_near(hand, reach)
   nearest = try in_reach.min_by(index => (@moths[index].body.at - hand).length_squared())
   prove is_nearest(self, @moths[nearest], hand, reach)
-  @moths[nearest].hold(hand)
+  @moths[nearest].carry(hand)
   @held = @moths[nearest].id
   @held
 }
@@ -203,7 +203,7 @@ pub fn Colony.carry(edit self, hand: Vec2) {
   }
 
   index = @moths.find_where(moth => moth.is_held()) else return
-  @moths[index].hold(hand)
+  @moths[index].carry(hand)
 }
 
 pub fn Colony.let_go(edit self, bark: Bark, hand: Vec2) {

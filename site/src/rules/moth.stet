@@ -31,7 +31,7 @@ pub type Moth {
     identical(@body.at, perch.spot.center()) and @home == perch.spot
   }
   claim if @is_held() { @search.perch is none }
-  claim every method except [hold] {
+  claim every method except [carry] {
     if @is_held() { old @is_held() }
   }
   claim if @search.perch is none {
@@ -122,7 +122,7 @@ pub fn Moth.wake_after(edit self, seconds: F32) {
 }
 
 // Lifts it off its perch if it has one. It stays at the hand until that moves or lets go.
-pub fn Moth.hold(edit self, hand: Vec2) {
+pub fn Moth.carry(edit self, hand: Vec2) {
   claim @is_held() and identical(@body.at, hand)
 
   @take_off()
@@ -149,7 +149,7 @@ pub fn Moth.let_go(edit self, bark: Bark, hand: Vec2) {
   proved require @is_held()
   claim was_let_go(self, bark, hand)
 
-  @hold(hand)
+  @carry(hand)
   if is_on_trunk(hand) { @land(bark, Spot.near(hand)) } else { @take_off() }
 }
 

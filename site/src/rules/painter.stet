@@ -5,8 +5,9 @@ import ./camouflage { Pattern }
 
 const undo_limit = 20
 
-// What a stroke is a part of. Each drag and each hold of Shift has a number of its own.
-pub type Gesture = drag(Int) | hold(Int)
+// What a stroke is a part of: one drag, or all that the keys paint while Shift stays down. Each has
+// a number of its own.
+pub type Gesture = drag(Int) | keys(Int)
 
 // The trunk as it was before a gesture or a coat.
 data Version { wall: Bark, has_brushwork: Bool }

@@ -44,7 +44,7 @@ test "of 21 drags, only the first can't be taken back" {
 
 test "a gesture that goes on after something else is taken back in two parts" {
   var wall = Bark.bare(), painter = Painter(false)
-  painter.paint(edit wall, line(:soot, 1), :hold(1))
+  painter.paint(edit wall, line(:soot, 1), :keys(1))
   match each(0..3) {
     0 => painter.coat(edit wall, :clay)
     1 => painter.undo(edit wall)
@@ -52,7 +52,7 @@ test "a gesture that goes on after something else is taken back in two parts" {
   }
 
   between = copy wall.patches
-  painter.paint(edit wall, line(:soot, 3), :hold(1))
+  painter.paint(edit wall, line(:soot, 3), :keys(1))
   painter.undo(edit wall)
   expect wall.patches == between
 }

@@ -163,7 +163,7 @@ pub fn World.step(edit self, seconds: F32) {
   @colony.step(@bark, seconds, edit @rng)
   for edit bird in @birds { bird.step(edit @colony, @bark, is_light, seconds, edit @rng) }
 
-  @hold_spotlight()
+  @renew_or_end_spotlight()
   if @spotlight is none and day.phase(@time) == :dusk { @single_out_near(bark.size / 2) }
 }
 
@@ -185,7 +185,7 @@ fn World.single_out_near(edit self, at: Vec2) {
   @spotlight = Spotlight { id: chosen.id, until: @time + spotlight_linger }
 }
 
-fn World.hold_spotlight(edit self) {
+fn World.renew_or_end_spotlight(edit self) {
   Spotlight { id, until } = @spotlight else return
   if @colony.find(id)?.is_resting() == false {
     @spotlight = Spotlight { id, until: @time + spotlight_linger }

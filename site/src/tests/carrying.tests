@@ -365,7 +365,7 @@ test "the mouse and the keys never hold two moths" {
   expect flying(tab) == 0
 }
 
-test "a hold that comes due just after C leaves no moth hanging in the air" {
+test "a long press that comes due just after C leaves no moth hanging in the air" {
   set_time_limit(120s)
   tab = open_page()
   pause_and_choose_move(tab)

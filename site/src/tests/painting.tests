@@ -70,7 +70,7 @@ fn drag_for_two_seconds(tab: BrowserTab) {
   tab.pointer_up()
 }
 
-test "a reload a tenth of a second after a drag, or a hold of Shift, keeps as much as a late one" {
+test "a reload a tenth of a second after a drag, or a keyed stroke, keeps as much as a late one" {
   set_time_limit(240s)
   by_keys = each(false, true)
   var kept = List<List<Text>>()

@@ -102,17 +102,17 @@ test "there's nothing to take back after a reload, or after starting over" {
   expect shares(tab) == shown and tab.is_disabled("Undo")
 }
 
-test "Undo takes back all that the keys painted in one hold of Shift" {
+test "Undo takes back all that the keys painted while Shift stayed down" {
   set_time_limit(120s)
   tab = open_page()
   at_first = shares(tab)
   paint_with_keys(tab, "wwwwwddddd")
-  one_hold = saved(tab)
+  first_gesture = saved(tab)
   paint_with_keys(tab, "sssaaa")
-  expect not has_saved(tab, one_hold)
+  expect not has_saved(tab, first_gesture)
 
   tab.press("ctrl+z")
-  expect has_saved(tab, one_hold) and shares(tab) != at_first
+  expect has_saved(tab, first_gesture) and shares(tab) != at_first
   tab.press("ctrl+z")
   expect shares(tab) == at_first and tab.is_disabled("Undo")
 }

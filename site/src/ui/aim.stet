@@ -1,4 +1,4 @@
-// The cross that stands in for the pointer, for someone who paints with the keys.
+// A place on the canvas where she's pointing, whether with the pointer or with the keys' cross.
 import shading { Vec2 }
 import ./viewport { Viewport }
 

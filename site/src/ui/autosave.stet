@@ -17,13 +17,13 @@ pub fn forget() { @slot.set(none) }
 // `due_ms` is none while there's nothing to save.
 pub type Saver { changes_seen: Int, due_ms: F64? = none }
 
-pub fn Saver.new(wall: Bark) -> Saver { Saver { changes_seen: wall.strokes } }
+pub fn Saver.new(wall: Bark) -> Saver { Saver { changes_seen: wall.changes } }
 
 // An Undo stops the brush, so there's nothing to wait for after one. Nor can a save wait for a
 // frame that may never come.
 pub fn Saver.keep_up(edit self, wall: Bark, frame: Frame, ended_with_undo: Bool) {
-  if wall.strokes != @changes_seen {
-    @changes_seen = wall.strokes
+  if wall.changes != @changes_seen {
+    @changes_seen = wall.changes
     @due_ms = if ended_with_undo { frame.time_ms } else { frame.time_ms + delay_ms }
   }
 

@@ -40,7 +40,7 @@ pub fn move(way: Way, is_painting: Bool) {
   if not pointer.is_carrying { hand.move_to(to) }
   if is_painting and to != from and paint_box.paint is some(pattern) {
     var brush = Brush { pattern, width: paint_box.width, tip: from.place(shown) }
-    if brush.pull(to.place(shown)) is some(stroke) { stage.send(:paint(stroke, :hold(@shifts))) }
+    if brush.pull(to.place(shown)) is some(stroke) { stage.send(:paint(stroke, :keys(@shifts))) }
   }
 }
 
