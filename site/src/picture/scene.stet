@@ -16,6 +16,7 @@ import ./light { Light }
 import ./marks { Ring }
 import ./moths { Figure }
 import ./thoughts
+import ./trail { Trail }
 import ./trunk
 
 // The GPU keeps a copy of the bark, which is sent again only when the paint has changed.
@@ -50,8 +51,9 @@ pub fn Scene.draw(
     }
 
     moths.draw(edit pass, figures(world, moth => not moth.is_resting()), light, blur)
-    marks.draw(edit pass, marks.ripples(world) + marks.search(world), blur)
-    marks.draw_badges(edit pass, marks.badges(world), blur)
+    Trail { rings, badges } = Trail.of(world)
+    marks.draw(edit pass, marks.ripples(world) + rings, blur)
+    marks.draw_badges(edit pass, badges, blur)
     birds.draw(edit pass, world.birds, light, blur)
     thoughts.draw(edit pass, world.birds, light.time, blur)
   })

@@ -6,7 +6,7 @@ import ../helpers/opening { open_page, paused_laptop, with_picture }
 import ../helpers/readings { expect_count_of_all_that_fly, expect_tap_like, flying, shares, tally }
 import ../helpers/steps { start_over, start_trial }
 import ../helpers/worlds { mid_chalk, plan_of, stranded, twin_after }
-import ../picture/marks
+import ../picture/trail { Trail }
 import ../rules/world { World }
 
 with test_tabs
@@ -69,7 +69,7 @@ test "a chalk moth is carried from the soot to the chalk, where it's ringed and 
   tab.pointer_up()
   draw(tab)
   expect is_ringed(tab, mid_chalk) and not is_ringed(tab, on_the_way)
-  [badge] = marks.badges(twin_with_moth_at(mid_chalk)) else panic("one sign")
+  [badge] = Trail.of(twin_with_moth_at(mid_chalk)).badges else panic("one sign")
   expect badge.sign != :cross
   expect color_of(tab, badge.at + vec2(0, -7)).b < 100
     and color_of(tab, badge.at + vec2(2, 0)).b > 128
@@ -90,7 +90,7 @@ test "in the picture, soot under the rescued moth turns its ring red, and Undo t
   tab.click("Soot")
   drag(tab, [mid_chalk - vec2(60, 0), mid_chalk + vec2(60, 0)])
   draw(tab)
-  [badge] = marks.badges(twin_with_moth_at(mid_chalk)) else panic("one sign")
+  [badge] = Trail.of(twin_with_moth_at(mid_chalk)).badges else panic("one sign")
   on_soot = color_of(tab, mid_chalk + vec2(0, -17))
   expect on_soot.r > on_soot.g + 60 and color_of(tab, badge.at + vec2(-3, -3)).b > 128
   expect is_ringed(tab, mid_chalk)

@@ -7,7 +7,7 @@ import ../helpers/readings { by_pattern }
 import ../helpers/steps { start_over, start_trial }
 import ../helpers/walls { coated }
 import ../helpers/worlds { twin_after }
-import ../picture/marks
+import ../picture/trail { Trail }
 import ../rules/branches
 import ../rules/plan
 import ../rules/trial { Trial }
@@ -135,7 +135,7 @@ test "at dusk moths fly, and the spots that one of them has tried are ringed by 
   }
 
   // A cross is pale in its middle, where a tick leaves the badge black.
-  badges = marks.badges(twin).filter(badge => badge.sign != :dash)
+  badges = Trail.of(twin).badges.filter(badge => badge.sign != :dash)
   expect badges.any(badge => badge.sign == :tick) and badges.any(badge => badge.sign == :cross)
   for badge in badges {
     expect (color_of(tab, badge.at + vec2(-3, -3)).b > 128) == (badge.sign == :cross)
