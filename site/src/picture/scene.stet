@@ -20,6 +20,7 @@ import ./trail { Trail }
 import ./trunk
 
 // The GPU keeps a copy of the bark, which is sent again only when the paint has changed.
+// `eyesight` keeps itself up to date.
 pub type Scene { tiles: gpu.Buffer<trunk.Tile>, changes: Int, eyesight: Eyesight = Eyesight() }
 
 pub fn Scene.new(wall: Bark) -> Scene {
@@ -34,7 +35,9 @@ pub fn Scene.draw(
   camera: Camera2d,
   eyes: Species?,
 ) {
-  if @changes != world.bark.changes { self = Scene(world.bark) }
+  if @changes != world.bark.changes {
+    (@tiles, @changes) = (trunk.tiles_of(world.bark), world.bark.changes)
+  }
 
   // Edges are softened over the width of one pixel.
   blur = camera.size.y / F32(canvas.height)
