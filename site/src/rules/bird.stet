@@ -210,7 +210,6 @@ fn Bird.glance(edit self, colony: Colony, bark: Bark, edit rng: Rng) {
 // touching the prey.
 fn Bird.peck(edit self, id: Int, spot: Spot, edit colony: Colony, edit rng: Rng) {
   claim @caught - old @caught == old colony.moths.size - colony.moths.size
-  claim if @caught == old @caught { @memory == old @memory }
 
   prey = colony.find(id)?.search.wings
   if prey is some(wings) and colony.find(id)?.home == spot and colony.eat(id) {

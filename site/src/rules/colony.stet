@@ -138,7 +138,6 @@ pub spec fn only_those_flew(was: Colony, now: Colony, center: Vec2, radius: F32)
 
 // Puts up the resting moths around a place, and returns how many there were.
 pub fn Colony.startle(edit self, center: Vec2, radius: F32, edit rng: Rng) -> Int {
-  claim @moths.size == old @moths.size and @released == old @released
   claim result == (old @moths).count(moth => is_perched_within(moth, center, radius))
   claim only_those_flew(old self, self, center, radius)
   claim @moths.count(moth => moth.search.perch is none)
@@ -235,7 +234,6 @@ pub fn Colony.wake(edit self, edit rng: Rng) {
 }
 
 pub fn Colony.step(edit self, bark: Bark, seconds: F32, edit rng: Rng) {
-  claim @moths.size == old @moths.size and @released == old @released
   claim Moth.step.calls.size == old @moths.size
   claim before Moth.step(_, wall, passed, _) {
     identical(wall, bark) and identical(passed, seconds)

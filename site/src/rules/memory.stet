@@ -19,7 +19,6 @@ pub type Memory { pub readonly catches: List<Pattern> = [] } where catches.size 
 pub fn Memory.new() -> Memory { Memory {} }
 
 pub fn Memory.remember(edit self, caught: Pattern) {
-  claim @catches.first() == caught
   claim @catches == [caught] + (old @catches)[..min(old @catches.size, 3)]
   claim every other: Pattern {
     other == caught or @familiarity(other) < @familiarity(caught)
