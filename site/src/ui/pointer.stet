@@ -44,8 +44,8 @@ pub action hear(input: Input, event: PointerEvent) {
   }
 }
 
-// A second finger puts the brush down and moves the view, as any drag does with another button of
-// the mouse. It's ignored while the first carries a moth.
+// A second finger puts the brush down, and moves the view instead. It's ignored while the first
+// carries a moth.
 fn begin(event: PointerEvent) {
   if @press is :carrying(carrier) and carrier != event.id { return }
 
@@ -56,6 +56,7 @@ fn begin(event: PointerEvent) {
   @press = if @pointers.count() == 1 { :still(prospects_of(event)) } else { :moving_view }
 }
 
+// A mouse's other buttons only move the view.
 fn prospects_of(start: PointerEvent) -> Prospects {
   is_main_button = start.button == 0
   paint = if is_main_button { paint_box.paint_to_use } else { none }
@@ -127,17 +128,19 @@ fn note_release() {
 
 fn aim_of(event: PointerEvent) -> Aim { Aim.of_pixel(event.x, event.y, camera.in_view) }
 
-// Ends a press that has a brush. It forgets the pointer, or the rest of its drag would move the
-// view.
+// Ends a press that has a brush, and forgets its pointer, so the rest of its drag does nothing.
 pub fn drop_brush() {
-  if @press is :painting(_) or @press is :still(prospects) and prospects.brush is not none {
-    (@press, @pointers) = (:over, gestures.Pointers.new())
+  has_brush = match @press {
+    :still(prospects) => prospects.brush is not none
+    :painting(_) => true
+    else => false
   }
+
+  if has_brush { (@press, @pointers) = (:over, gestures.Pointers.new()) }
 }
 
 // A phone would open its menu at a long press.
 pub fn hear_context_menu(event: PointerEvent) {
-  if @is_carrying or @press is :still(prospects) and prospects.may_pick_up {
-    event.prevent_default()
-  }
+  may_pick_up = @press is :still(prospects) and prospects.may_pick_up
+  if may_pick_up or @is_carrying { event.prevent_default() }
 }
