@@ -1,5 +1,6 @@
 // Opening the page in a test's tab.
 import test_tabs { BrowserTab, open_blank_tab, wait }
+import ../app  // This tells `stet test` that these tests reach the page and its parts.
 
 // Every frame has to run, so a test is much quicker with few of them, and with no GPU. A `size` or
 // a `frame_rate` of none is the browser's own.
